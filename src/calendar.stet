@@ -1,0 +1,125 @@
+// A customer's business hours, as real time.
+import time { Date }
+import zone { Zone }
+import ./spans { Second, Spans }
+import ./week { Week }
+
+const day_length = 86_400
+
+// `holidays` has the number of each date, counted from January 1, 1970.
+pub type Calendar { zone: Zone, week: Week, holidays: Set<Int> }
+
+pub fn Calendar.new(take zone: Zone, take week: Week, holidays: [Date]) -> Calendar {
+  Calendar { zone, week, holidays: Set.of(holidays.map(date => Int(date.day_number()))) }
+}
+
+// A second is business time if the customer's wall clock then shows a time within their hours, on a
+// date that isn't a holiday. So an hour that the clocks repeat counts twice.
+pub spec fn Calendar.is_open(self, second: Second) -> Bool {
+  @is_open_locally(second + @zone.offset_at(Moment.from_seconds(second)).seconds)
+}
+
+spec fn Calendar.is_open_locally(self, local: Int) -> Bool {
+  day = local.floor_div(86_400)
+  not @holidays.has(day) and any period in @week.periods {
+    // Day 4 was a Monday.
+    Int(period.day) == (day - 4).floor_mod(7)
+      and Int(period.from) * 60 <= local.floor_mod(86_400) < Int(period.to) * 60
+  }
+}
+
+pub fn Calendar.date_at(self, second: Second) -> Date {
+  @zone.to_local(Moment.from_seconds(second)).date
+}
+
+// Returns those of the seconds in `spans` that are business time.
+pub fn Calendar.business_time(self, spans: Spans) -> Spans {
+  claim every second: Second {
+    result.has(second) == (spans.has(second) and @is_open(second))
+  }
+
+  var open = Spans.new()
+  for at, span in spans.items {
+    invariant every second: Second {
+      open.has(second)
+        == (@is_open(second) and any done in spans.items[..at] { done.from <= second < done.to })
+    }
+
+    @add_business_time(edit open, span.from, span.to)
+  }
+
+  open
+}
+
+fn Calendar.add_business_time(self, edit open: Spans, from: Second, to: Second) {
+  claim every second: Second {
+    open.has(second) == ((old open).has(second) or (from <= second < to and @is_open(second)))
+  }
+
+  var start = from
+  while start < to {
+    invariant from <= start <= max(from, to)
+    invariant every second: Second {
+      open.has(second) == ((old open).has(second) or (from <= second < start and @is_open(second)))
+    }
+
+    (offset, end) = @steady_offset(start, to)
+    start = @add_day(edit open, start, end, offset)
+  }
+}
+
+// Returns the offset from UTC at `from`, and a time no later than `to` until which it holds.
+fn Calendar.steady_offset(self, from: Second, to: Second) -> (zone.OffsetSeconds, Second) {
+  require from < to
+  claim from < result.1 <= to
+  claim every second: Second {
+    if from <= second < result.1 {
+      @zone.offset_at(Moment.from_seconds(second)).seconds == result.0
+    }
+  }
+
+  moment = Moment.from_seconds(from)
+  offset = @zone.offset_at(moment).seconds
+  change = @zone.next_change(moment) else return (offset, to)
+  (offset, min(change.micros().ceil_div(1_000_000), to))
+}
+
+// Adds the business time from `from` until `to` or the local midnight, and returns where it
+// stopped.
+fn Calendar.add_day(
+  self,
+  edit open: Spans,
+  from: Second,
+  to: Second,
+  offset: zone.OffsetSeconds,
+) -> Second {
+  require from < to
+  claim from < result <= to
+  claim every second: Second {
+    open.has(second)
+      == ((old open).has(second) or (from <= second < result and @is_open_locally(second + offset)))
+  }
+
+  day = (from + offset).floor_div(day_length)
+  midnight = day * day_length - offset
+  end: Second = min(to, midnight + day_length)
+  if @holidays.has(day) { return end }
+
+  weekday = (day + 3).floor_mod(7)
+  for at, period in @week.periods {
+    invariant every second: Second {
+      open.has(second)
+        == ((old open).has(second)
+          or (from <= second < end and any done in @week.periods[..at] {
+            Int(done.day) == weekday
+              and done.from.seconds() <= second - midnight < done.to.seconds()
+          }))
+    }
+
+    opens = max(from, midnight + period.from.seconds())
+    closes = min(end, midnight + period.to.seconds())
+    if Int(period.day) == weekday and opens < closes { open.add(opens, closes) }
+  }
+
+  end
+}
