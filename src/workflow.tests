@@ -1,0 +1,15 @@
+test "only an answer closes an open ticket for staff" {
+  expect outcome(:open, :staff, :answer) == :becomes(:closed)
+  expect outcome(:open, :staff, :comment) == :becomes(:open)
+  expect outcome(:open, :staff, :close) == :refused(:answer_owed)
+}
+
+test "staff may close a ticket whose customer never replied, and a customer any of their own" {
+  expect outcome(:waiting, :staff, :close) == :becomes(:closed)
+  expect outcome(each(Status.open, Status.waiting), :customer, :close) == :becomes(:closed)
+}
+
+test "a customer can't do the staff's work" {
+  action = each(Action.question, Action.answer, Action.change_priority, Action.assign)
+  expect outcome(each(Status.all), :customer, action) == :refused(:staff_only)
+}
