@@ -1,7 +1,9 @@
 // Sets of seconds, such as the hours in which a customer is open, and the arithmetic on them.
 
+pub const first_second = -62_167_219_200
+
 // Seconds since 1970, in the years that a date can have.
-pub type Second = Int where -62_167_219_200 <= it <= 253_402_300_799
+pub type Second = Int where first_second <= it <= 253_402_300_799
 
 // It includes the second that starts at `from`, and not the one that starts at `to`.
 pub data Span { from: Second, to: Second }
@@ -33,6 +35,14 @@ pub spec fn Spans.total(self, time: Int) -> Int { total_before(@items, time) }
 pub proof fn counts_each_second_once(spans: Spans, time: Int) {
   claim spans.total(time + 1) == spans.total(time) + if spans.has(time) { 1 } else { 0 }
   claim if every span in spans.items { time <= span.from } { spans.total(time) == 0 }
+}
+
+// Nothing is added once the set's last second has passed.
+pub proof fn stops_growing(spans: Spans, end: Int, later: Int) {
+  require end <= later, every second: Second { if spans.has(second) { second < end } }
+  claim spans.total(later) == spans.total(end)
+
+  prove every span in spans.items { spans.has(span.to - 1) }
 }
 
 // Adds the seconds from `from` up to `to`, if there are any. They have to come after all the

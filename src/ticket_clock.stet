@@ -1,0 +1,174 @@
+// A ticket's clock. No total is kept. The time used and the deadline are worked out from the whole
+// history each time, so a pause, a reopening or a new priority can't lose any of it.
+import ./calendar { Calendar }
+import ./spans { Second, Spans }
+import ./workflow { Status }
+
+// The ticket has this status from `at` until the next event. A history lists them in order.
+pub data Event { at: Second, status: Status }
+
+// ## What the clock means
+
+spec fn was_running(history: [Event], second: Int) -> Bool {
+  last = history.last() else return false
+  if last.at <= second {
+    last.status == :open
+  } else {
+    was_running(history[..history.size - 1], second)
+  }
+}
+
+spec fn counts(history: [Event], calendar: Calendar, second: Second) -> Bool {
+  was_running(history, second) and calendar.is_open(second)
+}
+
+// The true total at `time`, counted one second at a time.
+pub spec fn used(history: [Event], calendar: Calendar, time: Second) -> Int {
+  decreases time - spans.first_second
+
+  if time == spans.first_second { return 0 }
+  used(history, calendar, time - 1) + if counts(history, calendar, time - 1) { 1 } else { 0 }
+}
+
+// No event changes the time that was used before it.
+pub proof fn used_time_is_kept(history: [Event], event: Event, calendar: Calendar, time: Second) {
+  require time <= event.at
+  decreases time - spans.first_second
+  claim used(history + [event], calendar, time) == used(history, calendar, time)
+
+  if time > spans.first_second { used_time_is_kept(history, event, calendar, time - 1) }
+}
+
+// The total never falls, and never gains on real time.
+pub proof fn used_time_only_grows(
+  history: [Event],
+  calendar: Calendar,
+  earlier: Second,
+  later: Second,
+) {
+  require earlier <= later
+  decreases later - earlier
+  claim 0 <= used(history, calendar, later) - used(history, calendar, earlier) <= later - earlier
+
+  if earlier < later { used_time_only_grows(history, calendar, earlier, later - 1) }
+}
+
+// Nothing is used while the ticket is waiting or closed.
+pub proof fn a_stopped_clock_stands_still(history: [Event], calendar: Calendar, time: Second) {
+  require history.size > 0
+  require history[history.size - 1].status != :open and history[history.size - 1].at <= time
+  decreases time - spans.first_second
+  claim used(history, calendar, time) == used(history, calendar, history[history.size - 1].at)
+
+  if history[history.size - 1].at < time {
+    a_stopped_clock_stands_still(history, calendar, time - 1)
+  }
+}
+
+// ## Working it out
+
+pub fn seconds_used(history: [Event], calendar: Calendar, now: Second) -> Int {
+  claim result == used(history, calendar, now)
+
+  counted_time(history, calendar, now).seconds_before(now)
+}
+
+// Returns the last time at which the total is within `allowed` seconds, if nothing else happens.
+// That's in the past if it's been exceeded, and none if the clock has stopped without exceeding it.
+pub fn deadline(history: [Event], calendar: Calendar, allowed: Size) -> Second? {
+  require history.size > 0
+  claim every now: Second {
+    is_missed(result, now) == (used(history, calendar, now) > allowed)
+  }
+
+  last = history[history.size - 1]
+
+  // A running clock always gets there, since every week has some hours and holidays run out.
+  var days_ahead = if last.status == :open { 7 } else { 0 }
+  loop {
+    invariant days_ahead >= 0
+
+    until: Second = last.at + days_ahead * 86_400
+    counted = counted_time(history, calendar, until)
+    found = counted.last_time_within(allowed)
+    if found is not none or last.status != :open {
+      prove every now: Second {
+        is_missed(found, now) == (used(history, calendar, now) > allowed)
+      } by {
+        prove (counted.total(now) > allowed) == is_missed(found, now)
+        if now > until {
+          used_time_only_grows(history, calendar, until, now)
+          spans.stops_growing(counted, until, now)
+          prove counted.total(until) == used(history, calendar, until)
+          if last.status != :open {
+            a_stopped_clock_stands_still(history, calendar, now)
+            a_stopped_clock_stands_still(history, calendar, until)
+          }
+        }
+      }
+
+      return found
+    }
+
+    days_ahead *= 2
+  }
+}
+
+pub fn is_missed(due: Second?, now: Second) -> Bool { due is some(last) and now > last }
+
+// Returns the seconds before `until` that count against the ticket.
+fn counted_time(history: [Event], calendar: Calendar, until: Second) -> Spans {
+  claim every second: Second {
+    if result.has(second) { second < until }
+  }
+
+  claim every time: Second {
+    if time <= until { result.total(time) == used(history, calendar, time) }
+  }
+
+  counted = calendar.business_time(running_time(history, until))
+  prove every time: Second {
+    if time <= until { counted.total(time) == used(history, calendar, time) }
+  } by {
+    totals_agree(counted, history, calendar, time)
+  }
+
+  counted
+}
+
+proof fn totals_agree(counted: Spans, history: [Event], calendar: Calendar, time: Second) {
+  require every second: Second {
+    if second < time { counted.has(second) == counts(history, calendar, second) }
+  }
+
+  decreases time - spans.first_second
+  claim counted.total(time) == used(history, calendar, time)
+
+  spans.counts_each_second_once(counted, time)
+  if time > spans.first_second {
+    totals_agree(counted, history, calendar, time - 1)
+    spans.counts_each_second_once(counted, time - 1)
+  }
+}
+
+fn running_time(history: [Event], until: Second) -> Spans {
+  require every i in 1..history.size { history[i - 1].at <= history[i].at }
+  claim every second: Second {
+    result.has(second) == (second < until and was_running(history, second))
+  }
+
+  var running = Spans.new()
+  for i, event in history {
+    invariant every second: Second {
+      running.has(second)
+        == (second < until
+          and (i == history.size or second < history[i].at)
+          and was_running(history[..i], second))
+    }
+
+    end = history.get(i + 1)?.at else until
+    if event.status == :open { running.add(event.at, min(end, until)) }
+  }
+
+  running
+}
