@@ -5,8 +5,12 @@ import json { Json }
 import keys
 import sql { Row }
 import server/auth
+import server/db { Tx }
 import server/http { SignedIn }
+import server/row
+import server/row_ids
 import server/tables
+import server/verbs
 
 // ## Callers
 
@@ -36,16 +40,78 @@ pub fn sign_in(request: http.SignInRequest, admin_token: keys.Key) -> auth.SignI
   })
 }
 
+// Anyone who has signed in. Staff, who are agents and managers, have no `customer_id`.
+pub check User { pub id: Int, pub customer_id: Int? }
+
+// An agent or a manager.
+pub check Staff { pub user: User }
+
+pub check Manager { pub user: User }
+
+data Employer is Row { id: Int, customer_id: Int? }
+
+fn find_user(edit tx: Tx, caller: SignedIn<Text>) -> User {
+  id = caller.id.to_int() else panic("sign_in names a caller by their account's number")
+  User { id, customer_id: row.required(tx.find<Employer>(Accounts.rows(), id)).customer_id }
+}
+
+pub User is verbs.Caller<Text> {
+  checks = []
+  fn admit(take by: SignedIn<Text>, _given: (), edit tx: Tx) -> User { find_user(edit tx, by) }
+}
+
+pub Staff is verbs.Caller<Text> {
+  checks = ["staff"]
+  role = Int(Role.agent)
+
+  fn admit(take by: SignedIn<Text>, _given: (), edit tx: Tx) -> Staff {
+    Staff { user: find_user(edit tx, by) }
+  }
+}
+
+pub Manager is verbs.Caller<Text> {
+  checks = ["staff", "manager"]
+  role = Int(Role.manager)
+
+  fn admit(take by: SignedIn<Text>, _given: (), edit tx: Tx) -> Manager {
+    Manager { user: find_user(edit tx, by) }
+  }
+}
+
 // ## Accounts
 
 pub type Accounts {}
 
 Accounts is tables.Shared {
   name = "account"
-  fixed = ["role"]
+  fixed = ["role", "customer_id"]
 }
 
-pub fn own_account(caller: SignedIn<Text>) -> sql.Rows<Accounts> {
-  id = caller.id.to_int() else panic("sign_in names a caller by their account's number")
-  Accounts.rows().where("id = {id}").read_only()
+pub Accounts is row_ids.Table {
+  Key = Int
+  fn column() -> row_ids.Column { Accounts.whole().ids_in("id") }
 }
+
+pub fn accounts(user: User) -> sql.Rows<Accounts> {
+  if user.customer_id is none { return Accounts.rows().read_only() }
+  Accounts.rows().where("id = {user.id}").read_only()
+}
+
+pub fn accounts_to_manage(_: Manager) -> sql.Writable<Accounts, sql.Everyone> { Accounts.rows() }
+
+// ## Customers
+
+pub type Customers {}
+Customers is tables.Shared { name = "customer" }
+
+pub Customers is row_ids.Table {
+  Key = Int
+  fn column() -> row_ids.Column { Customers.whole().ids_in("id") }
+}
+
+pub fn customers(user: User) -> sql.Rows<Customers> {
+  own = user.customer_id else return Customers.rows().read_only()
+  Customers.rows().where("id = {own}").read_only()
+}
+
+pub fn customers_to_manage(_: Manager) -> sql.Writable<Customers, sql.Everyone> { Customers.rows() }

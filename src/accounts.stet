@@ -1,16 +1,66 @@
-// The people who sign in.
+// The people who sign in. Managers add them, and hand out their tokens.
+import error
 import json { Json }
 import sql { Row }
-import server/db { Tx }
-import server/http { SignedIn }
+import server/auth
+import server/db { Page, Tx }
+import server/http { Created }
 import server/row
+import server/row_ids { Id }
 import server/verbs { Verbs }
-import ./access { Role }
+import ./access { Accounts, Manager, Role, Staff, User }
+import ./customers
+import ./inputs { Name, Paging }
 
-pub fn add_routes(edit router: http.Router<Text>) { router.query("GET /me", show_me) }
+pub fn add_routes(edit router: http.Router<Text>) {
+  router.query("GET /me", show_me)
+  router.query("GET /accounts", list_accounts)
+  router.change("POST /accounts", add_account)
 
-data Account is Json, Row { id: Int, name: Text, role: Role }
+  // A token is never stored, so a retry can't be sent the same one. It gets a new one.
+  router.change("POST /accounts/:id/token", replace_token, key: :ignored)
+  router.change("DELETE /accounts/:id/token", revoke_token)
+}
 
-fn show_me(caller: SignedIn<Text>, edit tx: Tx) -> Account {
-  row.required(tx.one<Account>("select * from {access.own_account(caller)}"))
+data Account is Row { id: Id<Accounts>, name: Text, role: Role, customer_id: Int? }
+Account is Json { writes_null = true }
+
+fn show_me(user: User, edit tx: Tx) -> Account {
+  row.required(tx.find<Account>(access.accounts(user), user.id))
+}
+
+fn list_accounts(staff: Staff, edit tx: Tx, paging: Paging) -> Page<Account> {
+  tx.page<Account>(access.accounts(staff.user), "id", paging.page())
+}
+
+data NewAccount is Json { name: Name, role: Role, customer_id: Int? }
+
+fn add_account(manager: Manager, edit tx: Tx, new: NewAccount) -> Created<Account> {
+  error.check(
+    (new.role == :customer) == (new.customer_id is not none),
+    "A customer's account needs a customer_id, and no other may have one.",
+  )
+  if new.customer_id is some(id) {
+    error.check(customers.exists(edit tx, manager.user, id), "There's no such customer.")
+  }
+
+  Created(row.required(tx.execute_one<Account>("""
+    insert into {access.accounts_to_manage(manager)} (name, role, customer_id)
+    values ({new.name}, {new.role}, {new.customer_id}) returning *
+    """)))
+}
+
+// The account's last token stops working.
+fn replace_token(manager: Manager, edit tx: Tx, id: Int) -> http.Response {
+  token = auth.new_token()
+  tx.must_change(
+    "update {access.accounts_to_manage(manager)} set token_hash = {token.hash} where id = {id}"
+  )
+  http.json_with_token(201, "token", token)
+}
+
+fn revoke_token(manager: Manager, edit tx: Tx, id: Int) {
+  tx.must_change(
+    "update {access.accounts_to_manage(manager)} set token_hash = null where id = {id}"
+  )
 }

@@ -21,5 +21,15 @@ pub Migrations is db.Schema {
         insert into account (name, role) values ('admin', 'manager')
         """,
     ),
+    db.step(
+      "create_customer",
+      """
+        create table customer (id bigserial primary key, name text not null);
+        alter table account
+          add customer_id bigint references customer,
+          add constraint only_staff_have_no_customer
+            check ((role = 'customer') = (customer_id is not null))
+        """,
+    ),
   ]
 }

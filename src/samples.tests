@@ -8,7 +8,9 @@ import ./week { Period, WallTime, Week, Weekday }
 pub const hour = 3600
 
 // Takes a time in UTC, such as "2027-03-01 09:00".
-pub fn utc(text: Str) -> Second { (time.parse("{text}:00Z") else panic("not a time")).seconds() }
+pub fn utc(text: Str) -> Second {
+  (time.parse("{text}:00Z") else panic("not a time")).seconds()
+}
 
 pub fn hours(day: Weekday, from: Int, to: Int) -> Period {
   Period { day, from: WallTime(from * 60), to: WallTime(to * 60) }

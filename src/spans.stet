@@ -39,7 +39,11 @@ pub proof fn counts_each_second_once(spans: Spans, time: Int) {
 
 // Nothing is added once the set's last second has passed.
 pub proof fn stops_growing(spans: Spans, end: Int, later: Int) {
-  require end <= later, every second: Second { if spans.has(second) { second < end } }
+  require end <= later,
+    every second: Second {
+      if spans.has(second) { second < end }
+    }
+
   claim spans.total(later) == spans.total(end)
 
   prove every span in spans.items { spans.has(span.to - 1) }
