@@ -115,3 +115,60 @@ pub fn customers(user: User) -> sql.Rows<Customers> {
 }
 
 pub fn customers_to_manage(_: Manager) -> sql.Writable<Customers, sql.Everyone> { Customers.rows() }
+
+// ## Calendars
+
+// A calendar's zone and weekly hours never change, or time that's been used would change with them.
+pub type Calendars {}
+
+Calendars is tables.Shared {
+  name = "calendar"
+  fixed = ["time_zone"]
+}
+
+pub Calendars is row_ids.Table {
+  Key = Int
+  fn column() -> row_ids.Column { Calendars.whole().ids_in("id") }
+}
+
+pub type BusinessHours {}
+
+BusinessHours is tables.OfParent {
+  Parent = Calendars
+  name = "business_hours"
+  parent_column = "calendar_id"
+  fixed = ["calendar_id", "day", "opens", "closes"]
+}
+
+pub type Holidays {}
+
+Holidays is tables.OfParent {
+  Parent = Calendars
+  name = "holiday"
+  parent_column = "calendar_id"
+}
+
+fn visible_calendars(user: User) -> sql.Writable<Calendars, sql.Everyone> {
+  if user.customer_id is none { return Calendars.rows() }
+  Calendars.rows().where("false")
+}
+
+pub fn calendars(user: User) -> sql.Rows<Calendars> { visible_calendars(user).read_only() }
+
+pub fn business_hours(user: User) -> sql.Rows<BusinessHours> {
+  BusinessHours.under(visible_calendars(user).as_parents()).readable()
+}
+
+pub fn holidays(user: User) -> sql.Rows<Holidays> {
+  Holidays.under(visible_calendars(user).as_parents()).readable()
+}
+
+pub fn calendars_to_manage(_: Manager) -> sql.Writable<Calendars, sql.Everyone> { Calendars.rows() }
+
+pub fn business_hours_to_manage(_: Manager, calendar_id: Int) -> sql.Writable<BusinessHours> {
+  BusinessHours.under(Calendars.rows().as_parents()).writable().under_parent(calendar_id)
+}
+
+pub fn holidays_to_manage(_: Manager, calendar_id: Int) -> sql.Writable<Holidays> {
+  Holidays.under(Calendars.rows().as_parents()).writable().under_parent(calendar_id)
+}

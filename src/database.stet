@@ -31,5 +31,21 @@ pub Migrations is db.Schema {
             check ((role = 'customer') = (customer_id is not null))
         """,
     ),
+    db.step(
+      "create_calendar",
+      """
+        create table calendar (id bigserial primary key, name text not null, time_zone text not null);
+        create table business_hours (
+          calendar_id bigint not null references calendar,
+          day text not null,
+          opens text not null,
+          closes text not null check (opens < closes),
+          primary key (calendar_id, day, opens));
+        create table holiday (
+          calendar_id bigint not null references calendar,
+          day date not null,
+          primary key (calendar_id, day))
+        """,
+    ),
   ]
 }

@@ -10,12 +10,14 @@ import server/db { Db }
 import server/http
 import ./access
 import ./accounts
+import ./calendars
 import ./customers
 import ./database
 
 fn add_routes(edit router: http.Router<Text>) {
   accounts.add_routes(edit router)
   customers.add_routes(edit router)
+  calendars.add_routes(edit router)
   router.health("/healthz", () => true)
 }
 

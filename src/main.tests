@@ -4,6 +4,8 @@ import keys { FakeKeys }
 import server/db { Schema }
 import server/scenarios { TestClient, anonymous, as_user }
 import server/test_db
+import ./samples
+import ./week { Weekday }
 
 with scenarios
 
@@ -32,6 +34,13 @@ fn add_account(name: Str, role: Str, customer_id: Int? = none) -> TestClient {
 }
 
 fn id_of(person: TestClient) -> Int { person.get("/me").int_at("id") }
+
+// Monday to Friday, from 9 to 5.
+fn add_office_calendar(name: Str, time_zone: Str = "UTC") -> Int {
+  hours = Weekday.all[..5].map(day => samples.hours(day, 9, 17))
+  body = json.object().put("name", name).put("time_zone", time_zone).put("hours", hours).finish()
+  manager().post("/calendars", body).int_at("id")
+}
 
 // ## Accounts
 
@@ -72,5 +81,41 @@ test "a customer's account belongs to one customer, and sees no other" {
     ] {
       expect manager().post("/accounts", body).status() == 400
     }
+  })
+}
+
+// ## Calendars
+
+test "a calendar is kept with its hours and holidays in order" {
+  with_server(() => {
+    monday = `{"day":"monday","from":"09:00","to":"12:30"}`
+    friday = `{"day":"friday","from":"22:00","to":"24:00"}`
+    body = `{"name":"Berlin","time_zone":"Europe/Berlin","hours":[`
+      + "{friday},{monday}"
+      + `],"holidays":["2027-12-25","2027-01-01","2027-12-25"]}`
+    agent = add_account("al", "agent")
+    expect agent.post("/calendars", body).status() == 403
+
+    shown = agent.get("/calendars/{manager().post("/calendars", body).int_at("id")}")
+    expect shown.json_at("hours") == "[{monday},{friday}]"
+    expect shown.json_at("holidays") == `["2027-01-01","2027-12-25"]`
+    expect agent.get("/calendars").text_at("items.0.time_zone") == "Europe/Berlin"
+  })
+}
+
+test "a calendar needs a real zone, real dates and some hours" {
+  with_server(() => {
+    good = `{"name":"x","time_zone":"UTC","hours":[{"day":"monday","from":"09:00","to":"17:00"}]}`
+    for body in [
+      good.replace("UTC", "Mars/Olympus"),
+      good.replace("17:00", "09:00"),
+      good.replace("17:00", "25:00"),
+      good.replace("]", `],"holidays":["2027-02-30"]`),
+      `{"name":"x","time_zone":"UTC","hours":[]}`,
+    ] {
+      expect manager().post("/calendars", body).status() == 400
+    }
+
+    expect add_office_calendar("Office") == 1
   })
 }

@@ -30,7 +30,12 @@ pub WallTime is FromText {
 pub fn WallTime.seconds(self) -> Int { Int(self) * 60 }
 
 // It includes `from` and not `to`. Hours that run past midnight are two periods.
-pub data Period is Json, Row { day: Weekday, from: WallTime, to: WallTime }
+pub data Period is Json { day: Weekday, from: WallTime, to: WallTime }
+
+pub Period is Row {
+  from as "opens"
+  to as "closes"
+}
 
 // There's at least one period. They're in order, and none is empty or overlaps another.
 pub type Week { pub readonly periods: List<Period> }
