@@ -116,6 +116,18 @@ pub fn customers(user: User) -> sql.Rows<Customers> {
 
 pub fn customers_to_manage(_: Manager) -> sql.Writable<Customers, sql.Everyone> { Customers.rows() }
 
+// ## Contracts
+
+pub type Contracts {}
+Contracts is tables.Shared { name = "contract" }
+
+pub fn contracts(user: User) -> sql.Rows<Contracts> {
+  own = user.customer_id else return Contracts.rows().read_only()
+  Contracts.rows().where("customer_id = {own}").read_only()
+}
+
+pub fn contracts_to_manage(_: Manager) -> sql.Writable<Contracts, sql.Everyone> { Contracts.rows() }
+
 // ## Calendars
 
 // A calendar's zone and weekly hours never change, or time that's been used would change with them.
@@ -150,7 +162,7 @@ Holidays is tables.OfParent {
 
 fn visible_calendars(user: User) -> sql.Writable<Calendars, sql.Everyone> {
   if user.customer_id is none { return Calendars.rows() }
-  Calendars.rows().where("false")
+  Calendars.rows().where("id in (select contract.calendar_id from {contracts(user)})")
 }
 
 pub fn calendars(user: User) -> sql.Rows<Calendars> { visible_calendars(user).read_only() }

@@ -1,5 +1,6 @@
 // The tables. The tests check every statement in the program against them.
 import server/db
+import server/db_rules
 import server/idempotency_sql
 
 pub type Migrations {}
@@ -47,5 +48,21 @@ pub Migrations is db.Schema {
           primary key (calendar_id, day))
         """,
     ),
+    db.step(
+      "create_contract",
+      """
+        create table contract (
+          id bigserial primary key,
+          customer_id bigint not null references customer,
+          calendar_id bigint not null references calendar,
+          low_minutes bigint not null check (low_minutes > 0),
+          normal_minutes bigint not null check (normal_minutes > 0),
+          high_minutes bigint not null check (high_minutes > 0),
+          urgent_minutes bigint not null check (urgent_minutes > 0),
+          created_at timestamptz not null default now(),
+          unique (customer_id, id))
+        """,
+    ),
+    db_rules.on_update("contract_is_final", "contract", "false"),
   ]
 }

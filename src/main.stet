@@ -11,6 +11,7 @@ import server/http
 import ./access
 import ./accounts
 import ./calendars
+import ./contracts
 import ./customers
 import ./database
 
@@ -18,6 +19,7 @@ fn add_routes(edit router: http.Router<Text>) {
   accounts.add_routes(edit router)
   customers.add_routes(edit router)
   calendars.add_routes(edit router)
+  contracts.add_routes(edit router)
   router.health("/healthz", () => true)
 }
 

@@ -2,7 +2,7 @@
 import json
 import keys { FakeKeys }
 import server/db { Schema }
-import server/scenarios { TestClient, anonymous, as_user }
+import server/scenarios { Reply, TestClient, anonymous, as_user }
 import server/test_db
 import ./samples
 import ./week { Weekday }
@@ -40,6 +40,23 @@ fn add_office_calendar(name: Str, time_zone: Str = "UTC") -> Int {
   hours = Weekday.all[..5].map(day => samples.hours(day, 9, 17))
   body = json.object().put("name", name).put("time_zone", time_zone).put("hours", hours).finish()
   manager().post("/calendars", body).int_at("id")
+}
+
+// It promises 16, 8, 4 and 1 business hours, unless you pass another time for `normal`.
+fn contract_body(calendar_id: Int, normal: Int = 480) -> Text {
+  minutes = json.object().put("low", 960).put("normal", normal).put("high", 240).put("urgent", 60)
+  json.object().put("calendar_id", calendar_id).object("response_minutes", minutes).finish()
+}
+
+fn set_contract(customer_id: Int, calendar_id: Int, normal: Int = 480) -> Reply {
+  manager().post("/customers/{customer_id}/contracts", contract_body(calendar_id, normal))
+}
+
+// Adds a customer with a calendar and a contract of their own, and signs in one of their people.
+fn customer_with_contract(name: Str, time_zone: Str = "UTC") -> TestClient {
+  id = add_customer(name)
+  expect set_contract(id, add_office_calendar(name, time_zone)).status() == 201
+  add_account(name, "customer", id)
 }
 
 // ## Accounts
@@ -117,5 +134,36 @@ test "a calendar needs a real zone, real dates and some hours" {
     }
 
     expect add_office_calendar("Office") == 1
+  })
+}
+
+// ## Contracts
+
+test "only a manager sets a contract, and a customer sees only their own, with its calendar" {
+  with_server(() => {
+    (ann, bo) = (customer_with_contract("ann"), customer_with_contract("bo"))
+    for person in [ann, add_account("al", "agent")] {
+      expect person.post("/customers/1/contracts", contract_body(1)).status() == 403
+    }
+
+    expect set_contract(1, 1, normal: 90).status() == 201
+    contracts = ann.get("/customers/1/contracts")
+    expect contracts.int_at("items.size") == 2
+    expect contracts.json_at("items.0.response_minutes")
+      == `{"low":960,"normal":90,"high":240,"urgent":60}`
+    expect ann.get("/calendars/1").status() == 200
+    expect bo.get("/customers/1/contracts").status() == 404
+    expect bo.get("/calendars/1").status() == 404
+  })
+}
+
+test "a contract needs a customer, a calendar, and times that the calendar can reach" {
+  with_server(() => {
+    (customer, calendar) = (add_customer("Acme"), add_office_calendar("Office"))
+    expect set_contract(99, calendar).status() == 404
+    expect set_contract(customer, 99).status() == 400
+    expect set_contract(customer, calendar, normal: 0).status() == 400
+    expect set_contract(customer, calendar, normal: 52 * 40 * 60 + 1).status() == 400
+    expect set_contract(customer, calendar, normal: 52 * 40 * 60).status() == 201
   })
 }
