@@ -167,6 +167,13 @@ fn visible_calendars(user: User) -> sql.Writable<Calendars, sql.Everyone> {
 
 pub fn calendars(user: User) -> sql.Rows<Calendars> { visible_calendars(user).read_only() }
 
+// Takes a shared lock. It's here so that no other module gets rows that a customer could write.
+pub fn share_calendar(edit tx: Tx, user: User, id: Int) {
+  _ = row.required(
+    tx.one<Int>("select id from {visible_calendars(user)} where id = {id} for share")
+  )
+}
+
 pub fn business_hours(user: User) -> sql.Rows<BusinessHours> {
   BusinessHours.under(visible_calendars(user).as_parents()).readable()
 }
@@ -183,4 +190,36 @@ pub fn business_hours_to_manage(_: Manager, calendar_id: Int) -> sql.Writable<Bu
 
 pub fn holidays_to_manage(_: Manager, calendar_id: Int) -> sql.Writable<Holidays> {
   Holidays.under(Calendars.rows().as_parents()).writable().under_parent(calendar_id)
+}
+
+// ## Tickets
+
+pub type Tickets {}
+
+Tickets is tables.Shared {
+  name = "ticket"
+  fixed = ["customer_id", "contract_id", "opened_at"]
+}
+
+pub Tickets is row_ids.Table {
+  Key = Int
+  fn column() -> row_ids.Column { Tickets.whole().ids_in("id") }
+}
+
+// Staff reach every ticket, and a customer only their own. All that's under a ticket goes with it.
+pub fn tickets(user: User) -> sql.Writable<Tickets, sql.Everyone> {
+  own = user.customer_id else return Tickets.rows()
+  Tickets.rows().restrict_to("customer_id = {own}")
+}
+
+pub type ClockEvents {}
+
+ClockEvents is tables.OfParent {
+  Parent = Tickets
+  name = "clock_event"
+  parent_column = "ticket_id"
+}
+
+pub fn clock_events(user: User) -> sql.Writable<ClockEvents, sql.Children> {
+  ClockEvents.under(tickets(user).as_parents()).writable()
 }

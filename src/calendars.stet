@@ -10,6 +10,7 @@ import server/row
 import server/row_ids { Id }
 import server/verbs { Verbs }
 import ./access { Calendars, Manager, User }
+import ./calendar { Calendar }
 import ./inputs { Name, Paging }
 import ./week { Period, Week }
 
@@ -45,6 +46,19 @@ pub fn find(edit tx: Tx, user: User, id: Int) -> Details? {
       "select day from {access.holidays(user)} where calendar_id = {id} order by day"
     ),
   }
+}
+
+pub fn load(edit tx: Tx, user: User, id: Int) -> Calendar {
+  details = row.required(find(edit tx, user, id))
+  zone =
+    tzdata.load(details.time_zone) else panic("a calendar's zone was checked when it was added")
+  Calendar.new(zone, stored_week(details.hours), details.holidays)
+}
+
+// For a change that saves a deadline. The holidays stay as they are until the change commits.
+pub fn hold(edit tx: Tx, user: User, id: Int) -> Calendar {
+  access.share_calendar(edit tx, user, id)
+  load(edit tx, user, id)
 }
 
 pub fn stored_week(hours: [Period]) -> Week {

@@ -52,6 +52,20 @@ pub data Contract is Json, Row {
   created_at: Moment,
 }
 
+pub fn in_force(edit tx: Tx, user: User, customer_id: Int) -> Contract? {
+  tx.one<Contract>(
+    "select * from {access.contracts(user)} where customer_id = {customer_id} order by id desc limit 1"
+  )
+}
+
+// Fails with 404 unless the user may see that ticket.
+pub fn of_ticket(edit tx: Tx, user: User, ticket_id: Int) -> Contract {
+  error.found(tx.one<Contract>("""
+    select * from {access.contracts(user)}
+    where id = (select ticket.contract_id from {access.tickets(user)} where ticket.id = {ticket_id})
+    """))
+}
+
 data NewContract is Json { calendar_id: Int, response_minutes: ResponseMinutes }
 
 fn add_contract(

@@ -64,5 +64,35 @@ pub Migrations is db.Schema {
         """,
     ),
     db_rules.on_update("contract_is_final", "contract", "false"),
+    db.step(
+      "create_ticket",
+      """
+        create table ticket (
+          id bigserial primary key,
+          customer_id bigint not null,
+          contract_id bigint not null,
+          subject text not null,
+          opened_at timestamptz not null,
+          status text not null check (status in ('open', 'waiting', 'closed')),
+          priority text not null check (priority in ('low', 'normal', 'high', 'urgent')),
+          agent_id bigint references account,
+          deadline timestamptz check (deadline is not null or status <> 'open'),
+          deadline_day date check ((deadline_day is null) = (deadline is null)),
+          foreign key (customer_id, contract_id) references contract (customer_id, id));
+        create index ticket_by_customer on ticket (customer_id, id);
+        create table clock_event (
+          id bigserial primary key,
+          ticket_id bigint not null references ticket,
+          at timestamptz not null,
+          kind text not null,
+          actor_id bigint not null references account,
+          status text not null,
+          priority text not null,
+          agent_id bigint references account);
+        create index clock_event_by_ticket on clock_event (ticket_id, id)
+        """,
+    ),
+    db_rules.on_update("clock_event_is_final", "clock_event", "false"),
+    db_rules.on_delete("clock_event_is_kept", "clock_event", "false"),
   ]
 }

@@ -14,12 +14,14 @@ import ./calendars
 import ./contracts
 import ./customers
 import ./database
+import ./tickets
 
 fn add_routes(edit router: http.Router<Text>) {
   accounts.add_routes(edit router)
   customers.add_routes(edit router)
   calendars.add_routes(edit router)
   contracts.add_routes(edit router)
+  tickets.add_routes(edit router)
   router.health("/healthz", () => true)
 }
 

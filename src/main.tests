@@ -2,7 +2,7 @@
 import json
 import keys { FakeKeys }
 import server/db { Schema }
-import server/scenarios { Reply, TestClient, anonymous, as_user }
+import server/scenarios { Reply, TestClient, anonymous, as_user, move_clock }
 import server/test_db
 import ./samples
 import ./week { Weekday }
@@ -57,6 +57,23 @@ fn customer_with_contract(name: Str, time_zone: Str = "UTC") -> TestClient {
   id = add_customer(name)
   expect set_contract(id, add_office_calendar(name, time_zone)).status() == 201
   add_account(name, "customer", id)
+}
+
+fn try_to_open(customer: TestClient, priority: Str = "normal") -> Reply {
+  customer.post(
+    "/tickets",
+    json.object().put("subject", "{customer.name}'s printer").put("priority", priority).finish(),
+  )
+}
+
+// Returns the ticket's path.
+fn open_ticket(customer: TestClient, priority: Str = "normal") -> Text {
+  "/tickets/{try_to_open(customer, priority).int_at("id")}"
+}
+
+// Takes a time in UTC. A scene begins on Monday, March 1, 2027, just after 09:00.
+fn set_time(text: Str) {
+  move_clock(Moment.from_seconds(samples.utc(text)) - Clock.now())
 }
 
 // ## Accounts
@@ -165,5 +182,43 @@ test "a contract needs a customer, a calendar, and times that the calendar can r
     expect set_contract(customer, calendar, normal: 0).status() == 400
     expect set_contract(customer, calendar, normal: 52 * 40 * 60 + 1).status() == 400
     expect set_contract(customer, calendar, normal: 52 * 40 * 60).status() == 201
+  })
+}
+
+// ## Tickets
+
+test "a new ticket's deadline follows its priority and its customer's calendar" {
+  with_server(() => {
+    (ann, bo) = (customer_with_contract("ann"), customer_with_contract("bo", "America/New_York"))
+    set_time("2027-03-05 16:30")
+    expect try_to_open(ann, "urgent").text_at("deadline") == "2027-03-08T09:30:00Z"
+    expect try_to_open(ann, "high").text_at("deadline") == "2027-03-08T12:30:00Z"
+    expect try_to_open(ann, "normal").text_at("deadline") == "2027-03-08T16:30:00Z"
+    expect try_to_open(ann, "low").text_at("deadline") == "2027-03-09T16:30:00Z"
+    expect try_to_open(bo, "urgent").text_at("deadline") == "2027-03-05T17:30:00Z"
+
+    set_time("2027-03-08 09:30")
+    expect ann.get("/tickets/1").json_at("is_missed") == "false"
+    move_clock(1s)
+    expect ann.get("/tickets/1").json_at("is_missed") == "true"
+  })
+}
+
+test "only a customer who has a contract opens a ticket" {
+  with_server(() => {
+    expect try_to_open(add_account("ann", "customer", add_customer("Acme"))).status() == 409
+    expect try_to_open(manager()).status() == 403
+  })
+}
+
+test "a ticket is seen by its customer's people and by staff, and by no other customer" {
+  with_server(() => {
+    (ann, bo) = (customer_with_contract("ann"), customer_with_contract("bo"))
+    ticket = open_ticket(ann)
+    for person in [ann, add_account("colleague", "customer", 1), add_account("al", "agent")] {
+      expect person.get(ticket).status() == 200 and person.get("/tickets").int_at("items.size") == 1
+    }
+
+    expect bo.get(ticket).status() == 404 and bo.get("/tickets").int_at("items.size") == 0
   })
 }

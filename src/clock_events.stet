@@ -1,0 +1,69 @@
+// The record of what has happened to each ticket. It's only added to, and the clock follows from
+// it.
+import json { Json }
+import sql { Row }
+import time { Timestamp }
+import server/db { Tx }
+import ./access { User }
+import ./contracts { Priority }
+import ./spans { Second }
+import ./ticket_clock
+import ./workflow { Status }
+
+pub type Kind =
+  | opened
+  | paused
+  | resumed
+  | answered
+  | closed
+  | reopened
+  | priority_changed
+  | assigned
+
+pub Kind is Json
+pub Kind is Row
+
+// The part of a ticket that can change.
+pub data State is Row { status: Status, priority: Priority, agent_id: Int? }
+pub State is Json { writes_null = true }
+
+// `state` is what the ticket had afterward.
+pub data ClockEvent is Json, Row { at: Timestamp, kind: Kind, actor_id: Int, state: State }
+
+// The service keeps time in whole seconds.
+pub fn now() -> Second { Clock.now().seconds() }
+
+pub fn timestamp(second: Second) -> Timestamp { Timestamp.of(Moment.from_seconds(second)) }
+
+pub fn second_of(stamp: Timestamp) -> Second { stamp.to_parts().0 }
+
+pub fn add(edit tx: Tx, user: User, ticket_id: Int, at: Second, kind: Kind, state: State) {
+  tx.insert(access.clock_events(user).under_parent(ticket_id), ClockEvent {
+    at: timestamp(at),
+    kind,
+    actor_id: user.id,
+    state,
+  })
+}
+
+data Change is Row { ticket_id: Int, at: Moment, status: Status }
+
+pub type History = List<ticket_clock.Event>
+
+pub fn histories(edit tx: Tx, user: User, ticket_ids: [Int]) -> Map<Int, History> {
+  var found = Map<Int, History>()
+  for change in tx.all<Change>("""
+    select ticket_id, at, status from {access.clock_events(user)}
+    where ticket_id = any({ticket_ids}) order by ticket_id, id
+    """) {
+    event = ticket_clock.Event { at: change.at.seconds(), status: change.status }
+    found.get_or_insert(change.ticket_id, []).push(event)
+  }
+
+  found
+}
+
+pub fn history(edit tx: Tx, user: User, ticket_id: Int) -> History {
+  var found = histories(edit tx, user, [ticket_id])
+  found.swap_remove(ticket_id) else panic("a ticket is added with its first event")
+}

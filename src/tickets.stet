@@ -1,0 +1,107 @@
+// Tickets, and their routes.
+import error
+import json { Json }
+import sql { Row }
+import time { Date, Timestamp }
+import server/db { Page, Tx }
+import server/http { Created }
+import server/row
+import server/row_ids { Id }
+import server/verbs { Verbs }
+import ./access { Tickets, User }
+import ./calendar { Calendar }
+import ./calendars
+import ./clock_events { State, second_of, timestamp }
+import ./contracts { Priority }
+import ./inputs { Name, Paging }
+import ./ticket_clock
+import ./workflow { Status }
+
+pub fn add_routes(edit router: http.Router<Text>) {
+  router.change("POST /tickets", open_ticket)
+  router.query("GET /tickets", list_tickets)
+  router.query("GET /tickets/:id", show_ticket)
+}
+
+// A ticket's row has a copy of its deadline, for lists and reports. So whatever changes its events
+// or its calendar's holidays has to save this again. `deadline_day` is the customer's own date.
+pub data Due is Row { deadline: Timestamp?, deadline_day: Date? }
+
+pub fn Due.of(history: [ticket_clock.Event], calendar: Calendar, allowed: Size) -> Due {
+  deadline = ticket_clock.deadline(history, calendar, allowed)
+  Due { deadline: deadline.map(timestamp), deadline_day: deadline.map(at => calendar.date_at(at)) }
+}
+
+pub data Ticket is Row {
+  id: Id<Tickets>,
+  customer_id: Int,
+  contract_id: Int,
+  subject: Text,
+  opened_at: Timestamp,
+  state: State,
+  due: Due,
+}
+
+pub data TicketView {
+  id: Id<Tickets>,
+  customer_id: Int,
+  contract_id: Int,
+  subject: Text,
+  opened_at: Timestamp,
+  status: Status,
+  priority: Priority,
+  agent_id: Int?,
+  deadline: Timestamp?,
+  is_missed: Bool,
+}
+
+pub TicketView is Json { writes_null = true }
+
+pub fn Ticket.view(self) -> TicketView {
+  TicketView {
+    id: @id,
+    customer_id: @customer_id,
+    contract_id: @contract_id,
+    subject: @subject,
+    opened_at: @opened_at,
+    status: @state.status,
+    priority: @state.priority,
+    agent_id: @state.agent_id,
+    deadline: @due.deadline,
+    is_missed: ticket_clock.is_missed(@due.deadline.map(second_of), clock_events.now()),
+  }
+}
+
+data NewTicket is Json { subject: Name, priority: Priority = :normal }
+
+fn open_ticket(user: User, edit tx: Tx, new: NewTicket) -> Created<TicketView> {
+  customer_id = user.customer_id else fail error.forbidden("Only a customer can open a ticket.")
+  contract = contracts.in_force(edit tx, user, customer_id)
+    else fail error.conflict("You have no contract yet.", code: "no_contract")
+  calendar = calendars.hold(edit tx, user, contract.calendar_id)
+
+  now = clock_events.now()
+  allowed = contract.response_minutes.seconds_for(new.priority)
+  due = Due.of([ticket_clock.Event { at: now, status: :open }], calendar, allowed)
+  ticket = row.required(tx.execute_one<Ticket>("""
+    insert into {access.tickets(user)}
+      (customer_id, contract_id, subject, opened_at, status, priority, deadline, deadline_day)
+    values ({customer_id}, {contract.id}, {new.subject}, {timestamp(now)}, 'open', {new.priority},
+      {due.deadline}, {due.deadline_day})
+    returning *
+    """))
+  clock_events.add(edit tx, user, ticket.id.value, now, :opened, ticket.state)
+  Created(ticket.view())
+}
+
+fn list_tickets(user: User, edit tx: Tx, paging: Paging) -> Page<TicketView> {
+  page = tx.page<Ticket>(access.tickets(user), "id", paging.page())
+  Page { items: page.items.map(ticket => ticket.view()), next: page.next }
+}
+
+// Another customer's ticket gets 404, as if it didn't exist.
+pub fn find(edit tx: Tx, user: User, id: Int) -> Ticket {
+  error.found(tx.find<Ticket>(access.tickets(user), id))
+}
+
+fn show_ticket(user: User, edit tx: Tx, id: Int) -> TicketView { find(edit tx, user, id).view() }
