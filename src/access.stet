@@ -11,6 +11,7 @@ import server/row
 import server/row_ids
 import server/tables
 import server/verbs
+import ./workflow { Side }
 
 // ## Callers
 
@@ -42,6 +43,10 @@ pub fn sign_in(request: http.SignInRequest, admin_token: keys.Key) -> auth.SignI
 
 // Anyone who has signed in. Staff, who are agents and managers, have no `customer_id`.
 pub check User { pub id: Int, pub customer_id: Int? }
+
+pub fn User.side(self) -> Side {
+  if @customer_id is none { :staff } else { :customer }
+}
 
 // An agent or a manager.
 pub check Staff { pub user: User }
@@ -222,4 +227,21 @@ ClockEvents is tables.OfParent {
 
 pub fn clock_events(user: User) -> sql.Writable<ClockEvents, sql.Children> {
   ClockEvents.under(tickets(user).as_parents()).writable()
+}
+
+pub type Replies {}
+
+Replies is tables.OfParent {
+  Parent = Tickets
+  name = "reply"
+  parent_column = "ticket_id"
+}
+
+pub Replies is row_ids.Table {
+  Key = Int
+  fn column() -> row_ids.Column { Replies.whole(Tickets.whole()).ids_in("id") }
+}
+
+pub fn replies(user: User) -> sql.Writable<Replies, sql.Children> {
+  Replies.under(tickets(user).as_parents()).writable()
 }

@@ -8,7 +8,7 @@ import ./access { User }
 import ./contracts { Priority }
 import ./spans { Second }
 import ./ticket_clock
-import ./workflow { Status }
+import ./workflow { Action, Status }
 
 pub type Kind =
   | opened
@@ -22,6 +22,17 @@ pub type Kind =
 
 pub Kind is Json
 pub Kind is Row
+
+// What an action is recorded as, if it changes the ticket.
+pub table kind_of(action: Action) -> Kind {
+  :comment         => :resumed
+  :question        => :paused
+  :answer          => :answered
+  :close           => :closed
+  :reopen          => :reopened
+  :change_priority => :priority_changed
+  :assign          => :assigned
+}
 
 // The part of a ticket that can change.
 pub data State is Row { status: Status, priority: Priority, agent_id: Int? }

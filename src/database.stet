@@ -94,5 +94,27 @@ pub Migrations is db.Schema {
     ),
     db_rules.on_update("clock_event_is_final", "clock_event", "false"),
     db_rules.on_delete("clock_event_is_kept", "clock_event", "false"),
+    db.step(
+      "create_reply",
+      """
+        create table reply (
+          id bigserial primary key,
+          ticket_id bigint not null references ticket,
+          author_id bigint not null references account,
+          kind text not null check (kind in ('comment', 'question', 'answer')),
+          body text not null,
+          created_at timestamptz not null);
+        create index reply_by_ticket on reply (ticket_id, id)
+        """,
+    ),
+    db_rules.always(
+      "ticket_follows_its_events",
+      "ticket",
+      """
+        status = (select status from clock_event where ticket_id = ticket.id order by id desc limit 1)
+        and priority
+          = (select priority from clock_event where ticket_id = ticket.id order by id desc limit 1)
+        """,
+    ),
   ]
 }

@@ -14,6 +14,7 @@ import ./calendars
 import ./contracts
 import ./customers
 import ./database
+import ./replies
 import ./tickets
 
 fn add_routes(edit router: http.Router<Text>) {
@@ -22,6 +23,7 @@ fn add_routes(edit router: http.Router<Text>) {
   calendars.add_routes(edit router)
   contracts.add_routes(edit router)
   tickets.add_routes(edit router)
+  replies.add_routes(edit router)
   router.health("/healthz", () => true)
 }
 
@@ -35,7 +37,8 @@ fn main() {
     fail config.invalid("ADMIN_TOKEN", "it's under 16 bytes, so it could be guessed")
   }
 
-  http_config = http.Config { max_body: 65_536 }
+  // The longest message fits, even with every character escaped.
+  http_config = http.Config { max_body: 256 * 1024 }
 
   // Check the settings first, since a migration can't be undone.
   http_config.validate(host)

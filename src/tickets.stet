@@ -13,7 +13,8 @@ import ./calendar { Calendar }
 import ./calendars
 import ./clock_events { State, second_of, timestamp }
 import ./contracts { Priority }
-import ./inputs { Name, Paging }
+import ./inputs { Message, Name, Paging }
+import ./replies
 import ./ticket_clock
 import ./workflow { Status }
 
@@ -72,7 +73,7 @@ pub fn Ticket.view(self) -> TicketView {
   }
 }
 
-data NewTicket is Json { subject: Name, priority: Priority = :normal }
+data NewTicket is Json { subject: Name, body: Message, priority: Priority = :normal }
 
 fn open_ticket(user: User, edit tx: Tx, new: NewTicket) -> Created<TicketView> {
   customer_id = user.customer_id else fail error.forbidden("Only a customer can open a ticket.")
@@ -91,6 +92,7 @@ fn open_ticket(user: User, edit tx: Tx, new: NewTicket) -> Created<TicketView> {
     returning *
     """))
   clock_events.add(edit tx, user, ticket.id.value, now, :opened, ticket.state)
+  _ = replies.add(edit tx, user, ticket.id.value, now, :comment, new.body)
   Created(ticket.view())
 }
 

@@ -11,8 +11,6 @@ pub type Side = customer | staff
 
 // The first three are the kinds of reply. Only an answer gives the response that was promised.
 pub type Action = comment | question | answer | close | reopen | change_priority | assign
-pub Action is Json
-pub Action is Row
 
 pub type Refusal = staff_only | is_closed | is_not_closed | answer_owed
 pub type Outcome = becomes(Status) | refused(Refusal)
