@@ -36,10 +36,9 @@ pub table kind_of(action: Action) -> Kind {
 
 // The part of a ticket that can change.
 pub data State is Row { status: Status, priority: Priority, agent_id: Int? }
-pub State is Json { writes_null = true }
 
 // `state` is what the ticket had afterward.
-pub data ClockEvent is Json, Row { at: Timestamp, kind: Kind, actor_id: Int, state: State }
+data ClockEvent is Row { at: Timestamp, kind: Kind, actor_id: Int, state: State }
 
 // The service keeps time in whole seconds.
 pub fn now() -> Second { Clock.now().seconds() }

@@ -11,6 +11,7 @@ import server/http
 import ./access
 import ./accounts
 import ./calendars
+import ./clocks
 import ./contracts
 import ./customers
 import ./database
@@ -24,6 +25,7 @@ fn add_routes(edit router: http.Router<Text>) {
   contracts.add_routes(edit router)
   tickets.add_routes(edit router)
   replies.add_routes(edit router)
+  clocks.add_routes(edit router)
   router.health("/healthz", () => true)
 }
 

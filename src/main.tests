@@ -293,3 +293,60 @@ test "a retry doesn't reply twice, even if a response is lost" {
     expect ann.get("{ticket}/replies").int_at("items.size") == 2
   })
 }
+
+// ## The clock
+
+fn minutes_used(ticket: Str) -> Int { manager().get("{ticket}/clock").int_at("used_seconds") / 60 }
+
+fn event_kinds(ticket: Str) -> List<Text> {
+  events = manager().get("{ticket}/events")
+  List.filled_by(events.int_at("items.size"), i => events.text_at("items.{i}.kind"))
+}
+
+test "the clock shows the business time used, and the events behind it" {
+  with_server(() => {
+    (ann, al) = (customer_with_contract("ann"), add_account("al", "agent"))
+    ticket = open_ticket(ann)
+    set_time("2027-03-01 11:00")
+    _ = reply(al, ticket)
+    _ = reply(al, ticket, "question")
+    set_time("2027-03-05 16:00")
+    _ = reply(ann, ticket)
+    set_time("2027-03-08 09:30")
+    expect ann.get("{ticket}/clock").body
+      == `{"as_of":"2027-03-08T09:30:00Z","allowed_seconds":28800,"used_seconds":12600,`
+        + `"deadline":"2027-03-08T14:00:00Z","is_missed":false}`
+    expect event_kinds(ticket) == ["opened", "paused", "resumed"]
+    expect ann.get("{ticket}/events").int_at("items.1.actor_id") == id_of(al)
+  })
+}
+
+test "a server whose clock is set back loses no time that was used" {
+  with_server(() => {
+    ann = customer_with_contract("ann")
+    ticket = open_ticket(ann)
+    set_time("2027-03-01 12:00")
+    _ = reply(manager(), ticket, "question")
+    set_time("2027-03-01 10:00")
+    expect reply(ann, ticket).text_at("created_at") == "2027-03-01T12:00:00Z"
+    set_time("2027-03-01 13:00")
+    expect minutes_used(ticket) == 240
+  })
+}
+
+test "the database refuses to rewrite a clock's events or a contract, or to skip an event" {
+  with_server(() => {
+    ticket = open_ticket(customer_with_contract("ann"))
+    with db.Pool = db.new_pool(), Db = test_db.of_scene() {
+      expect db.transaction(
+        tx => tx.execute("update clock_event set at = at + interval '1 hour'")
+      ) fails _
+      expect db.transaction(tx => tx.execute("delete from clock_event")) fails _
+      expect db.transaction(tx => tx.execute("update contract set normal_minutes = 1")) fails _
+      expect db.transaction(tx => tx.execute("update ticket set status = 'closed'")) fails _
+      db.transaction(tx => tx.execute("update ticket set subject = 'Allowed'"))
+    }
+
+    expect manager().get(ticket).text_at("subject") == "Allowed"
+  })
+}

@@ -1,0 +1,64 @@
+// The routes that show a ticket's clock, and the events that it follows from.
+import json { Json }
+import sql { Row }
+import time { Timestamp }
+import server/db { Page, Tx }
+import server/http
+import server/verbs { Verbs }
+import ./access { User }
+import ./calendars
+import ./clock_events { Kind }
+import ./contracts { Priority }
+import ./inputs { Paging }
+import ./ticket_clock
+import ./tickets
+import ./workflow { Status }
+
+pub fn add_routes(edit router: http.Router<Text>) {
+  router.query("GET /tickets/:id/clock", show_clock)
+  router.query("GET /tickets/:id/events", list_events)
+}
+
+data Reading {
+  as_of: Timestamp,
+  allowed_seconds: Int,
+  used_seconds: Int,
+  deadline: Timestamp?,
+  is_missed: Bool,
+}
+
+Reading is Json { writes_null = true }
+
+// This is worked out afresh, and doesn't use the deadline in the ticket's row.
+fn show_clock(user: User, edit tx: Tx, id: Int) -> Reading {
+  contract = contracts.of_ticket(edit tx, user, id)
+  calendar = calendars.load(edit tx, user, contract.calendar_id)
+  history = clock_events.history(edit tx, user, id)
+  allowed = contract.response_minutes.seconds_for(tickets.find(edit tx, user, id).state.priority)
+  deadline = ticket_clock.deadline(history, calendar, allowed)
+  now = clock_events.now()
+  Reading {
+    as_of: clock_events.timestamp(now),
+    allowed_seconds: allowed,
+    used_seconds: ticket_clock.seconds_used(history, calendar, now),
+    deadline: deadline.map(clock_events.timestamp),
+    is_missed: ticket_clock.is_missed(deadline, now),
+  }
+}
+
+data EventView is Row {
+  id: Int,
+  at: Timestamp,
+  kind: Kind,
+  actor_id: Int,
+  status: Status,
+  priority: Priority,
+  agent_id: Int?,
+}
+
+EventView is Json { writes_null = true }
+
+fn list_events(user: User, edit tx: Tx, id: Int, paging: Paging) -> Page<EventView> {
+  _ = tickets.find(edit tx, user, id)
+  tx.page<EventView>(access.clock_events(user).where("ticket_id = {id}"), "id", paging.page())
+}
