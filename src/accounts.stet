@@ -64,3 +64,7 @@ fn revoke_token(manager: Manager, edit tx: Tx, id: Int) {
     "update {access.accounts_to_manage(manager)} set token_hash = null where id = {id}"
   )
 }
+
+pub fn is_agent(edit tx: Tx, staff: Staff, id: Int) -> Bool {
+  tx.find<Account>(access.accounts(staff.user), id)?.role == :agent
+}

@@ -1,18 +1,62 @@
 // Every change to a ticket goes through `perform`, which keeps its row, its events and its deadline
 // in step.
 import error
+import json { Json }
 import server/db { Tx }
-import ./access { User }
+import server/http
+import server/verbs { Verbs }
+import ./access { Staff, User }
+import ./accounts
 import ./calendars
 import ./clock_events { State }
-import ./contracts
+import ./contracts { Priority }
 import ./spans { Second }
 import ./ticket_clock
-import ./tickets { Due, Ticket }
+import ./tickets { Due, Ticket, TicketView }
 import ./workflow { Action, Refusal }
 
-// Returns the ticket as it now is, and when the action was taken. The ticket stays locked.
-pub fn perform(edit tx: Tx, user: User, id: Int, action: Action) -> (Ticket, Second) {
+pub fn add_routes(edit router: http.Router<Text>) {
+  router.change("POST /tickets/:id/close", close)
+  router.change("POST /tickets/:id/reopen", reopen)
+  router.change("PUT /tickets/:id/priority", change_priority)
+  router.change("PUT /tickets/:id/agent", assign)
+}
+
+fn close(user: User, edit tx: Tx, id: Int) -> TicketView {
+  perform(edit tx, user, id, :close).0.view()
+}
+
+fn reopen(user: User, edit tx: Tx, id: Int) -> TicketView {
+  perform(edit tx, user, id, :reopen).0.view()
+}
+
+data NewPriority is Json { priority: Priority }
+
+fn change_priority(staff: Staff, edit tx: Tx, id: Int, new: NewPriority) -> TicketView {
+  perform(edit tx, staff.user, id, :change_priority, priority: new.priority).0.view()
+}
+
+data NewAgent is Json { agent_id: Int?? }
+
+fn assign(staff: Staff, edit tx: Tx, id: Int, new: NewAgent) -> TicketView {
+  agent_id = error.check_field("agent_id", new.agent_id, "is needed, though it may be null")
+  if agent_id is some(account_id) {
+    error.check(accounts.is_agent(edit tx, staff, account_id), "There's no such agent.")
+  }
+
+  perform(edit tx, staff.user, id, :assign, agent_id: some(agent_id)).0.view()
+}
+
+// Returns the ticket as it now is, and when the action was taken. The ticket stays locked. It
+// keeps its priority and its agent, unless you pass others.
+pub fn perform(
+  edit tx: Tx,
+  user: User,
+  id: Int,
+  action: Action,
+  priority: Priority? = none,
+  agent_id: Int?? = none,
+) -> (Ticket, Second) {
   // A calendar is always locked before its tickets.
   contract = contracts.of_ticket(edit tx, user, id)
   calendar = calendars.hold(edit tx, user, contract.calendar_id)
@@ -23,10 +67,14 @@ pub fn perform(edit tx: Tx, user: User, id: Int, action: Action) -> (Ticket, Sec
     :refused(refusal) => fail error_for(refusal)
   }
 
-  // Events stay in order even if this machine's clock is behind the one that wrote the last.
   var history = clock_events.history(edit tx, user, id)
-  now: Second = max(clock_events.now(), history[history.size - 1].at)
-  state = State { ..ticket.state, status }
+  now = clock_events.now_after(history)
+  state = State {
+    status,
+    priority: priority else ticket.state.priority,
+    agent_id: agent_id else ticket.state.agent_id,
+  }
+
   if state == ticket.state { return (ticket, now) }
 
   history.push(ticket_clock.Event { at: now, status })

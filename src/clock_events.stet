@@ -43,6 +43,9 @@ data ClockEvent is Row { at: Timestamp, kind: Kind, actor_id: Int, state: State 
 // The service keeps time in whole seconds.
 pub fn now() -> Second { Clock.now().seconds() }
 
+// A ticket's time never goes back, even if this machine's clock is behind the one that last wrote.
+pub fn now_after(events: [ticket_clock.Event]) -> Second { max(now(), events[events.size - 1].at) }
+
 pub fn timestamp(second: Second) -> Timestamp { Timestamp.of(Moment.from_seconds(second)) }
 
 pub fn second_of(stamp: Timestamp) -> Second { stamp.to_parts().0 }

@@ -36,7 +36,7 @@ fn show_clock(user: User, edit tx: Tx, id: Int) -> Reading {
   history = clock_events.history(edit tx, user, id)
   allowed = contract.response_minutes.seconds_for(tickets.find(edit tx, user, id).state.priority)
   deadline = ticket_clock.deadline(history, calendar, allowed)
-  now = clock_events.now()
+  now = clock_events.now_after(history)
   Reading {
     as_of: clock_events.timestamp(now),
     allowed_seconds: allowed,

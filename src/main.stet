@@ -10,6 +10,7 @@ import server/db { Db }
 import server/http
 import ./access
 import ./accounts
+import ./actions
 import ./calendars
 import ./clocks
 import ./contracts
@@ -26,6 +27,7 @@ fn add_routes(edit router: http.Router<Text>) {
   tickets.add_routes(edit router)
   replies.add_routes(edit router)
   clocks.add_routes(edit router)
+  actions.add_routes(edit router)
   router.health("/healthz", () => true)
 }
 

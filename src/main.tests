@@ -1,6 +1,7 @@
 // These tests run the real server beside an empty database, on a simulated network and clock.
 import json
 import keys { FakeKeys }
+import tasks
 import server/db { Schema }
 import server/scenarios { Reply, TestClient, anonymous, as_user, move_clock }
 import server/test_db
@@ -329,6 +330,7 @@ test "a server whose clock is set back loses no time that was used" {
     _ = reply(manager(), ticket, "question")
     set_time("2027-03-01 10:00")
     expect reply(ann, ticket).text_at("created_at") == "2027-03-01T12:00:00Z"
+    expect minutes_used(ticket) == 180
     set_time("2027-03-01 13:00")
     expect minutes_used(ticket) == 240
   })
@@ -348,5 +350,101 @@ test "the database refuses to rewrite a clock's events or a contract, or to skip
     }
 
     expect manager().get(ticket).text_at("subject") == "Allowed"
+  })
+}
+
+// ## Priorities, reopening and agents
+
+fn set_priority(person: TestClient, ticket: Str, priority: Str) -> Reply {
+  person.put("{ticket}/priority", json.object().put("priority", priority).finish())
+}
+
+fn assign(person: TestClient, ticket: Str, agent_id: Int) -> Reply {
+  person.put("{ticket}/agent", json.object().put("agent_id", agent_id).finish())
+}
+
+test "a new priority keeps the time used, and the deadline follows from the total" {
+  with_server(() => {
+    (ann, al) = (customer_with_contract("ann"), add_account("al", "agent"))
+    ticket = open_ticket(ann)
+    set_time("2027-03-01 09:30")
+    _ = reply(al, ticket, "question")
+    set_time("2027-03-02 09:00")
+    _ = reply(ann, ticket)
+
+    set_time("2027-03-02 11:00")
+    expect set_priority(ann, ticket, "urgent").status() == 403
+    expect set_priority(al, ticket, "high").text_at("deadline") == "2027-03-02T12:30:00Z"
+    raised = set_priority(al, ticket, "urgent")
+    expect raised.text_at("deadline") == "2027-03-02T09:30:00Z"
+    expect raised.json_at("is_missed") == "true"
+    lowered = set_priority(al, ticket, "low")
+    expect lowered.text_at("deadline") == "2027-03-03T16:30:00Z"
+    expect lowered.json_at("is_missed") == "false"
+    expect minutes_used(ticket) == 150
+  })
+}
+
+test "a reopened ticket keeps the time used, and the contract that it was opened under" {
+  with_server(() => {
+    (ann, al) = (customer_with_contract("ann"), add_account("al", "agent"))
+    ticket = open_ticket(ann)
+    expect ann.post("{ticket}/reopen", "").status() == 409
+    set_time("2027-03-01 16:00")
+    _ = reply(al, ticket, "answer")
+    expect set_priority(al, ticket, "low").status() == 409
+    expect set_contract(1, add_office_calendar("Tokyo", "Asia/Tokyo"), normal: 30).status() == 201
+
+    set_time("2027-03-10 10:00")
+    expect ann.post("{ticket}/reopen", "").text_at("deadline") == "2027-03-10T11:00:00Z"
+    expect try_to_open(ann).text_at("deadline") == "2027-03-11T00:30:00Z"
+    set_time("2027-03-10 11:01")
+    expect ann.post("{ticket}/close", "").json_at("is_missed") == "true"
+    expect ann.post("{ticket}/reopen", "").text_at("deadline") == "2027-03-10T11:00:00Z"
+    expect minutes_used(ticket) == 481
+    expect event_kinds(ticket) == ["opened", "answered", "reopened", "closed", "reopened"]
+  })
+}
+
+test "staff can't close a ticket without writing to its customer" {
+  with_server(() => {
+    (ticket, al) = (open_ticket(customer_with_contract("ann")), add_account("al", "agent"))
+    expect al.post("{ticket}/close", "").status() == 409
+    _ = reply(al, ticket, "question")
+    expect al.post("{ticket}/close", "").text_at("status") == "closed"
+  })
+}
+
+test "staff assign a ticket to an agent, or to nobody" {
+  with_server(() => {
+    (ann, al) = (customer_with_contract("ann"), add_account("al", "agent"))
+    ticket = open_ticket(ann)
+    expect assign(ann, ticket, id_of(al)).status() == 403
+    expect assign(al, ticket, id_of(ann)).status() == 400 and assign(al, ticket, 99).status() == 400
+    expect assign(al, ticket, id_of(al)).int_at("agent_id") == id_of(al)
+    expect set_priority(al, ticket, "low").int_at("agent_id") == id_of(al)
+    expect al.put("{ticket}/agent", `{}`).status() == 400
+    expect al.put("{ticket}/agent", `{"agent_id":null}`).json_at("agent_id") == "null"
+  })
+}
+
+test "changes to one ticket at the same time all take effect" {
+  with_server(() => {
+    (ann, al) = (customer_with_contract("ann"), add_account("al", "agent"))
+    (ticket, al_id) = (open_ticket(ann), id_of(al))
+    set_time("2027-03-01 11:00")
+    _ = reply(al, ticket, "question")
+    set_time("2027-03-02 09:00")
+    statuses = simulate(only: [], () => tasks.map_index(4, i => match i {
+      0 => set_priority(al, ticket, "high").status()
+      1 => assign(al, ticket, al_id).status()
+      else => reply(ann, ticket).status()
+    }))
+
+    expect statuses == [200, 200, 201, 201]
+    expect event_kinds(ticket).sorted()
+      == ["assigned", "opened", "paused", "priority_changed", "resumed"]
+    expect ann.get(ticket).int_at("agent_id") == al_id
+    expect ann.get(ticket).text_at("deadline") == "2027-03-02T11:00:00Z"
   })
 }
