@@ -116,5 +116,12 @@ pub Migrations is db.Schema {
           = (select priority from clock_event where ticket_id = ticket.id order by id desc limit 1)
         """,
     ),
+    db.step(
+      "index_running_tickets",
+      """
+        create index running_ticket_by_contract on ticket (contract_id, id) where status = 'open';
+        create index contract_by_calendar on contract (calendar_id)
+        """,
+    ),
   ]
 }

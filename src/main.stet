@@ -16,6 +16,7 @@ import ./clocks
 import ./contracts
 import ./customers
 import ./database
+import ./holidays
 import ./replies
 import ./tickets
 
@@ -28,6 +29,7 @@ fn add_routes(edit router: http.Router<Text>) {
   replies.add_routes(edit router)
   clocks.add_routes(edit router)
   actions.add_routes(edit router)
+  holidays.add_routes(edit router)
   router.health("/healthz", () => true)
 }
 
