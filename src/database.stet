@@ -123,5 +123,12 @@ pub Migrations is db.Schema {
         create index contract_by_calendar on contract (calendar_id)
         """,
     ),
+    db.step(
+      "index_deadlines",
+      """
+        create index ticket_by_deadline_day on ticket (deadline_day) where deadline_day is not null;
+        create index ticket_by_agent on ticket (agent_id, id)
+        """,
+    ),
   ]
 }

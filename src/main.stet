@@ -18,6 +18,7 @@ import ./customers
 import ./database
 import ./holidays
 import ./replies
+import ./report
 import ./tickets
 
 fn add_routes(edit router: http.Router<Text>) {
@@ -30,6 +31,7 @@ fn add_routes(edit router: http.Router<Text>) {
   clocks.add_routes(edit router)
   actions.add_routes(edit router)
   holidays.add_routes(edit router)
+  report.add_routes(edit router)
   router.health("/healthz", () => true)
 }
 

@@ -2,7 +2,7 @@
 import error
 import json { Json }
 import sql { Row }
-import time { Date, Timestamp }
+import time { Date, Timestamp, YearMonth }
 import server/db { Page, Tx }
 import server/http { Created }
 import server/row
@@ -96,8 +96,36 @@ fn open_ticket(user: User, edit tx: Tx, new: NewTicket) -> Created<TicketView> {
   Created(ticket.view())
 }
 
-fn list_tickets(user: User, edit tx: Tx, paging: Paging) -> Page<TicketView> {
-  page = tx.page<Ticket>(access.tickets(user), "id", paging.page())
+// This is `ticket_clock.is_missed` in SQL, for the deadlines that fall in one month.
+pub fn missed_in(user: User, month: YearMonth) -> sql.Rows<Tickets> {
+  now = timestamp(clock_events.now())
+  access.tickets(user)
+    .read_only()
+    .where("deadline < {now} and deadline_day between {month.first_day()} and {month.last_day()}")
+}
+
+// Postgres has no year 0.
+pub type Month = YearMonth where it.year >= 1, "must be a month, such as 2027-03"
+
+data Filter is http.Query {
+  status: Status? = none,
+  priority: Priority? = none,
+  customer_id: Int? = none,
+  agent_id: Int? = none,
+  missed_in: Month? = none,
+}
+
+fn list_tickets(user: User, edit tx: Tx, filter: Filter, paging: Paging) -> Page<TicketView> {
+  var rows = match filter.missed_in {
+    some(month) => missed_in(user, month)
+    none => access.tickets(user).read_only()
+  }
+
+  if filter.status is some(status) { rows = rows.where("status = {status}") }
+  if filter.priority is some(priority) { rows = rows.where("priority = {priority}") }
+  if filter.customer_id is some(id) { rows = rows.where("customer_id = {id}") }
+  if filter.agent_id is some(id) { rows = rows.where("agent_id = {id}") }
+  page = tx.page<Ticket>(rows, "id", paging.page())
   Page { items: page.items.map(ticket => ticket.view()), next: page.next }
 }
 
