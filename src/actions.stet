@@ -10,6 +10,7 @@ import ./accounts
 import ./calendars
 import ./clock_events { State }
 import ./contracts { Priority }
+import ./quotas
 import ./spans { Second }
 import ./ticket_clock
 import ./tickets { Due, Ticket, TicketView }
@@ -66,6 +67,8 @@ pub fn perform(
     :becomes(next) => next
     :refused(refusal) => fail error_for(refusal)
   }
+
+  if user.side() == :customer and action != :close { quotas.check_new_entry(edit tx, user, id) }
 
   var history = clock_events.history(edit tx, user, id)
   now = clock_events.now_after(history)

@@ -130,5 +130,11 @@ pub Migrations is db.Schema {
         create index ticket_by_agent on ticket (agent_id, id)
         """,
     ),
+    db.step(
+      "index_ticket_openings",
+      """
+        create index ticket_by_opening on ticket (customer_id, opened_at)
+        """,
+    ),
   ]
 }

@@ -1,6 +1,7 @@
 // These tests run the real server beside an empty database, on a simulated network and clock.
 import json
 import keys { FakeKeys }
+import sql
 import tasks
 import server/db { Schema }
 import server/scenarios { Reply, TestClient, anonymous, as_user, move_clock }
@@ -574,5 +575,46 @@ test "the report is for managers, and needs a month" {
     }
 
     expect report_for("9999-12").status() == 200
+  })
+}
+
+// ## Quotas
+
+fn run_sql(statement: sql.Statement) {
+  with db.Pool = db.new_pool(), Db = test_db.of_scene() {
+    db.transaction(tx => tx.execute(statement))
+  }
+}
+
+test "a customer opens at most 1000 tickets in a day" {
+  with_server(() => {
+    (ann, bo) = (customer_with_contract("ann"), customer_with_contract("bo"))
+    run_sql("""
+      with added as (
+        insert into ticket (customer_id, contract_id, subject, opened_at, status, priority)
+        select 1, 1, 'Old', now(), 'closed', 'low' from generate_series(1, 999) returning *)
+      insert into clock_event (ticket_id, at, kind, actor_id, status, priority)
+      select id, opened_at, 'closed', 1, status, priority from added
+      """)
+    expect try_to_open(ann).status() == 201 and try_to_open(ann).status() == 429
+    expect try_to_open(bo).status() == 201
+    move_clock(25h)
+    expect try_to_open(ann).status() == 201
+  })
+}
+
+test "a full ticket takes no more from its customer, but can still be answered or closed" {
+  with_server(() => {
+    ann = customer_with_contract("ann")
+    ticket = open_ticket(ann)
+    run_sql("""
+      insert into reply (ticket_id, author_id, kind, body, created_at)
+      select 1, 2, 'comment', 'Hello?', now() from generate_series(1, 997)
+      """)
+    expect reply(ann, ticket).status() == 201 and reply(ann, ticket).status() == 409
+    expect ann.post("{ticket}/close", "").status() == 200
+    expect ann.post("{ticket}/reopen", "").status() == 409
+    expect manager().post("{ticket}/reopen", "").status() == 200
+    expect reply(manager(), ticket, "answer").status() == 201
   })
 }

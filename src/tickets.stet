@@ -14,6 +14,7 @@ import ./calendars
 import ./clock_events { State, second_of, timestamp }
 import ./contracts { Priority }
 import ./inputs { Message, Name, Paging }
+import ./quotas
 import ./replies
 import ./ticket_clock
 import ./workflow { Status }
@@ -79,6 +80,7 @@ fn open_ticket(user: User, edit tx: Tx, new: NewTicket) -> Created<TicketView> {
   customer_id = user.customer_id else fail error.forbidden("Only a customer can open a ticket.")
   contract = contracts.in_force(edit tx, user, customer_id)
     else fail error.conflict("You have no contract yet.", code: "no_contract")
+  quotas.check_new_ticket(edit tx, user)
   calendar = calendars.hold(edit tx, user, contract.calendar_id)
 
   now = clock_events.now()
