@@ -3,6 +3,7 @@ import json
 import keys { FakeKeys }
 import sql
 import tasks
+import server/access_test { Customer }
 import server/db { Schema }
 import server/scenarios { Reply, TestClient, anonymous, as_user, move_clock }
 import server/test_db
@@ -95,7 +96,11 @@ test "only a manager hands out tokens, and one that's replaced or revoked stops 
   with_server(() => {
     agent = add_account("al", "agent")
     path = "/accounts/{id_of(agent)}/token"
-    expect agent.post(path, "").status() == 403 and agent.delete(path).status() == 403
+    for person in [agent, add_account("ann", "customer", add_customer("Acme"))] {
+      expect person.post(path, "").status() == 403 and person.delete(path).status() == 403
+    }
+
+    expect anonymous().post(path, "").status() == 401 and anonymous().delete(path).status() == 401
 
     renewed = with_token("al", manager().post(path, "").text_at("token"))
     expect agent.get("/me").status() == 401 and renewed.get("/me").status() == 200
@@ -617,4 +622,57 @@ test "a full ticket takes no more from its customer, but can still be answered o
     expect manager().post("{ticket}/reopen", "").status() == 200
     expect reply(manager(), ticket, "answer").status() == 201
   })
+}
+
+// ## Every route, as every kind of caller
+
+fn set_up_customer(name: Str) -> Customer {
+  (person, agent) = (customer_with_contract(name), add_account("agent", "agent"))
+  customer_id = person.get("/me").int_at("customer_id")
+  _ = set_contract(customer_id, add_office_calendar(name))
+  (ticket, closed) = (open_ticket(person), open_ticket(person))
+  _ = [reply(agent, ticket, "question"), reply(person, ticket), assign(agent, ticket, id_of(agent))]
+  _ = ["close", "reopen", "close"].map(action => person.post("{closed}/{action}", ""))
+
+  _ = [add_account("boss", "manager").get("/me"), person.get("/tickets?missed_in=2027-03")]
+  lists = [
+    "/calendars",
+    "/customers/{customer_id}/contracts",
+    "/tickets",
+    "{ticket}/replies",
+    "{ticket}/events",
+  ]
+  for list in lists {
+    _ = person.get("{list}?after={person.get("{list}?limit=1").text_at("next")}")
+  }
+
+  Customer {
+    people: [person],
+    staff: [manager(), agent],
+    staff_only: [
+      "/accounts/*",
+      "POST /customers",
+      "POST /customers/:customer_id/contracts",
+      "POST /calendars",
+      "/calendars/:id/holidays/:day",
+      "/tickets/:id/priority",
+      "/tickets/:id/agent",
+      "/reports/*",
+    ],
+    refused: [
+      (agent, "POST PUT DELETE /accounts/*"),
+      (agent, "POST PUT DELETE /customers/*"),
+      (agent, "POST PUT DELETE /calendars/*"),
+      (agent, "/reports/*"),
+    ],
+  }
+}
+
+// This finds each route by itself, including any that's added later, and fails if one customer can
+// see or change another's data.
+test "each route keeps customers apart, and keeps each role to its own work" {
+  set_time_limit(10m)
+
+  // Trying these would sign the test's own people out. A scene under Accounts covers them.
+  access_test.run(with_server, set_up_customer, [:untested("/accounts/:id/token")])
 }
