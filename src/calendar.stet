@@ -64,7 +64,15 @@ fn Calendar.add_business_time(self, edit open: Spans, from: Second, to: Second) 
     }
 
     (offset, end) = @steady_offset(start, to)
-    start = @add_day(edit open, start, end, offset)
+    while start < end {
+      invariant from <= start <= end
+      invariant every second: Second {
+        open.has(second)
+          == ((old open).has(second) or (from <= second < start and @is_open(second)))
+      }
+
+      start = @add_day(edit open, start, end, offset)
+    }
   }
 }
 
@@ -116,9 +124,10 @@ fn Calendar.add_day(
           }))
     }
 
+    if Int(period.day) != weekday { continue }
     opens = max(from, midnight + period.from.seconds())
     closes = min(end, midnight + period.to.seconds())
-    if Int(period.day) == weekday and opens < closes { open.add(opens, closes) }
+    if opens < closes { open.add(opens, closes) }
   }
 
   end

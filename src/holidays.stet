@@ -13,8 +13,11 @@ import ./contracts { Contract }
 import ./tickets { Due, Ticket }
 
 pub fn add_routes(edit router: http.Router<Text>) {
-  router.change("PUT /calendars/:id/holidays/:day", add_holiday)
-  router.change("DELETE /calendars/:id/holidays/:day", remove_holiday)
+  // One batch of the furthest deadlines that a calendar allows takes about 200 ms.
+  router.with(http.Options { cpu: 3s }, group => {
+    group.change("PUT /calendars/:id/holidays/:day", add_holiday)
+    group.change("DELETE /calendars/:id/holidays/:day", remove_holiday)
+  })
 }
 
 fn add_holiday(manager: Manager, edit tx: Tx, id: Int, day: Date) {
@@ -49,7 +52,8 @@ fn lock_for_change(edit tx: Tx, manager: Manager, id: Int, day: Date) {
   }
 }
 
-const batch_size = 100
+// The database ends a transaction that sends nothing for 3 s, so a batch has to be quick.
+const batch_size = 20
 
 fn move_deadlines(edit tx: Tx, manager: Manager, calendar_id: Int, day: Date) {
   user = manager.user

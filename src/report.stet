@@ -10,7 +10,11 @@ import ./contracts { Priority }
 import ./tickets { Month }
 
 pub fn add_routes(edit router: http.Router<Text>) {
-  router.query("GET /reports/missed-deadlines", missed_deadlines)
+  // The report isn't paged, and may have 100,000 groups.
+  router.with(
+    http.Options { cpu: 3s },
+    group => group.query("GET /reports/missed-deadlines", missed_deadlines),
+  )
 }
 
 data Group is Row { priority: Priority, agent_id: Int?, agent_name: Text?, missed: Int }

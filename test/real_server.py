@@ -1,0 +1,133 @@
+#!/usr/bin/env python3
+"""Runs two copies of the built server on one database, with the largest inputs and with races."""
+import datetime
+import http.client
+import json
+import os
+import subprocess
+import time
+from concurrent.futures import ThreadPoolExecutor
+
+MANAGER = "the admin's token for this script"
+PORTS = [int(os.environ["PORT"]), int(os.environ["PORT"]) + 1]
+DAYS = "monday tuesday wednesday thursday friday saturday sunday".split()
+PRIORITIES = ["low", "normal", "high", "urgent"]
+TODAY = datetime.datetime.now(datetime.timezone.utc).date()
+
+
+def call(token, method, path, body=None, status=200, copy=0):
+    connection = http.client.HTTPConnection("127.0.0.1", PORTS[copy % 2], timeout=60)
+    headers = {"authorization": f"Bearer {token}", "content-type": "application/json"}
+    connection.request(method, path, None if body is None else json.dumps(body), headers)
+    response = connection.getresponse()
+    text = response.read()
+    connection.close()
+    assert response.status == status, (method, path, response.status, text[:300])
+    return json.loads(text) if text.startswith(b"{") else None
+
+
+def wait_until_ready(copy):
+    for _ in range(600):
+        try:
+            return call(MANAGER, "GET", "/me", copy=copy)
+        except ConnectionError:
+            time.sleep(0.1)
+    raise AssertionError("the server didn't start")
+
+
+def add_customer(hours, holidays, minutes):
+    """Returns the token of a customer who has a contract, and their calendar's path."""
+    new = {"name": "Hours", "time_zone": "Europe/Berlin", "hours": hours, "holidays": holidays}
+    calendar = call(MANAGER, "POST", "/calendars", new, 201)["id"]
+    customer = call(MANAGER, "POST", "/customers", {"name": "😀" * 200}, 201)["id"]
+    terms = {"calendar_id": calendar, "response_minutes": dict(zip(PRIORITIES, minutes))}
+    call(MANAGER, "POST", f"/customers/{customer}/contracts", terms, 201)
+    person = {"name": "Ann", "role": "customer", "customer_id": customer}
+    account = call(MANAGER, "POST", "/accounts", person, 201)["id"]
+    token = call(MANAGER, "POST", f"/accounts/{account}/token", status=201)["token"]
+    return token, f"/calendars/{calendar}"
+
+
+def open_ticket(token, copy=0):
+    ticket = call(token, "POST", "/tickets", {"subject": "Help", "body": "Please"}, 201, copy)
+    return f"/tickets/{ticket['id']}"
+
+
+def check_saved_deadline(ticket):
+    saved = call(MANAGER, "GET", ticket)["deadline"]
+    assert saved == call(MANAGER, "GET", ticket + "/clock")["deadline"], ticket
+    return saved
+
+
+def furthest_deadline():
+    """The most periods, all on one weekday, with the most holidays, all on that weekday."""
+    def wall(minutes):
+        return f"{minutes // 60 + 9:02}:{minutes % 60:02}"
+
+    first = TODAY + datetime.timedelta(days=3)
+    day = DAYS[first.weekday()]
+    hours = [{"day": day, "from": wall(2 * i), "to": wall(2 * i + 1)} for i in range(70)]
+    holidays = [str(first + datetime.timedelta(weeks=i)) for i in range(2000)]
+    token, calendar = add_customer(hours, holidays, [52 * 70] * 4)
+    tickets = [open_ticket(token) for _ in range(120)]
+    assert check_saved_deadline(tickets[0])[:10] == str(first + datetime.timedelta(weeks=2052))
+
+    call(MANAGER, "PUT", f"{calendar}/holidays/9999-12-31", status=409)
+    call(MANAGER, "DELETE", f"{calendar}/holidays/{first}", status=204)
+    for ticket in tickets[0], tickets[-1]:
+        assert check_saved_deadline(ticket)[:10] == str(first + datetime.timedelta(weeks=2051))
+
+
+def longest_texts_and_history():
+    token, _ = add_customer([{"day": d, "from": "00:00", "to": "24:00"} for d in DAYS], [], [600] * 4)
+    ticket = open_ticket(token)
+    for _ in range(100):
+        call(token, "POST", ticket + "/replies", {"body": "😀" * 20_000}, 201)
+    assert len(call(token, "GET", ticket + "/replies")["items"]) == 100
+    call(token, "POST", ticket + "/replies", {"body": "x" * 20_001}, 400)
+    call(token, "POST", ticket + "/replies", {"body": "a\0b"}, 400)
+
+    ticket = open_ticket(token)
+    for _ in range(499):
+        call(token, "POST", ticket + "/close")
+        call(token, "POST", ticket + "/reopen")
+    call(token, "POST", ticket + "/replies", {"body": "One too many"}, 409)
+    check_saved_deadline(ticket)
+
+
+def holidays_race_with_tickets():
+    hours = [{"day": d, "from": "09:00", "to": "17:00"} for d in DAYS]
+    token, calendar = add_customer(hours, [], [9000, 8000, 7000, 6000])
+
+    def work(n):
+        if n % 30 == 29:
+            day = TODAY + datetime.timedelta(days=3 + n // 30)
+            call(MANAGER, "PUT", f"{calendar}/holidays/{day}", status=204, copy=n)
+        ticket = open_ticket(token, n)
+        call(MANAGER, "POST", ticket + "/replies", {"kind": "question", "body": "Why?"}, 201, n)
+        call(token, "POST", ticket + "/replies", {"body": "Because."}, 201, n + 1)
+        call(MANAGER, "PUT", ticket + "/priority", {"priority": PRIORITIES[n % 4]}, copy=n)
+        return ticket
+
+    with ThreadPoolExecutor(12) as pool:
+        tickets = list(pool.map(work, range(240)))
+    assert all(check_saved_deadline(ticket) for ticket in tickets)
+
+
+servers = [
+    subprocess.Popen(
+        [os.environ["PROGRAM"]], env={**os.environ, "ADMIN_TOKEN": MANAGER, "PORT": str(port)}
+    )
+    for port in PORTS
+]
+try:
+    wait_until_ready(0)
+    wait_until_ready(1)
+    for scene in furthest_deadline, longest_texts_and_history, holidays_race_with_tickets:
+        began = time.monotonic()
+        scene()
+        print(f"{scene.__name__}: {time.monotonic() - began:.1f} s")
+finally:
+    for server in servers:
+        server.terminate()
+        server.wait()
