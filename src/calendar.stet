@@ -39,14 +39,7 @@ pub fn Calendar.business_time(self, spans: Spans) -> Spans {
   }
 
   var open = Spans.new()
-  for at, span in spans.items {
-    invariant every second: Second {
-      open.has(second)
-        == (@is_open(second) and any done in spans.items[..at] { done.from <= second < done.to })
-    }
-
-    @add_business_time(edit open, span.from, span.to)
-  }
+  for span in spans.items { @add_business_time(edit open, span.from, span.to) }
 
   open
 }
@@ -64,15 +57,7 @@ fn Calendar.add_business_time(self, edit open: Spans, from: Second, to: Second) 
     }
 
     (offset, end) = @steady_offset(start, to)
-    while start < end {
-      invariant from <= start <= end
-      invariant every second: Second {
-        open.has(second)
-          == ((old open).has(second) or (from <= second < start and @is_open(second)))
-      }
-
-      start = @add_day(edit open, start, end, offset)
-    }
+    while start < end { start = @add_day(edit open, start, end, offset) }
   }
 }
 

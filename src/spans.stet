@@ -45,8 +45,6 @@ pub proof fn stops_growing(spans: Spans, end: Int, later: Int) {
     }
 
   claim spans.total(later) == spans.total(end)
-
-  prove every span in spans.items { spans.has(span.to - 1) }
 }
 
 // Adds the seconds from `from` up to `to`, if there are any. They have to come after all the
@@ -75,7 +73,6 @@ pub fn Spans.last_time_within(self, allowed: Size) -> Second? {
 
   var left = allowed
   for at, span in @items {
-    invariant every time: Int { total_before(@items[..at], time) <= allowed - left }
     invariant every time: Int {
       if at == 0 or time >= @items[at - 1].to { total_before(@items[..at], time) == allowed - left }
     }

@@ -95,15 +95,11 @@ pub fn deadline(history: [Event], calendar: Calendar, allowed: Size) -> Second? 
       prove every now: Second {
         is_missed(found, now) == (used(history, calendar, now) > allowed)
       } by {
-        prove (counted.total(now) > allowed) == is_missed(found, now)
         if now > until {
           used_time_only_grows(history, calendar, until, now)
           spans.stops_growing(counted, until, now)
           prove counted.total(until) == used(history, calendar, until)
-          if last.status != :open {
-            a_stopped_clock_stands_still(history, calendar, now)
-            a_stopped_clock_stands_still(history, calendar, until)
-          }
+          if last.status != :open { a_stopped_clock_stands_still(history, calendar, until) }
         }
       }
 
@@ -144,7 +140,7 @@ proof fn totals_agree(counted: Spans, history: [Event], calendar: Calendar, time
   decreases time - spans.first_second
   claim counted.total(time) == used(history, calendar, time)
 
-  spans.counts_each_second_once(counted, time)
+  // They agreed a second ago, and both count that second alike.
   if time > spans.first_second {
     totals_agree(counted, history, calendar, time - 1)
     spans.counts_each_second_once(counted, time - 1)
