@@ -20,3 +20,26 @@
 5. A ticket has missed its deadline exactly when it has used more time than its priority allows.
 6. A month's report counts each ticket that missed its deadline in that month, once.
 7. Only a manager sets contracts and calendars, hands out tokens or reads the report.
+
+## Other rules
+- Time is kept in whole seconds, and shown in UTC.
+- Business hours follow the wall clock. An hour that the clocks skip isn't counted, and one that they
+  repeat counts twice. Hours that pass midnight are two periods, and a period may end at 24:00.
+- A calendar's zone and weekly hours never change. For other hours, add a calendar and a contract.
+  Several customers may share a calendar.
+- Zone rules are built into the program. A build with newer ones moves a saved deadline only when
+  its ticket next changes, though `/clock` shows the new one at once.
+- A customer's newest contract applies to new tickets. A ticket keeps the one that it was opened
+  under, even when it's reopened. A customer with no contract can't open a ticket.
+- A ticket's priority is `normal` and a reply is a `comment`, unless the request says otherwise. The
+  text that opens a ticket is its first reply.
+- A closed ticket takes no reply, priority or agent until it's reopened.
+- Any agent or manager may work any ticket, but only an agent can be assigned one. The report counts
+  a ticket with no agent under null.
+- A missed ticket is in the report whatever its status. A deadline that's still ahead isn't.
+- `ADMIN_TOKEN` can't be revoked by a request. Change the setting.
+- A name or a subject has up to 200 characters, and a message up to 20,000. Neither may be blank.
+- A calendar has up to 70 periods and 2,000 holidays. A response time is from one minute to 52 weeks
+  of its calendar's hours.
+- A customer can open 1,000 tickets in 24 hours, or a few more if they arrive together. Once a ticket
+  has 1,000 replies and events, its customer can only close it. Staff have no such limits.
