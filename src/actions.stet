@@ -10,10 +10,11 @@ import ./accounts
 import ./calendars
 import ./clock_events { State }
 import ./contracts { Priority }
+import ./due { Due }
 import ./quotas
 import ./spans { Second }
 import ./ticket_clock
-import ./tickets { Due, Ticket, TicketView }
+import ./tickets { Ticket, TicketView }
 import ./workflow { Action, Refusal }
 
 pub fn add_routes(edit router: http.Router<Text>) {

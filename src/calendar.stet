@@ -10,14 +10,25 @@ const day_length = 86_400
 pub type Calendar { zone: Zone, week: Week, holidays: Set<Int> }
 
 pub fn Calendar.new(take zone: Zone, take week: Week, holidays: [Date]) -> Calendar {
+  claim identical(result.zone, zone) and result.week == week
+  claim every day: Int {
+    result.holidays.has(day) == any date in holidays { date.day_number() == day }
+  }
+
   Calendar { zone, week, holidays: Set.of(holidays.map(date => Int(date.day_number()))) }
 }
 
 // A second is business time if the customer's wall clock then shows a time within their hours, on a
 // date that isn't a holiday. So an hour that the clocks repeat counts twice.
-pub spec fn Calendar.is_open(self, second: Second) -> Bool {
-  @is_open_locally(second + @zone.offset_at(Moment.from_seconds(second)).seconds)
+pub spec fn Calendar.is_open(self, second: Second) -> Bool { @is_open_locally(@wall_clock(second)) }
+
+// What the customer's clock shows, in seconds since it showed the start of 1970.
+spec fn Calendar.wall_clock(self, second: Second) -> Int {
+  second + @zone.offset_at(Moment.from_seconds(second)).seconds
 }
+
+// The number of the customer's date.
+pub spec fn Calendar.day_at(self, second: Second) -> Int { @wall_clock(second).floor_div(86_400) }
 
 spec fn Calendar.is_open_locally(self, local: Int) -> Bool {
   day = local.floor_div(86_400)
@@ -28,7 +39,14 @@ spec fn Calendar.is_open_locally(self, local: Int) -> Bool {
   }
 }
 
+// Dates run from the year 0 to 9999, and a wall clock beyond them has the nearest.
+pub spec fn Calendar.is_date_at(self, date: Date, second: Second) -> Bool {
+  date.day_number() == @day_at(second).clamp(-719_528, 2_932_896)
+}
+
 pub fn Calendar.date_at(self, second: Second) -> Date {
+  claim @is_date_at(result, second)
+
   @zone.to_local(Moment.from_seconds(second)).date
 }
 

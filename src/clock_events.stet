@@ -46,9 +46,11 @@ pub fn now() -> Second { Clock.now().seconds() }
 // A ticket's time never goes back, even if this machine's clock is behind the one that last wrote.
 pub fn now_after(events: [ticket_clock.Event]) -> Second { max(now(), events[events.size - 1].at) }
 
-pub fn timestamp(second: Second) -> Timestamp { Timestamp.of(Moment.from_seconds(second)) }
+pub fn timestamp(second: Second) -> Timestamp {
+  claim result.to_parts() == (second, 0)
 
-pub fn second_of(stamp: Timestamp) -> Second { stamp.to_parts().0 }
+  Timestamp.of(Moment.from_seconds(second))
+}
 
 pub fn add(edit tx: Tx, user: User, ticket_id: Int, at: Second, kind: Kind, state: State) {
   tx.insert(access.clock_events(user).under_parent(ticket_id), ClockEvent {

@@ -36,6 +36,11 @@ pub ResponseMinutes is Row {
 }
 
 pub fn ResponseMinutes.seconds_for(self, priority: Priority) -> Size {
+  claim if priority == :low { result == @low * 60 }
+  claim if priority == :normal { result == @normal * 60 }
+  claim if priority == :high { result == @high * 60 }
+  claim if priority == :urgent { result == @urgent * 60 }
+
   60 * match priority {
     :low => @low
     :normal => @normal

@@ -10,7 +10,8 @@ import ./access { Manager }
 import ./calendars { max_holidays }
 import ./clock_events
 import ./contracts { Contract }
-import ./tickets { Due, Ticket }
+import ./due { Due }
+import ./tickets { Ticket }
 
 pub fn add_routes(edit router: http.Router<Text>) {
   // One batch of the furthest deadlines that a calendar allows takes about 200 ms.

@@ -2,17 +2,17 @@
 import error
 import json { Json }
 import sql { Row }
-import time { Date, Timestamp, YearMonth }
+import time { Timestamp, YearMonth }
 import server/db { Page, Tx }
 import server/http { Created }
 import server/row
 import server/row_ids { Id }
 import server/verbs { Verbs }
 import ./access { Tickets, User }
-import ./calendar { Calendar }
 import ./calendars
-import ./clock_events { State, second_of, timestamp }
+import ./clock_events { State, timestamp }
 import ./contracts { Priority }
+import ./due { Due }
 import ./inputs { Message, Name, Paging }
 import ./quotas
 import ./replies
@@ -23,15 +23,6 @@ pub fn add_routes(edit router: http.Router<Text>) {
   router.change("POST /tickets", open_ticket)
   router.query("GET /tickets", list_tickets)
   router.query("GET /tickets/:id", show_ticket)
-}
-
-// A ticket's row has a copy of its deadline, for lists and reports. So whatever changes its events
-// or its calendar's holidays has to save this again. `deadline_day` is the customer's own date.
-pub data Due is Row { deadline: Timestamp?, deadline_day: Date? }
-
-pub fn Due.of(history: [ticket_clock.Event], calendar: Calendar, allowed: Size) -> Due {
-  deadline = ticket_clock.deadline(history, calendar, allowed)
-  Due { deadline: deadline.map(timestamp), deadline_day: deadline.map(at => calendar.date_at(at)) }
 }
 
 pub data Ticket is Row {
@@ -60,6 +51,9 @@ pub data TicketView {
 pub TicketView is Json { writes_null = true }
 
 pub fn Ticket.view(self) -> TicketView {
+  claim result.deadline == @due.deadline
+  claim last clock_events.now returned now and result.is_missed == @due.is_missed(now)
+
   TicketView {
     id: @id,
     customer_id: @customer_id,
@@ -70,7 +64,7 @@ pub fn Ticket.view(self) -> TicketView {
     priority: @state.priority,
     agent_id: @state.agent_id,
     deadline: @due.deadline,
-    is_missed: ticket_clock.is_missed(@due.deadline.map(second_of), clock_events.now()),
+    is_missed: @due.is_missed(clock_events.now()),
   }
 }
 
@@ -98,7 +92,7 @@ fn open_ticket(user: User, edit tx: Tx, new: NewTicket) -> Created<TicketView> {
   Created(ticket.view())
 }
 
-// This is `ticket_clock.is_missed` in SQL, for the deadlines that fall in one month.
+// This is `Due.is_missed` in SQL, for the deadlines that fall in one month.
 pub fn missed_in(user: User, month: YearMonth) -> sql.Rows<Tickets> {
   now = timestamp(clock_events.now())
   access.tickets(user)

@@ -39,9 +39,14 @@ pub Period is Row {
 
 // There's at least one period. They're in order, and none is empty or overlaps another.
 pub type Week { pub readonly periods: List<Period> }
+  claim @periods.size > 0
+  claim every period in @periods { period.from < period.to }
 
 // Takes the periods in any order, and returns none if they break Week's rules.
 pub fn Week.of(unsorted: [Period]) -> Week? {
+  // No period is lost or made up.
+  claim if result is some(week) { is_permutation(week.periods, unsorted) }
+
   periods = unsorted.sorted_by(period => (Int(period.day), Int(period.from)))
   if periods.is_empty() or periods.any(period => period.from >= period.to) { return none }
   for i in 1..periods.size {
