@@ -50,6 +50,41 @@ pub fn Calendar.date_at(self, second: Second) -> Date {
   @zone.to_local(Moment.from_seconds(second)).date
 }
 
+// The customer's clock doesn't reach that date before `time`.
+pub spec fn Calendar.is_ahead(self, date: Date, time: Second) -> Bool {
+  every second: Second {
+    if second < time { @day_at(second) < date.day_number() }
+  }
+}
+
+// Returns the first second in which the customer's clock has reached `date`. Some clocks have gone
+// back over midnight, so it isn't enough to ask what the date is now.
+pub fn Calendar.start_of(self, date: Date) -> Second {
+  claim @is_ahead(date, result)
+  claim @day_at(result) >= date.day_number() or result == spans.last_second
+
+  midnight = Int(date.day_number()) * day_length
+
+  // No zone is eight days ahead of UTC.
+  var start: Second = max(midnight - 8 * day_length, spans.first_second)
+  while start < spans.last_second {
+    invariant @is_ahead(date, start)
+
+    (offset, end) = @steady_offset(start, spans.last_second)
+    if midnight - offset < end { return max(midnight - offset, start) }
+    start = end
+  }
+
+  start
+}
+
+// `other` is this calendar, except that `date` may have become a holiday or stopped being one.
+pub spec fn Calendar.differs_only_on(self, other: Calendar, date: Date) -> Bool {
+  identical(other.zone, @zone) and other.week == @week and every day: Int {
+    day == date.day_number() or other.holidays.has(day) == @holidays.has(day)
+  }
+}
+
 // Returns those of the seconds in `spans` that are business time.
 pub fn Calendar.business_time(self, spans: Spans) -> Spans {
   claim every second: Second {

@@ -41,3 +41,24 @@ test "a calendar that never closes counts every second of a year, in any zone" {
   expect open_spans(always_open, "2027-01-01 00:00", "2028-01-01 00:00").sum(s => s.to - s.from)
     == 365 * 24 * hour
 }
+
+fn start_of(zone_name: Str, date: Str) -> Second {
+  office(zone_name).start_of(Date.parse(date) else panic("not a date"))
+}
+
+test "a day starts when the customer's clock first reaches it" {
+  expect start_of("Asia/Tokyo", "2027-03-02") == utc("2027-03-01 15:00")
+
+  // Cairo's clocks skip that midnight, and Samoa's skipped that whole day.
+  expect start_of("Africa/Cairo", "2027-04-30") == utc("2027-04-29 22:00")
+  expect start_of("Pacific/Apia", "2011-12-30") == utc("2011-12-30 10:00")
+
+  // Newfoundland's went back to Saturday, a minute into that Sunday.
+  expect start_of("America/St_Johns", "2010-11-07") == utc("2010-11-07 02:30")
+  expect office("America/St_Johns").date_at(utc("2010-11-07 03:00")) == Date.of(2010, 11, 6)
+}
+
+test "the first and last dates have a start" {
+  expect start_of("Asia/Tokyo", "0000-01-01") == spans.first_second
+  expect start_of("America/New_York", "9999-12-31") == utc("9999-12-31 05:00")
+}

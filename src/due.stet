@@ -39,3 +39,38 @@ pub fn Due.is_missed(self, now: Second) -> Bool {
 
   ticket_clock.is_missed(@deadline.map(last => Second(last.to_parts().0)), now)
 }
+
+// A holiday needn't be applied to a ticket whose deadline is before that day starts, or whose clock
+// had stopped by then. So a miss that has happened stays as it is.
+pub proof fn a_later_holiday_keeps_it_true(
+  due: Due,
+  history: [Event],
+  calendar: Calendar,
+  changed: Calendar,
+  allowed: Size,
+  holiday: Date,
+  start: Second,
+) {
+  require due.is_true_of(history, calendar, allowed)
+  require calendar.differs_only_on(changed, holiday), calendar.is_ahead(holiday, start)
+  require due.has_passed(start)
+    or (history.last() is some(last) and last.status != :open and last.at <= start)
+
+  claim due.is_true_of(history, changed, allowed)
+
+  ticket_clock.a_holiday_leaves_the_past_alone(history, calendar, changed, holiday, start)
+  prove every now: Second {
+    due.has_passed(now) == (used(history, changed, now) > allowed)
+  } by {
+    if now <= start {
+      ticket_clock.a_holiday_leaves_the_past_alone(history, calendar, changed, holiday, now)
+    } else if due.has_passed(start) {
+      ticket_clock.used_time_only_grows(history, changed, start, now)
+    } else {
+      ticket_clock.a_stopped_clock_stands_still(history, calendar, start)
+      ticket_clock.a_stopped_clock_stands_still(history, calendar, now)
+      ticket_clock.a_stopped_clock_stands_still(history, changed, start)
+      ticket_clock.a_stopped_clock_stands_still(history, changed, now)
+    }
+  }
+}

@@ -1,9 +1,10 @@
 // Sets of seconds, such as the hours in which a customer is open, and the arithmetic on them.
 
 pub const first_second = -62_167_219_200
+pub const last_second = 253_402_300_799
 
 // Seconds since 1970, in the years that a date can have.
-pub type Second = Int where first_second <= it <= 253_402_300_799
+pub type Second = Int where first_second <= it <= last_second
 
 // It includes the second that starts at `from`, and not the one that starts at `to`.
 pub data Span { from: Second, to: Second }

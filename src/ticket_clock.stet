@@ -1,5 +1,6 @@
 // A ticket's clock. No total is kept. The time used and the deadline are worked out from the whole
 // history each time, so a pause, a reopening or a new priority can't lose any of it.
+import time { Date }
 import ./calendar { Calendar }
 import ./spans { Second, Spans }
 import ./workflow { Status }
@@ -37,6 +38,23 @@ pub proof fn used_time_is_kept(history: [Event], event: Event, calendar: Calenda
   claim used(history + [event], calendar, time) == used(history, calendar, time)
 
   if time > spans.first_second { used_time_is_kept(history, event, calendar, time - 1) }
+}
+
+// Adding or removing a holiday doesn't change the time that was used before that day began.
+pub proof fn a_holiday_leaves_the_past_alone(
+  history: [Event],
+  calendar: Calendar,
+  changed: Calendar,
+  holiday: Date,
+  time: Second,
+) {
+  require calendar.differs_only_on(changed, holiday), calendar.is_ahead(holiday, time)
+  decreases time - spans.first_second
+  claim used(history, changed, time) == used(history, calendar, time)
+
+  if time > spans.first_second {
+    a_holiday_leaves_the_past_alone(history, calendar, changed, holiday, time - 1)
+  }
 }
 
 // The total never falls, and never gains on real time.
