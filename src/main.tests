@@ -2,7 +2,6 @@
 import json
 import keys { FakeKeys }
 import random
-import sql
 import tasks
 import time
 import server/access_test { Customer }
@@ -10,79 +9,16 @@ import server/db { Schema }
 import server/scenarios { Reply, TestClient, anonymous, as_user, move_clock }
 import server/test_db
 import ./samples
-import ./week { Weekday }
+import ./scenes {
+  add_account, add_customer, add_office_calendar, assign, contract_body, customer_with_contract,
+  event_kinds, id_of, listed, manager, minutes_used, open_ticket, reply, report_for, run_sql,
+  set_contract, set_priority, set_time, try_to_open, with_token,
+}
 
 with scenarios
+with Keys, KeyChecks = scenes.fake_keys()
 
-const admin_token: Str = "the admin's token for tests"
-
-// The test database accepts any client, so its password is empty.
-with Keys, KeyChecks =
-  FakeKeys.with_keys([("DATABASE_URL", "".bytes), ("ADMIN_TOKEN", admin_token.bytes)])
-
-fn with_server(scene: fn()) { test_db.run(main, database.Migrations.steps, scene) }
-
-fn with_token(name: Str, token: Str) -> TestClient {
-  as_user(name).with_header("authorization", "Bearer {token}")
-}
-
-fn manager() -> TestClient { with_token("manager", admin_token) }
-
-fn add_customer(name: Str) -> Int {
-  manager().post("/customers", json.object().put("name", name).finish()).int_at("id")
-}
-
-fn add_account(name: Str, role: Str, customer_id: Int? = none) -> TestClient {
-  body = json.object().put("name", name).put("role", role).put("customer_id", customer_id).finish()
-  id = manager().post("/accounts", body).int_at("id")
-  with_token(name, manager().post("/accounts/{id}/token", "").text_at("token"))
-}
-
-fn id_of(person: TestClient) -> Int { person.get("/me").int_at("id") }
-
-// Monday to Friday, from 9 to 5.
-fn add_office_calendar(name: Str, time_zone: Str = "UTC") -> Int {
-  hours = Weekday.all[..5].map(day => samples.hours(day, 9, 17))
-  body = json.object().put("name", name).put("time_zone", time_zone).put("hours", hours).finish()
-  manager().post("/calendars", body).int_at("id")
-}
-
-// It promises 16, 8, 4 and 1 business hours, unless you pass another time for `normal`.
-fn contract_body(calendar_id: Int, normal: Int = 480) -> Text {
-  minutes = json.object().put("low", 960).put("normal", normal).put("high", 240).put("urgent", 60)
-  json.object().put("calendar_id", calendar_id).object("response_minutes", minutes).finish()
-}
-
-fn set_contract(customer_id: Int, calendar_id: Int, normal: Int = 480) -> Reply {
-  manager().post("/customers/{customer_id}/contracts", contract_body(calendar_id, normal))
-}
-
-// Adds a customer with a calendar and a contract of their own, and signs in one of their people.
-fn customer_with_contract(name: Str, time_zone: Str = "UTC") -> TestClient {
-  id = add_customer(name)
-  expect set_contract(id, add_office_calendar(name, time_zone)).status() == 201
-  add_account(name, "customer", id)
-}
-
-fn try_to_open(customer: TestClient, priority: Str = "normal") -> Reply {
-  text = json.object().put("subject", "{customer.name}'s printer").put("body", "It's on fire.")
-  customer.post("/tickets", text.put("priority", priority).finish())
-}
-
-fn reply(person: TestClient, ticket: Str, kind: Str = "comment") -> Reply {
-  body = json.object().put("kind", kind).put("body", "A {kind} from {person.name}").finish()
-  person.post("{ticket}/replies", body)
-}
-
-// Returns the ticket's path.
-fn open_ticket(customer: TestClient, priority: Str = "normal") -> Text {
-  "/tickets/{try_to_open(customer, priority).int_at("id")}"
-}
-
-// Takes a time in UTC. A scene begins on Monday, March 1, 2027, just after 09:00.
-fn set_time(text: Str) {
-  move_clock(Moment.from_seconds(samples.utc(text)) - Clock.now())
-}
+pub fn with_server(scene: fn()) { test_db.run(main, database.Migrations.steps, scene) }
 
 // ## Accounts
 
@@ -305,13 +241,6 @@ test "a retry doesn't reply twice, even if a response is lost" {
 
 // ## The clock
 
-fn minutes_used(ticket: Str) -> Int { manager().get("{ticket}/clock").int_at("used_seconds") / 60 }
-
-fn event_kinds(ticket: Str) -> List<Text> {
-  events = manager().get("{ticket}/events")
-  List.filled_by(events.int_at("items.size"), i => events.text_at("items.{i}.kind"))
-}
-
 test "the clock shows the business time used, and the events behind it" {
   with_server(() => {
     (ann, al) = (customer_with_contract("ann"), add_account("al", "agent"))
@@ -362,14 +291,6 @@ test "the database refuses to rewrite a clock's events or a contract, or to skip
 }
 
 // ## Priorities, reopening and agents
-
-fn set_priority(person: TestClient, ticket: Str, priority: Str) -> Reply {
-  person.put("{ticket}/priority", json.object().put("priority", priority).finish())
-}
-
-fn assign(person: TestClient, ticket: Str, agent_id: Int) -> Reply {
-  person.put("{ticket}/agent", json.object().put("agent_id", agent_id).finish())
-}
 
 test "a new priority keeps the time used, and the deadline follows from the total" {
   with_server(() => {
@@ -514,13 +435,6 @@ test "a ticket that's opened or resumed while a holiday is added gets the later 
 
 // ## The report, and lists
 
-fn report_for(month: Str) -> Reply { manager().get("/reports/missed-deadlines?month={month}") }
-
-fn listed(person: TestClient, query: Str) -> List<Int> {
-  page = person.get("/tickets?{query}")
-  List.filled_by(page.int_at("items.size"), i => page.int_at("items.{i}.id"))
-}
-
 test "the report breaks each customer's misses down by priority and agent" {
   with_server(() => {
     (ann, bo) = (customer_with_contract("ann"), customer_with_contract("bo"))
@@ -586,12 +500,6 @@ test "the report is for managers, and needs a month" {
 }
 
 // ## Quotas
-
-fn run_sql(statement: sql.Statement) {
-  with db.Pool = db.new_pool(), Db = test_db.of_scene() {
-    db.transaction(tx => tx.execute(statement))
-  }
-}
 
 test "a customer opens at most 1000 tickets in a day" {
   with_server(() => {
