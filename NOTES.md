@@ -27,6 +27,8 @@
   repeat counts twice. Hours that pass midnight are two periods, and a period may end at 24:00.
 - A calendar's zone and weekly hours never change. For other hours, add a calendar and a contract.
   Several customers may share a calendar.
+- A holiday can't be added or removed once its day has begun, even if that happens during the
+  request. A day has also begun if a server whose clock is ahead has saved an event in it or later.
 - Zone rules are built into the program. A build with newer ones moves a saved deadline only when
   its ticket next changes, though `/clock` shows the new one at once.
 - A customer's newest contract applies to new tickets. A ticket keeps the one that it was opened

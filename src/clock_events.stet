@@ -4,6 +4,7 @@ import json { Json }
 import sql { Row }
 import time { Timestamp }
 import server/db { Tx }
+import server/row
 import ./access { User }
 import ./contracts { Priority }
 import ./spans { Second }
@@ -59,6 +60,17 @@ pub fn add(edit tx: Tx, user: User, ticket_id: Int, at: Second, kind: Kind, stat
     actor_id: user.id,
     state,
   })
+}
+
+// Returns true if a ticket on that calendar has an event at `time` or later.
+pub fn any_since(edit tx: Tx, user: User, calendar_id: Int, time: Second) -> Bool {
+  row.required(tx.one<Int>("""
+    select count(*) from {access.clock_events(user)}
+      join {access.tickets(user)} on ticket.id = clock_event.ticket_id
+      join {access.contracts(user)} on contract.id = ticket.contract_id
+    where clock_event.at >= {timestamp(time)} and contract.calendar_id = {calendar_id}
+    """))
+    > 0
 }
 
 data Change is Row { ticket_id: Int, at: Moment, status: Status }

@@ -136,5 +136,9 @@ pub Migrations is db.Schema {
         create index ticket_by_opening on ticket (customer_id, opened_at)
         """,
     ),
+    db.step(
+      "index_event_times",
+      "create index concurrently if not exists clock_event_by_time on clock_event (at)",
+    ),
   ]
 }

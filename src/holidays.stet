@@ -11,6 +11,7 @@ import ./calendars { max_holidays }
 import ./clock_events
 import ./contracts { Contract }
 import ./due { Due }
+import ./spans { Second }
 import ./tickets { Ticket }
 
 pub fn add_routes(edit router: http.Router<Text>) {
@@ -22,41 +23,61 @@ pub fn add_routes(edit router: http.Router<Text>) {
 }
 
 fn add_holiday(manager: Manager, edit tx: Tx, id: Int, day: Date) {
-  lock_for_change(edit tx, manager, id, day)
+  change(edit tx, manager, id, day, is_holiday: true)
+}
+
+fn remove_holiday(manager: Manager, edit tx: Tx, id: Int, day: Date) {
+  change(edit tx, manager, id, day, is_holiday: false)
+}
+
+// A day that has begun can't be changed, since that would change time that's been used.
+fn change(edit tx: Tx, manager: Manager, id: Int, day: Date, is_holiday: Bool) {
+  lock(edit tx, manager, id)
+  start = calendars.load(edit tx, manager.user, id).start_of(day)
+
+  // This machine's clock may be behind one that has saved an event.
+  if clock_events.now() >= start or clock_events.any_since(edit tx, manager.user, id, start) {
+    fail day_has_begun()
+  }
+
+  save(edit tx, manager, id, day, is_holiday)
+  move_deadlines(edit tx, manager, id, start)
+
+  // That may have taken many seconds.
+  if clock_events.now() >= start { fail day_has_begun() }
+}
+
+fn day_has_begun() -> error.Error {
+  error.conflict("That day has already begun in the calendar's zone.", code: "day_has_begun")
+}
+
+// This keeps out every change to the calendar's tickets (see `calendars.hold`).
+fn lock(edit tx: Tx, manager: Manager, id: Int) {
+  _ = error.found(
+    tx.one<Int>(
+      "select id from {access.calendars_to_manage(manager)} where id = {id} for no key update"
+    )
+  )
+}
+
+fn save(edit tx: Tx, manager: Manager, id: Int, day: Date, is_holiday: Bool) {
   holidays = access.holidays_to_manage(manager, id)
+  if not is_holiday {
+    return tx.must_change("delete from {holidays} where day = {day}")
+  }
+
   tx.execute(
     "insert into {holidays} (day) values ({day}) on conflict (calendar_id, day) do nothing"
   )
   if row.required(tx.one<Int>("select count(*) from {holidays}")) > max_holidays {
     fail error.conflict("A calendar can have at most {max_holidays} holidays.", code: "quota")
   }
-
-  move_deadlines(edit tx, manager, id, day)
-}
-
-fn remove_holiday(manager: Manager, edit tx: Tx, id: Int, day: Date) {
-  lock_for_change(edit tx, manager, id, day)
-  tx.must_change("delete from {access.holidays_to_manage(manager, id)} where day = {day}")
-  move_deadlines(edit tx, manager, id, day)
-}
-
-// The lock keeps out every change to this calendar's tickets (see `calendars.hold`). A day that has
-// begun can't be changed, since that would change time that's been used.
-fn lock_for_change(edit tx: Tx, manager: Manager, id: Int, day: Date) {
-  _ = error.found(
-    tx.one<Int>(
-      "select id from {access.calendars_to_manage(manager)} where id = {id} for no key update"
-    )
-  )
-  if day <= calendars.load(edit tx, manager.user, id).date_at(clock_events.now()) {
-    fail error.conflict("That day has already begun in the calendar's zone.", code: "day_has_begun")
-  }
 }
 
 // The database ends a transaction that sends nothing for 3 s, so a batch has to be quick.
 const batch_size = 20
 
-fn move_deadlines(edit tx: Tx, manager: Manager, calendar_id: Int, day: Date) {
+fn move_deadlines(edit tx: Tx, manager: Manager, calendar_id: Int, start: Second) {
   user = manager.user
   calendar = calendars.load(edit tx, user, calendar_id)
   of_calendar = access.contracts(user).where("calendar_id = {calendar_id}")
@@ -65,12 +86,12 @@ fn move_deadlines(edit tx: Tx, manager: Manager, calendar_id: Int, day: Date) {
     each => (each.id, each.response_minutes),
   )
 
-  // A deadline before the day doesn't move.
+  // `due.a_later_holiday_keeps_it_true` proves that no other deadline moves.
   var after = 0
   loop {
     batch = tx.all<Ticket>("""
       select * from {access.tickets(user)}
-      where status = 'open' and deadline_day >= {day} and id > {after}
+      where status = 'open' and deadline >= {clock_events.timestamp(start)} and id > {after}
         and contract_id = any({promises.keys()})
       order by id limit {batch_size}
       """)

@@ -1,0 +1,57 @@
+import keys
+import tasks
+import server/scenarios { Reply, move_clock, set_peer, wait }
+import ./main { with_server }
+import ./scenes { customer_with_contract, manager, minutes_used, open_ticket, reply, set_time }
+
+with scenarios
+with Keys, keys.KeyChecks = scenes.fake_keys()
+
+// With the database this slow, a change takes about ten seconds.
+test "a change that's still under way when its day begins is refused" {
+  (method, seconds_left) = (each("PUT", "DELETE"), each(1, 4, 7, 9, 20))
+  with_server(() => {
+    ann = customer_with_contract("ann")
+    holiday = "/calendars/1/holidays/2027-03-02"
+    if method == "DELETE" { expect manager().put(holiday, "").status() == 204 }
+    set_time("2027-03-01 23:00")
+    ticket = open_ticket(ann, "urgent")
+
+    set_time("2027-03-02 00:00")
+    midnight = Clock.now()
+    move_clock(-1s * seconds_left)
+    set_peer("sql", :slow(500ms))
+    changed = manager().call(method, holiday, "")
+    set_peer("sql", :ok)
+
+    // One that's saved may have had its commit on the way at midnight.
+    is_saved = changed.status() == 204
+    if is_saved {
+      expect Clock.now() < midnight + 1s
+    } else {
+      expect changed.status() == 409 and changed.contains("day_has_begun")
+      expect Clock.now() >= midnight
+    }
+
+    is_holiday = (method == "PUT") == is_saved
+    expect ann.get("/calendars/1").int_at("holidays.size") == if is_holiday { 1 } else { 0 }
+    expect ann.get(ticket).text_at("deadline")
+      == if is_holiday { "2027-03-03T10:00:00Z" } else { "2027-03-02T10:00:00Z" }
+  })
+}
+
+test "a server whose clock is behind can't change a day that a ticket has already reached" {
+  with_server(() => {
+    (ann, _) = (customer_with_contract("ann"), customer_with_contract("bo"))
+    set_time("2027-03-02 09:00")
+    ticket = open_ticket(ann, "urgent")
+    set_time("2027-03-02 11:00")
+    expect reply(manager(), ticket, "answer").status() == 201
+
+    set_time("2027-03-01 23:00")
+    expect manager().put("/calendars/1/holidays/2027-03-02", "").status() == 409
+    expect minutes_used(ticket) == 120
+    expect manager().put("/calendars/1/holidays/2027-03-03", "").status() == 204
+    expect manager().put("/calendars/2/holidays/2027-03-02", "").status() == 204
+  })
+}
