@@ -140,5 +140,49 @@ pub Migrations is db.Schema {
       "index_event_times",
       "create index concurrently if not exists clock_event_by_time on clock_event (at)",
     ),
+    db_rules.on_update("calendar_keeps_its_zone", "calendar", "new.time_zone = old.time_zone"),
+    db_rules.on_insert(
+      "hours_come_before_contracts",
+      "business_hours",
+      "not exists (select 1 from contract where calendar_id = new.calendar_id)",
+    ),
+    db_rules.on_update("hours_are_final", "business_hours", "false"),
+    db_rules.on_delete("hours_are_kept", "business_hours", "false"),
+
+    // Postgres has its own list of zones. If that lacks a calendar's, the next two rules go by the
+    // last zone that a day reaches. If an upgrade of Postgres drops a zone, delete its row here.
+    db.step(
+      "create_known_zone",
+      """
+        create table known_zone (name text primary key);
+        insert into known_zone select distinct name from pg_timezone_names
+        """,
+    ),
+
+    // A new calendar may list past holidays. `now()` would be when the transaction began.
+    db_rules.on_insert(
+      "added_holiday_is_ahead",
+      "holiday",
+      """
+        not exists (select 1 from contract where calendar_id = new.calendar_id)
+        or new.day > (clock_timestamp() at time zone coalesce(
+          (select known_zone.name from calendar join known_zone on known_zone.name = calendar.time_zone
+            where calendar.id = new.calendar_id),
+          'Etc/GMT+12'))::date
+        """,
+      message: "That day has already begun in the calendar's zone.",
+    ),
+    db_rules.on_delete(
+      "removed_holiday_is_ahead",
+      "holiday",
+      """
+        old.day > (clock_timestamp() at time zone coalesce(
+          (select known_zone.name from calendar join known_zone on known_zone.name = calendar.time_zone
+            where calendar.id = old.calendar_id),
+          'Etc/GMT+12'))::date
+        """,
+      message: "That day has already begun in the calendar's zone.",
+    ),
+    db_rules.on_update("holiday_is_final", "holiday", "false"),
   ]
 }
