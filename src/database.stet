@@ -1,4 +1,5 @@
 // The tables. The tests check every statement in the program against them.
+import sql
 import server/db
 import server/db_rules
 import server/idempotency_sql
@@ -184,5 +185,88 @@ pub Migrations is db.Schema {
       message: "That day has already begun in the calendar's zone.",
     ),
     db_rules.on_update("holiday_is_final", "holiday", "false"),
+    db_rules.always(
+      "ticket_is_as_its_last_event",
+      "ticket",
+      """
+        (select last.status = ticket.status and last.priority = ticket.priority
+            and last.agent_id is not distinct from ticket.agent_id
+          from clock_event last where last.ticket_id = ticket.id order by last.id desc limit 1)
+        """,
+    ),
+    db_rules.drop("ticket_follows_its_events"),
+    db_rules.on_update(
+      "ticket_keeps_its_contract",
+      "ticket",
+      """
+        new.customer_id = old.customer_id and new.contract_id = old.contract_id
+        and new.opened_at = old.opened_at
+        """,
+    ),
+    db_rules.on_update("reply_is_final", "reply", "false"),
+    db_rules.on_delete("reply_is_kept", "reply", "false"),
+    db.step("check_new_events_and_replies", check_new_events_and_replies),
   ]
 }
+
+// These run at each commit that adds an event or a reply. As db_rules they cost 40% of the writes
+// per second. Here the ticket's lock makes writers take turns, and a route already holds it. A
+// request that breaks one gets 500, and the log has the `errcode`. Keep that in the class P0, or
+// the library can't tell that the commit failed.
+const check_new_events_and_replies: sql.Sql = """
+  create function check_clock_event() returns trigger language plpgsql as $$
+  declare
+    owner bigint := (select customer_id from ticket where id = new.ticket_id for no key update);
+    employer bigint := (select customer_id from account where id = new.actor_id);
+    previous clock_event;
+  begin
+    select * into previous from clock_event
+    where ticket_id = new.ticket_id and id < new.id order by id desc limit 1;
+
+    if employer <> owner then
+      raise 'The ticket is another customer''s.' using errcode = 'P0WHO';
+    elsif new.at < previous.at then
+      raise 'The event is earlier than the last one.' using errcode = 'P0SEQ';
+    elsif new.kind in ('paused', 'answered') then
+      -- They're counted, so that one question can't stand for two pauses in the same second.
+      if (select count(*) from clock_event
+          where (ticket_id, actor_id, at, kind) = (new.ticket_id, new.actor_id, new.at, new.kind))
+        > (select count(*) from reply
+          where (ticket_id, author_id, created_at) = (new.ticket_id, new.actor_id, new.at)
+            and kind = case new.kind when 'paused' then 'question' else 'answer' end)
+      then
+        raise 'A pause needs a question, and an answer needs its text.' using errcode = 'P0MSG';
+      end if;
+    elsif coalesce(previous.status, 'open') = 'open' and new.status <> 'open'
+      and (employer is null or new.status <> 'closed')
+    then
+      raise 'Only a pause, an answer or its customer stops a clock.' using errcode = 'P0WHY';
+    end if;
+
+    return null;
+  end $$;
+
+  create function check_reply() returns trigger language plpgsql as $$
+  declare
+    employer bigint := (select customer_id from account where id = new.author_id);
+    parent ticket;
+  begin
+    select * into parent from ticket where id = new.ticket_id for no key update;
+
+    if employer <> parent.customer_id then
+      raise 'The ticket is another customer''s.' using errcode = 'P0WHO';
+    elsif (new.kind = 'question' and parent.status <> 'waiting')
+      or (new.kind = 'answer' and parent.status <> 'closed')
+      or (employer is not null and parent.status <> 'open')
+    then
+      raise 'The reply hasn''t had its effect on the clock.' using errcode = 'P0ACT';
+    end if;
+
+    return null;
+  end $$;
+
+  create constraint trigger check_clock_event after insert on clock_event
+    deferrable initially deferred for each row execute function check_clock_event();
+  create constraint trigger check_reply after insert on reply
+    deferrable initially deferred for each row execute function check_reply()
+  """

@@ -1,9 +1,11 @@
 // The database's own rules. No route should be able to break one, so these send it plain SQL.
 import keys
 import sql
+import server/db { Db, Tx }
 import server/scenarios { move_clock }
+import server/test_db
 import ./main { with_server }
-import ./scenes { customer_with_contract, manager, run_sql, set_time }
+import ./scenes { customer_with_contract, open_ticket, run_sql, set_time }
 
 with scenarios
 with keys.Keys, keys.KeyChecks = scenes.fake_keys()
@@ -58,5 +60,122 @@ test "a zone that the database doesn't know is guarded once the day has begun ev
     run_sql("insert into holiday values (2, '2027-03-03')")
     move_clock(1m)
     expect is_refused("already begun", "delete from holiday")
+  })
+}
+
+// ## Tickets
+
+// These are accounts. Ann has ticket 1, which is open, and Bo works for another customer.
+const boss = 1
+const ann = 2
+const bo = 3
+
+fn with_ticket(scene: fn()) {
+  with_server(() => {
+    people = [customer_with_contract("ann"), customer_with_contract("bo")]
+    _ = open_ticket(people[0])
+    set_time("2027-03-01 10:00")
+    scene()
+  })
+}
+
+// An event also gives the ticket its status.
+data Event { by: Int, kind: Text, status: Text, ago: Duration = 0s }
+data Reply { by: Int, kind: Text, ago: Duration = 0s }
+
+// Adds them to ticket 1 in one transaction. Returns the `errcode` of a refusal, or "saved".
+fn try_to_add(events: [Event], replies: [Reply] = []) -> Text {
+  with db.Pool = db.new_pool(), Db = test_db.of_scene() {
+    db.transaction(tx => {
+      for event in events {
+        tx.execute("""
+          insert into clock_event (ticket_id, at, kind, actor_id, status, priority)
+          values (1, now() - {event.ago}, {event.kind}, {event.by}, {event.status}, 'normal')
+          """)
+        tx.execute("update ticket set status = {event.status} where id = 1")
+      }
+
+      for reply in replies {
+        tx.execute("""
+          insert into reply (ticket_id, author_id, kind, body, created_at)
+          values (1, {reply.by}, {reply.kind}, 'Hello', now() - {reply.ago})
+          """)
+      }
+    }) catch e {
+      return "{e.code}"
+    }
+  }
+
+  "saved"
+}
+
+test "the database keeps a ticket's row as its last event left it, under its own contract" {
+  with_ticket(() => {
+    expect is_refused("ticket_is_as_its_last_event", "update ticket set status = 'waiting'")
+    expect is_refused("ticket_is_as_its_last_event", "update ticket set priority = 'low'")
+    expect is_refused("ticket_is_as_its_last_event", "update ticket set agent_id = 1")
+    expect is_refused(
+      "ticket_is_as_its_last_event",
+      """
+        insert into clock_event (ticket_id, at, kind, actor_id, status, priority, agent_id)
+        values (1, now(), 'assigned', 1, 'open', 'normal', 1)
+        """,
+    )
+    expect is_refused(
+      "ticket_is_as_its_last_event",
+      """
+        insert into ticket (customer_id, contract_id, subject, opened_at, status, priority)
+        values (1, 1, 'No events', now(), 'closed', 'low')
+        """,
+    )
+    expect is_refused("keeps_its_contract", "update ticket set customer_id = 2, contract_id = 2")
+    expect is_refused("reply_is_final", "update reply set kind = 'question'")
+    expect is_refused("reply_is_kept", "delete from reply")
+  })
+}
+
+test "the database saves a pause or an answer only with its reply" {
+  (kind, status, written) =
+    each(("paused", "waiting", "question"), ("answered", "closed", "answer"))
+  (stop, message) = (Event { by: boss, kind, status }, Reply { by: boss, kind: written })
+  with_ticket(() => {
+    expect try_to_add([stop]) == "P0MSG"
+    for other in [
+      Reply { by: boss, kind: "comment" },
+      Reply { by: boss, kind: written, ago: 1m },
+      Reply { by: ann, kind: written },
+    ] {
+      expect try_to_add([stop], [other]) == "P0MSG"
+    }
+
+    resume = Event { by: ann, kind: "resumed", status: "open" }
+    expect try_to_add([stop, resume, stop], [message]) == "P0MSG"
+    expect try_to_add([], [message]) == "P0ACT"
+    expect try_to_add([stop], [message]) == "saved"
+
+    comment = Reply { by: ann, kind: "comment" }
+    expect try_to_add([], [comment]) == "P0ACT"
+    expect try_to_add([resume], [comment]) == "saved"
+  })
+}
+
+test "the database lets no other event of the staff's stop a clock" {
+  with_ticket(() => {
+    for kind in ["closed", "priority_changed", "assigned", "resumed"] {
+      for status in ["waiting", "closed"] {
+        expect try_to_add([Event { by: boss, kind, status }]) == "P0WHY"
+      }
+    }
+
+    expect try_to_add([Event { by: ann, kind: "closed", status: "closed" }]) == "saved"
+  })
+}
+
+test "the database refuses another customer's event or reply, and an event that's out of order" {
+  with_ticket(() => {
+    close = Event { by: ann, kind: "closed", status: "closed" }
+    expect try_to_add([Event { ..copy close, by: bo }]) == "P0WHO"
+    expect try_to_add([], [Reply { by: bo, kind: "comment" }]) == "P0WHO"
+    expect try_to_add([Event { ..close, ago: 2h }]) == "P0SEQ"
   })
 }

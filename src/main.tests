@@ -509,7 +509,7 @@ test "a customer opens at most 1000 tickets in a day" {
         insert into ticket (customer_id, contract_id, subject, opened_at, status, priority)
         select 1, 1, 'Old', now(), 'closed', 'low' from generate_series(1, 999) returning *)
       insert into clock_event (ticket_id, at, kind, actor_id, status, priority)
-      select id, opened_at, 'closed', 1, status, priority from added
+      select id, opened_at, 'closed', 2, status, priority from added
       """)
     expect try_to_open(ann).status() == 201 and try_to_open(ann).status() == 429
     expect try_to_open(bo).status() == 201
