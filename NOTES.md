@@ -44,4 +44,5 @@
 - A calendar has up to 70 periods and 2,000 holidays. A response time is from one minute to 52 weeks
   of its calendar's hours.
 - A customer can open 1,000 tickets in 24 hours, or a few more if they arrive together. Once a ticket
-  has 1,000 replies and events, its customer can only close it. Staff have no such limits.
+  has 1,000 replies and events, its customer can only close it or reply to a question. Staff have no
+  such limits.

@@ -69,7 +69,10 @@ pub fn perform(
     :refused(refusal) => fail error_for(refusal)
   }
 
-  if user.side() == :customer and action != :close { quotas.check_new_entry(edit tx, user, id) }
+  // A customer can always end a pause, which happens no more often than staff ask a question.
+  if user.side() == :customer and action != :close and ticket.state.status != :waiting {
+    quotas.check_new_entry(edit tx, user, id)
+  }
 
   var history = clock_events.history(edit tx, user, id)
   now = clock_events.now_after(history)

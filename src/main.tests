@@ -534,6 +534,20 @@ test "a full ticket takes no more from its customer, but can still be answered o
   })
 }
 
+test "a customer can reply to a question even on a full ticket, so staff can't pause it for good" {
+  with_server(() => {
+    ann = customer_with_contract("ann")
+    ticket = open_ticket(ann)
+    run_sql("""
+      insert into reply (ticket_id, author_id, kind, body, created_at)
+      select 1, 1, 'comment', 'Padding', now() from generate_series(1, 1000)
+      """)
+    expect reply(manager(), ticket, "question").status() == 201
+    expect reply(ann, ticket).status() == 201 and ann.get(ticket).text_at("status") == "open"
+    expect reply(ann, ticket).status() == 409
+  })
+}
+
 // ## Every route, as every kind of caller
 
 fn set_up_customer(name: Str) -> Customer {
