@@ -13,11 +13,14 @@ import ./contracts { Priority }
 import ./due { Due }
 import ./quotas
 import ./spans { Second }
-import ./ticket_clock
+import ./ticket_clock { Event }
 import ./tickets { Ticket, TicketView }
 import ./workflow { Action, Refusal }
 
 pub fn add_routes(edit router: http.Router<Text>) {
+  // Staff can stop a running clock only by a question or an answer, and those come with a reply.
+  claim before perform(_, _, _, action, _, _) { action is not :question | :answer }
+
   router.change("POST /tickets/:id/close", close)
   router.change("POST /tickets/:id/reopen", reopen)
   router.change("PUT /tickets/:id/priority", change_priority)
@@ -59,10 +62,50 @@ pub fn perform(
   priority: Priority? = none,
   agent_id: Int?? = none,
 ) -> (Ticket, Second) {
-  // A calendar is always locked before its tickets.
+  // A calendar is always locked before its tickets, and a ticket before its events are read.
+  claim before tickets.lock(_, _, _) { calendars.hold returned _ }
+  claim before clock_events.history(_, _, _) { tickets.lock(id: id) returned _ }
+
+  // An event has the status that the table of actions gives the caller.
+  claim before clock_events.add(_, actor, ticket_id, _, _, state) {
+    actor == user and ticket_id == id and any tickets.lock(_, _, _) returned ticket {
+      workflow.outcome(ticket.state.status, user.side(), action) == :becomes(state.status)
+    }
+  }
+
+  // An action that should change the status never goes without one.
+  claim if succeeds and clock_events.add never called {
+    last tickets.lock returned ticket
+      and workflow.outcome(ticket.state.status, user.side(), action)
+        == :becomes(ticket.state.status)
+  }
+
+  // An event is never dated before the present, so `ticket_clock.used_time_is_kept` covers all of
+  // the past.
+  claim before clock_events.add(_, _, _, at, _, _) {
+    last clock_events.now returned now and now <= at
+  }
+
+  // After an event the row is saved, with the true deadline for the history that now ends with it.
+  claim after clock_events.add(_, _, _, _, _, _) returned _ { tickets.save called }
+  claim before tickets.save(_, _, ticket, state, due) {
+    last tickets.lock(id: id) returned locked
+      and locked == ticket
+      and last contracts.of_ticket(ticket_id: id) returned contract
+      and last calendars.hold(id: contract.calendar_id) returned calendar
+      and last clock_events.history(ticket_id: id) returned history
+      and last clock_events.add(_, _, _, at, _, recorded) returned _
+      and recorded == state
+      and due.is_true_of(
+        history + [Event { at, status: state.status }],
+        calendar,
+        contract.response_minutes.seconds_for(state.priority),
+      )
+  }
+
   contract = contracts.of_ticket(edit tx, user, id)
   calendar = calendars.hold(edit tx, user, contract.calendar_id)
-  ticket = error.found(tx.find_for_update<Ticket>(access.tickets(user), id))
+  ticket = tickets.lock(edit tx, user, id)
 
   status = match workflow.outcome(ticket.state.status, user.side(), action) {
     :becomes(next) => next
@@ -84,12 +127,10 @@ pub fn perform(
 
   if state == ticket.state { return (ticket, now) }
 
-  history.push(ticket_clock.Event { at: now, status })
+  history.push(Event { at: now, status })
   due = Due.of(history, calendar, contract.response_minutes.seconds_for(state.priority))
-  changed = Ticket { ..copy ticket, state, due }
   clock_events.add(edit tx, user, id, now, clock_events.kind_of(action), state)
-  tx.save(access.tickets(user), ticket, changed)
-  (changed, now)
+  (tickets.save(edit tx, user, ticket, state, due), now)
 }
 
 fn error_for(refusal: Refusal) -> error.Error {

@@ -57,6 +57,11 @@ pub fn load(edit tx: Tx, user: User, id: Int) -> Calendar {
 
 // For a change that saves a deadline. The holidays stay as they are until the change commits.
 pub fn hold(edit tx: Tx, user: User, id: Int) -> Calendar {
+  claim before load(_, _, _) { access.share_calendar(id: id) returned _ }
+  claim if succeeds {
+    last load(id: id) returned loaded and identical(loaded, result)
+  }
+
   access.share_calendar(edit tx, user, id)
   load(edit tx, user, id)
 }

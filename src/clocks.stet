@@ -31,6 +31,19 @@ Reading is Json { writes_null = true }
 
 // This is worked out afresh, and doesn't use the deadline in the ticket's row.
 fn show_clock(user: User, edit tx: Tx, id: Int) -> Reading {
+  claim if succeeds {
+    result.is_missed == (result.used_seconds > result.allowed_seconds)
+  }
+
+  claim if succeeds {
+    last contracts.of_ticket(ticket_id: id) returned contract
+      and last calendars.load(id: contract.calendar_id) returned calendar
+      and last clock_events.history(ticket_id: id) returned history
+      and last tickets.find(id: id) returned ticket
+      and result.used_seconds == ticket_clock.used(history, calendar, result.as_of.to_parts().0)
+      and result.allowed_seconds == contract.response_minutes.seconds_for(ticket.state.priority)
+  }
+
   contract = contracts.of_ticket(edit tx, user, id)
   calendar = calendars.load(edit tx, user, contract.calendar_id)
   history = clock_events.history(edit tx, user, id)

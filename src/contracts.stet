@@ -71,6 +71,14 @@ pub fn of_ticket(edit tx: Tx, user: User, ticket_id: Int) -> Contract {
     """))
 }
 
+// Returns the response times of each contract that uses the calendar, by the contract's id.
+pub fn promises_on(edit tx: Tx, user: User, calendar_id: Int) -> Map<Int, ResponseMinutes> {
+  Map.of(
+    tx.all<Contract>("select * from {access.contracts(user)} where calendar_id = {calendar_id}"),
+    contract => (contract.id, contract.response_minutes),
+  )
+}
+
 data NewContract is Json { calendar_id: Int, response_minutes: ResponseMinutes }
 
 fn add_contract(

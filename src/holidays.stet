@@ -9,7 +9,7 @@ import server/verbs { Verbs }
 import ./access { Manager }
 import ./calendars { max_holidays }
 import ./clock_events
-import ./contracts { Contract }
+import ./contracts
 import ./due { Due }
 import ./spans { Second }
 import ./tickets { Ticket }
@@ -32,6 +32,24 @@ fn remove_holiday(manager: Manager, edit tx: Tx, id: Int, day: Date) {
 
 // A day that has begun can't be changed, since that would change time that's been used.
 fn change(edit tx: Tx, manager: Manager, id: Int, day: Date, is_holiday: Bool) {
+  claim before calendars.load(_, _, _) { lock(id: id) returned _ }
+  claim after save(_, _, _, _, _) returned _ { move_deadlines(calendar_id: id) called }
+
+  // Only deadlines and events from before the day are left as they are.
+  claim before move_deadlines(_, _, _, start) {
+    last calendars.load(id: id) returned calendar
+      and calendar.is_ahead(day, start)
+      and clock_events.any_since(calendar_id: id, time: start) returned false
+  }
+
+  // The clock is read once all the work is done, and the day is still ahead then.
+  claim after move_deadlines(_, _, _, _) returned _ { clock_events.now called }
+  claim if succeeds {
+    last move_deadlines(_, _, _, start) returned _
+      and last clock_events.now returned now
+      and now < start
+  }
+
   lock(edit tx, manager, id)
   start = calendars.load(edit tx, manager.user, id).start_of(day)
 
@@ -78,13 +96,20 @@ fn save(edit tx: Tx, manager: Manager, id: Int, day: Date, is_holiday: Bool) {
 const batch_size = 20
 
 fn move_deadlines(edit tx: Tx, manager: Manager, calendar_id: Int, start: Second) {
+  // Each ticket keeps its state, and gets the true deadline for its own events and contract.
+  claim before tickets.save(_, _, ticket, state, due) {
+    state == ticket.state
+      and last calendars.load(id: calendar_id) returned calendar
+      and last contracts.promises_on(calendar_id: calendar_id) returned promises
+      and last clock_events.histories returned histories
+      and promises.get(ticket.contract_id) is some(promise)
+      and histories.get(ticket.id.value) is some(history)
+      and due.is_true_of(history, calendar, promise.seconds_for(state.priority))
+  }
+
   user = manager.user
   calendar = calendars.load(edit tx, user, calendar_id)
-  of_calendar = access.contracts(user).where("calendar_id = {calendar_id}")
-  promises = Map.of(
-    tx.all<Contract>("select * from {of_calendar}"),
-    each => (each.id, each.response_minutes),
-  )
+  promises = contracts.promises_on(edit tx, user, calendar_id)
 
   // `due.a_later_holiday_keeps_it_true` proves that no other deadline moves.
   var after = 0
@@ -102,7 +127,7 @@ fn move_deadlines(edit tx: Tx, manager: Manager, calendar_id: Int, start: Second
       promise = promises.get(ticket.contract_id) else panic("it was found by its contract")
       history = histories.get(ticket.id.value) else panic("a ticket is added with its first event")
       due = Due.of(history, calendar, promise.seconds_for(ticket.state.priority))
-      tx.save(access.tickets(user), ticket, Ticket { ..copy ticket, due })
+      _ = tickets.save(edit tx, user, ticket, ticket.state, due)
     }
   }
 }

@@ -12,6 +12,7 @@ import ./access
 import ./accounts
 import ./actions
 import ./calendars
+import ./clock_events
 import ./clocks
 import ./contracts
 import ./customers
@@ -20,6 +21,33 @@ import ./holidays
 import ./replies
 import ./report
 import ./tickets
+
+// ## Rules for every route, including any that's added later
+
+// Only these functions write to the database.
+claim never uses Db.write except [
+  accounts.add_account,
+  accounts.replace_token,
+  accounts.revoke_token,
+  calendars.add_calendar,
+  clock_events.add,
+  contracts.add_contract,
+  customers.add_customer,
+  holidays.save,
+  replies.add,
+  tickets.insert,
+  tickets.save,
+]
+
+// Whatever affects a clock is saved from a function whose claims say what it saves.
+claim never uses clock_events.add except [tickets.open_ticket, actions.perform]
+claim never uses tickets.insert except [tickets.open_ticket]
+claim never uses tickets.save except [actions.perform, holidays.move_deadlines]
+claim never uses holidays.save except [holidays.change]
+claim never uses replies.add except [tickets.open_ticket, replies.reply_to_ticket]
+claim never uses actions.perform except [actions.add_routes, replies.reply_to_ticket]
+
+// ## The server
 
 fn add_routes(edit router: http.Router<Text>) {
   accounts.add_routes(edit router)

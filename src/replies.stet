@@ -47,6 +47,15 @@ pub fn add(edit tx: Tx, user: User, ticket_id: Int, at: Second, kind: Kind, body
 data NewReply is Json { kind: Kind = :comment, body: Message }
 
 fn reply_to_ticket(user: User, edit tx: Tx, id: Int, new: NewReply) -> Created<Reply> {
+  // A reply that has had its effect on the clock is saved, as the same kind and at the same time.
+  claim after actions.perform(_, _, _, _, _, _) returned _ { add called }
+  claim before add(_, author, ticket_id, at, kind, _) {
+    last actions.perform(user: author, id: ticket_id, action: kind.action) returned (
+      _,
+      performed_at,
+    ) and performed_at == at
+  }
+
   (_, now) = actions.perform(edit tx, user, id, new.kind.action)
   Created(add(edit tx, user, id, now, new.kind, new.body))
 }

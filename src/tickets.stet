@@ -11,12 +11,13 @@ import server/verbs { Verbs }
 import ./access { Tickets, User }
 import ./calendars
 import ./clock_events { State, timestamp }
-import ./contracts { Priority }
+import ./contracts { Contract, Priority }
 import ./due { Due }
 import ./inputs { Message, Name, Paging }
 import ./quotas
 import ./replies
-import ./ticket_clock
+import ./spans { Second }
+import ./ticket_clock { Event }
 import ./workflow { Status }
 
 pub fn add_routes(edit router: http.Router<Text>) {
@@ -71,6 +72,24 @@ pub fn Ticket.view(self) -> TicketView {
 data NewTicket is Json { subject: Name, body: Message, priority: Priority = :normal }
 
 fn open_ticket(user: User, edit tx: Tx, new: NewTicket) -> Created<TicketView> {
+  // The row's deadline is the true one for its contract, its calendar and its first event.
+  claim before insert(_, _, contract, ticket, at, due) {
+    any calendars.hold(_, _, calendar_id) returned calendar {
+      calendar_id == contract.calendar_id
+        and due.is_true_of(
+          [Event { at, status: :open }],
+          calendar,
+          contract.response_minutes.seconds_for(ticket.priority),
+        )
+    }
+  }
+
+  claim before clock_events.add(_, _, id, at, _, state) {
+    any insert(_, _, _, _, opened_at, _) returned ticket {
+      id == ticket.id.value and at == opened_at and state == ticket.state
+    }
+  }
+
   customer_id = user.customer_id else fail error.forbidden("Only a customer can open a ticket.")
   contract = contracts.in_force(edit tx, user, customer_id)
     else fail error.conflict("You have no contract yet.", code: "no_contract")
@@ -79,17 +98,39 @@ fn open_ticket(user: User, edit tx: Tx, new: NewTicket) -> Created<TicketView> {
 
   now = clock_events.now()
   allowed = contract.response_minutes.seconds_for(new.priority)
-  due = Due.of([ticket_clock.Event { at: now, status: :open }], calendar, allowed)
-  ticket = row.required(tx.execute_one<Ticket>("""
-    insert into {access.tickets(user)}
-      (customer_id, contract_id, subject, opened_at, status, priority, deadline, deadline_day)
-    values ({customer_id}, {contract.id}, {new.subject}, {timestamp(now)}, 'open', {new.priority},
-      {due.deadline}, {due.deadline_day})
-    returning *
-    """))
+  due = Due.of([Event { at: now, status: :open }], calendar, allowed)
+  ticket = insert(edit tx, user, contract, new, now, due)
   clock_events.add(edit tx, user, ticket.id.value, now, :opened, ticket.state)
   _ = replies.add(edit tx, user, ticket.id.value, now, :comment, new.body)
   Created(ticket.view())
+}
+
+fn insert(
+  edit tx: Tx,
+  user: User,
+  contract: Contract,
+  new: NewTicket,
+  at: Second,
+  due: Due,
+) -> Ticket {
+  row.required(tx.execute_one<Ticket>("""
+    insert into {access.tickets(user)}
+      (customer_id, contract_id, subject, opened_at, status, priority, deadline, deadline_day)
+    values ({contract.customer_id}, {contract.id}, {new.subject}, {timestamp(at)}, 'open',
+      {new.priority}, {due.deadline}, {due.deadline_day})
+    returning *
+    """))
+}
+
+// Waits for any other change to the ticket, and returns it as it then is.
+pub fn lock(edit tx: Tx, user: User, id: Int) -> Ticket {
+  error.found(tx.find_for_update<Ticket>(access.tickets(user), id))
+}
+
+pub fn save(edit tx: Tx, user: User, ticket: Ticket, state: State, due: Due) -> Ticket {
+  changed = Ticket { ..copy ticket, state, due }
+  tx.save(access.tickets(user), ticket, changed)
+  changed
 }
 
 // This is `Due.is_missed` in SQL, for the deadlines that fall in one month.
