@@ -1,11 +1,16 @@
+import json
 import keys
-import tasks
-import server/scenarios { Reply, move_clock, set_peer, wait }
+import server/scenarios { move_clock, set_peer }
 import ./main { with_server }
-import ./scenes { customer_with_contract, manager, minutes_used, open_ticket, reply, set_time }
+import ./scenes {
+  customer_with_contract, manager, minutes_used, open_ticket, reply, set_contract, set_time,
+  try_to_open,
+}
+import ./samples
+import ./week { Weekday }
 
 with scenarios
-with Keys, keys.KeyChecks = scenes.fake_keys()
+with keys.Keys, keys.KeyChecks = scenes.fake_keys()
 
 // With the database this slow, a change takes about ten seconds.
 test "a change that's still under way when its day begins is refused" {
@@ -53,5 +58,24 @@ test "a server whose clock is behind can't change a day that a ticket has alread
     expect minutes_used(ticket) == 120
     expect manager().put("/calendars/1/holidays/2027-03-03", "").status() == 204
     expect manager().put("/calendars/2/holidays/2027-03-02", "").status() == 204
+  })
+}
+
+test "a holiday moves every deadline, over several batches, even one at its very first second" {
+  with_server(() => {
+    hours = Weekday.all.map(day => samples.hours(day, 0, 24))
+    always = json.object().put("name", "Always").put("time_zone", "UTC").put("hours", hours)
+    ann = customer_with_contract("ann")
+    _ = set_contract(1, manager().post("/calendars", always.finish()).int_at("id"))
+    for _ in 0..2 * batch_size + 1 {
+      set_time("2027-03-01 23:00")
+      expect try_to_open(ann, "urgent").text_at("deadline") == "2027-03-02T00:00:00Z"
+    }
+
+    expect manager().put("/calendars/2/holidays/2027-03-02", "").status() == 204
+    tickets = ann.get("/tickets")
+    for at in 0..2 * batch_size + 1 {
+      expect tickets.text_at("items.{at}.deadline") == "2027-03-03T00:00:00Z"
+    }
   })
 }

@@ -1,14 +1,10 @@
 // These tests run the real server beside an empty database, on a simulated network and clock.
-import json
 import keys { FakeKeys }
-import random
 import tasks
-import time
 import server/access_test { Customer }
 import server/db { Schema }
 import server/scenarios { Reply, TestClient, anonymous, as_user, move_clock }
 import server/test_db
-import ./samples
 import ./scenes {
   add_account, add_customer, add_office_calendar, assign, contract_body, customer_with_contract,
   event_kinds, id_of, listed, manager, minutes_used, open_ticket, reply, report_for, run_sql,
@@ -599,99 +595,4 @@ test "each route keeps customers apart, and keeps each role to its own work" {
 
   // Trying these would sign the test's own people out. A scene under Accounts covers them.
   access_test.run(with_server, set_up_customer, [:untested("/accounts/:id/token")])
-}
-
-// ## A plain model
-
-// This follows the spec's words, a quarter of an hour at a time, and uses none of the service's
-// code. The customer works from 9 to 5 on weekdays in New York, where summer time begins on
-// March 14.
-data Model {
-  now: Moment,
-  status: Text = "open",
-  allowed_minutes: Int = 480,
-  holidays: List<time.Date> = [],
-  counted_quarters: List<Moment> = [],
-}
-
-fn in_new_york(moment: Moment) -> Moment {
-  moment - if moment.seconds() < samples.utc("2027-03-14 07:00") { 5h } else { 4h }
-}
-
-fn Model.pass_quarter(edit self) {
-  local = in_new_york(@now)
-  is_workday = time.date(local).weekday() <= 5 and not @holidays.has(time.date(local))
-  if @status == "open" and is_workday and 9 <= time.time_of_day(local).hour < 17 {
-    @counted_quarters.push(@now)
-  }
-
-  @now += 15m
-}
-
-fn Model.is_missed(self) -> Bool { @counted_quarters.size * 15 > @allowed_minutes }
-
-// The start of the first quarter that's over the allowance, as JSON.
-fn Model.deadline(self) -> Text {
-  var later = copy self
-  while later.status == "open" and not later.is_missed() { later.pass_quarter() }
-  first_over = later.counted_quarters.get(@allowed_minutes / 15) else return "null"
-  json.encode(time.Timestamp.of(first_over))
-}
-
-// Takes one random step, on the server and in the model.
-fn take_step(edit model: Model, edit rng: random.Rng, ann: TestClient, ticket: Str) {
-  is_closed = model.status == "closed"
-  match rng.below(8) {
-    0 | 1 if is_closed => {
-      expect ann.post("{ticket}/reopen", "").status() == 200
-      model.status = "open"
-    }
-    0 | 1 | 2 | 3 | 4 => {
-      (person, kind, status) = [
-        (ann, "comment", "open"),
-        (ann, "comment", "open"),
-        (manager(), "comment", model.status[..]),
-        (manager(), "question", "waiting"),
-        (manager(), "answer", "closed"),
-      ][rng.below(5)]
-      expect reply(person, ticket, kind).status() == if is_closed { 409 } else { 201 }
-      if not is_closed { model.status = status }
-    }
-    5 | 6 => {
-      (priority, minutes) =
-        [("low", 960), ("normal", 480), ("high", 240), ("urgent", 60)][rng.below(4)]
-      expect set_priority(manager(), ticket, priority).status() == if is_closed { 409 } else { 200 }
-      if not is_closed { model.allowed_minutes = minutes }
-    }
-    else => {
-      holiday = time.date(in_new_york(model.now) + 24h * (1 + rng.below(2)))
-      expect manager().put("/calendars/1/holidays/{holiday}", "").status() == 204
-      model.holidays.push(holiday)
-    }
-  }
-}
-
-test "a ticket's clock, its deadline and the report agree with a plain model" {
-  set_time_limit(2m)
-  var rng = random.new(each(0..8))
-  with_server(() => {
-    ann = customer_with_contract("ann", "America/New_York")
-    var model = Model { now: Moment.from_seconds(samples.utc("2027-03-11 15:00")) }
-    move_clock(model.now - Clock.now())
-    ticket = open_ticket(ann)
-    for _ in 0..40 {
-      for _ in 0..rng.below(40) { model.pass_quarter() }
-      move_clock(model.now - Clock.now())
-      take_step(edit model, edit rng, ann, ticket)
-
-      clock = ann.get("{ticket}/clock")
-      expect clock.int_at("used_seconds") == model.counted_quarters.size * 900
-      for shown in [clock, ann.get(ticket)] {
-        expect shown.json_at("deadline") == model.deadline()
-        expect shown.json_at("is_missed") == "{model.is_missed()}"
-      }
-
-      expect report_for("2027-03").int_at("missed") == if model.is_missed() { 1 } else { 0 }
-    }
-  })
 }

@@ -1,0 +1,267 @@
+// Random histories, on the server and in a plain model. The model follows the spec's words, a
+// quarter of an hour at a time, and uses none of the service's code.
+import json
+import keys
+import random
+import time { Date }
+import server/scenarios { TestClient, move_clock }
+import ./main { with_server }
+import ./samples { utc }
+import ./scenes {
+  add_account, add_customer, add_office_calendar, listed, manager, reply, report_for, set_contract,
+  set_priority, try_to_open,
+}
+
+with scenarios
+with keys.Keys, keys.KeyChecks = scenes.fake_keys()
+
+// ## The model
+
+// Customers, calendars and tickets are numbered from 1, as they are on the server.
+const customer_names: List<Text> = ["ann", "bo", "kiri"]
+const priorities: List<Text> = ["urgent", "high", "normal", "low"]
+const agents: List<(Int?, Text?)> = [(5, "al"), (6, "amy"), (none, none)]
+
+// Both calendars are from 9 to 5 on weekdays. The first is in New York, where summer time begins on
+// March 14, and the second is in Auckland, where it ends on April 4.
+fn wall_clock(calendar: Int, moment: Moment) -> Moment {
+  if calendar == 1 {
+    return moment - if moment.seconds() < utc("2027-03-14 07:00") { 5h } else { 4h }
+  }
+
+  moment + if moment.seconds() < utc("2027-04-03 14:00") { 13h } else { 12h }
+}
+
+data Contract { calendar: Int, normal_minutes: Int }
+
+data Ticket {
+  id: Int,
+  customer: Int,
+  contract: Contract,
+  priority: Text,
+  status: Text = "open",
+  agent: Int? = none,
+  counted_quarters: List<Moment> = [],
+}
+
+data Model {
+  now: Moment,
+  contracts: List<Contract>,
+  holidays: Set<(Int, Text)> = Set(),
+  tickets: List<Ticket> = [],
+}
+
+fn Ticket.allowed_quarters(self) -> Int {
+  minutes = match @priority[..] {
+    "urgent" => 60
+    "high" => 240
+    "normal" => @contract.normal_minutes
+    else => 960
+  }
+
+  minutes / 15
+}
+
+fn Ticket.is_missed(self) -> Bool { @counted_quarters.size > @allowed_quarters() }
+
+fn Ticket.pass_quarter(edit self, quarter: Moment, holidays: Set<(Int, Text)>) {
+  local = wall_clock(@contract.calendar, quarter)
+  date = time.date(local)
+  is_workday = date.weekday() <= 5 and not holidays.has((@contract.calendar, "{date}"))
+  if @status == "open" and is_workday and 9 <= time.time_of_day(local).hour < 17 {
+    @counted_quarters.push(quarter)
+  }
+}
+
+// The start of the first quarter that's over the allowance, as JSON.
+fn Model.deadline(self, ticket: Ticket) -> Text {
+  var later = copy ticket, quarter = @now
+  while later.status == "open" and not later.is_missed() {
+    later.pass_quarter(quarter, @holidays)
+    quarter += 15m
+  }
+
+  first_over = later.counted_quarters.get(ticket.allowed_quarters()) else return "null"
+  json.encode(time.Timestamp.of(first_over))
+}
+
+fn Model.missed_in(self, month: Str) -> List<Ticket> {
+  @tickets.filter(ticket => {
+    first_over = ticket.counted_quarters.get(ticket.allowed_quarters()) else return false
+    "{time.date(wall_clock(ticket.contract.calendar, first_over))}".starts_with(month)
+  })
+}
+
+data Group { priority: Text, agent_id: Int?, agent_name: Text?, missed: Int }
+Group is json.Json { writes_null = true }
+data CustomerMisses is json.Json { id: Int, name: Text, missed: Int, breakdown: List<Group> }
+data Report is json.Json { month: Text, missed: Int, customers: List<CustomerMisses> }
+
+fn Model.report(self, month: Str) -> Report {
+  misses = @missed_in(month)
+  var customers = List<CustomerMisses>()
+  for at, name in customer_names {
+    own = misses.filter(ticket => ticket.customer == at + 1)
+    var breakdown = List<Group>()
+    for priority in priorities {
+      for (agent_id, agent_name) in agents {
+        missed = own.count(ticket => ticket.priority == priority and ticket.agent == agent_id)
+        if missed > 0 {
+          breakdown.push(Group { priority, agent_id, agent_name, missed })
+        }
+      }
+    }
+
+    if own.size > 0 {
+      customers.push(CustomerMisses { id: at + 1, name, missed: own.size, breakdown })
+    }
+  }
+
+  Report { month, missed: misses.size, customers }
+}
+
+// ## Steps, each taken on the server and in the model
+
+fn open_ticket(edit model: Model, edit rng: random.Rng, people: [TestClient]) {
+  (at, priority) = (rng.below(3), priorities[rng.below(4)])
+  id = try_to_open(people[at], priority).int_at("id")
+  model.tickets.push(Ticket { id, customer: at + 1, contract: model.contracts[at], priority })
+}
+
+fn change_contract(edit model: Model, edit rng: random.Rng) {
+  at = rng.below(3)
+  contract = Contract { calendar: 1 + rng.below(2), normal_minutes: 120 * (1 + rng.below(6)) }
+  expect set_contract(at + 1, contract.calendar, contract.normal_minutes).status() == 201
+  model.contracts[at] = contract
+}
+
+// Makes a day a holiday, or a workday if it was one. That's refused for the customer's today.
+fn change_holiday(edit model: Model, edit rng: random.Rng) {
+  (calendar, days_ahead) = (1 + rng.below(2), [0, 1, 1, 1, 2][rng.below(5)])
+  day = (calendar, "{time.date(wall_clock(calendar, model.now) + 24h * days_ahead)}")
+  method = if model.holidays.has(day) { "DELETE" } else { "PUT" }
+  expect manager().call(method, "/calendars/{calendar}/holidays/{day.1}", "").status()
+    == if days_ahead == 0 { 409 } else { 204 }
+  if days_ahead == 0 { return }
+  if method == "PUT" { model.holidays.add(day) } else { model.holidays.swap_remove(day) }
+}
+
+fn work_on(edit ticket: Ticket, edit rng: random.Rng, people: [TestClient]) {
+  (path, owner, staff) = ("/tickets/{ticket.id}", people[ticket.customer - 1], manager())
+  is_closed = ticket.status == "closed"
+  match rng.below(12) {
+    0..=5 if is_closed => {
+      expect (if rng.below(2) == 0 { owner } else { staff }).post("{path}/reopen", "").status()
+        == 200
+      ticket.status = "open"
+    }
+    0..=6 => {
+      (person, kind, status) = [
+        (owner, "comment", "open"),
+        (owner, "comment", "open"),
+        (staff, "comment", ticket.status[..]),
+        (staff, "question", "waiting"),
+        (staff, "answer", "closed"),
+      ][rng.below(5)]
+      expect reply(person, path, kind).status() == if is_closed { 409 } else { 201 }
+      if not is_closed { ticket.status = status }
+    }
+    7 | 8 => {
+      priority = priorities[rng.below(4)]
+      expect set_priority(staff, path, priority).status() == if is_closed { 409 } else { 200 }
+      if not is_closed { ticket.priority = priority }
+    }
+    9 | 10 => {
+      agent = agents[rng.below(3)].0
+      body = `{"agent_id":` + json.encode(agent) + "}"
+      expect staff.put("{path}/agent", body).status() == if is_closed { 409 } else { 200 }
+      if not is_closed { ticket.agent = agent }
+    }
+    else => {
+      is_owner = rng.below(2) == 0
+      may_close = ticket.status == "waiting" or (is_owner and not is_closed)
+      expect (if is_owner { owner } else { staff }).post("{path}/close", "").status()
+        == if may_close { 200 } else { 409 }
+      if may_close { ticket.status = "closed" }
+    }
+  }
+}
+
+// ## Comparing them
+
+// A request takes some milliseconds, which mustn't add up to a second.
+fn Model.set_clock(self) { move_clock(@now - Clock.now()) }
+
+fn Model.compare_tickets(self, one: Ticket, owner: TestClient) {
+  @set_clock()
+  all = manager().get("/tickets")
+  expect all.int_at("items.size") == @tickets.size
+  for at, ticket in @tickets {
+    expect all.text_at("items.{at}.status") == ticket.status
+    expect all.text_at("items.{at}.priority") == ticket.priority
+    expect all.json_at("items.{at}.agent_id") == json.encode(ticket.agent)
+    expect all.json_at("items.{at}.deadline") == @deadline(ticket)
+    expect all.json_at("items.{at}.is_missed") == "{ticket.is_missed()}"
+  }
+
+  clock = owner.get("/tickets/{one.id}/clock")
+  expect clock.int_at("used_seconds") == one.counted_quarters.size * 900
+  for shown in [clock, owner.get("/tickets/{one.id}")] {
+    expect shown.json_at("deadline") == @deadline(one)
+    expect shown.json_at("is_missed") == "{one.is_missed()}"
+  }
+}
+
+fn Model.compare_misses(self, customer: Int, person: TestClient) {
+  for month in ["2027-03", "2027-04"] {
+    @set_clock()
+    expect report_for(month).body == json.encode(@report(month))
+    expect listed(person, "missed_in={month}")
+      == @missed_in(month).filter(ticket => ticket.customer == customer).map(ticket => ticket.id)
+  }
+}
+
+// A run lasts about ten days, so it passes a change of the clocks, and maybe the end of a month.
+test "the tickets, their clocks and the reports agree with a plain model" {
+  set_time_limit(5m)
+  start = Moment.from_seconds(utc(each("2027-03-11 15:00", "2027-03-29 15:00")))
+  var rng = random.new(each(0..8) + start.seconds())
+  with_server(() => {
+    _ = [
+      add_office_calendar("NY", "America/New_York"),
+      add_office_calendar("NZ", "Pacific/Auckland"),
+    ]
+    people = customer_names.map(name => add_account(name, "customer", add_customer(name)))
+    _ = [add_account("al", "agent"), add_account("amy", "agent")]
+    contracts = [(1, 480), (1, 720), (2, 480)].map(((calendar, normal_minutes)) => Contract {
+      calendar,
+      normal_minutes,
+    })
+
+    for at, contract in contracts {
+      _ = set_contract(at + 1, contract.calendar, contract.normal_minutes)
+    }
+
+    var model = Model { now: start, contracts }
+    for step in 0..100 {
+      for _ in 0..rng.below(20) {
+        for edit ticket in model.tickets { ticket.pass_quarter(model.now, model.holidays) }
+        model.now += 15m
+      }
+
+      // The newest three tickets get the work, so each has a long history.
+      model.set_clock()
+      if step % 10 == 0 { open_ticket(edit model, edit rng, people) }
+      at = model.tickets.size - 1 - rng.below(min(model.tickets.size, 3))
+      match rng.below(12) {
+        0 => change_contract(edit model, edit rng)
+        1..=3 => change_holiday(edit model, edit rng)
+        else => work_on(edit model.tickets[at], edit rng, people)
+      }
+
+      ticket = model.tickets[at]
+      model.compare_tickets(ticket, people[ticket.customer - 1])
+      model.compare_misses(ticket.customer, people[ticket.customer - 1])
+    }
+  })
+}
