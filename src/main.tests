@@ -3,6 +3,7 @@ import keys { FakeKeys }
 import tasks
 import server/access_test { Customer }
 import server/db { Schema }
+import server/request_search
 import server/scenarios { Reply, TestClient, anonymous, as_user, move_clock }
 import server/test_db
 import ./scenes {
@@ -552,9 +553,11 @@ fn set_up_customer(name: Str) -> Customer {
   _ = set_contract(customer_id, add_office_calendar(name))
   (ticket, closed) = (open_ticket(person), open_ticket(person))
   _ = [reply(agent, ticket, "question"), reply(person, ticket), assign(agent, ticket, id_of(agent))]
-  _ = ["close", "reopen", "close"].map(action => person.post("{closed}/{action}", ""))
+  _ = ["close", "reopen"].map(action => person.post("{closed}/{action}", ""))
+  _ = reply(agent, closed, "answer")
 
   _ = [add_account("boss", "manager").get("/me"), person.get("/tickets?missed_in=2027-03")]
+  _ = report_for("2027-03")
   lists = [
     "/calendars",
     "/customers/{customer_id}/contracts",
@@ -579,6 +582,14 @@ fn set_up_customer(name: Str) -> Customer {
       "/tickets/:id/agent",
       "/reports/*",
     ],
+    never_changes: [
+      ([person, agent], "select account::text from account"),
+      ([person, agent], "select customer::text from customer"),
+      ([person, agent], "select contract::text from contract"),
+      ([person, agent], "select calendar::text from calendar"),
+      ([person, agent], "select business_hours::text from business_hours"),
+      ([person, agent], "select holiday::text from holiday"),
+    ],
     refused: [
       (agent, "POST PUT DELETE /accounts/*"),
       (agent, "POST PUT DELETE /customers/*"),
@@ -594,5 +605,16 @@ test "each route keeps customers apart, and keeps each role to its own work" {
   set_time_limit(10m)
 
   // Trying these would sign the test's own people out. A scene under Accounts covers them.
-  access_test.run(with_server, set_up_customer, [:untested("/accounts/:id/token")])
+  access_test.run(
+    with_server,
+    set_up_customer,
+    [:untested("/accounts/:id/token")],
+    read_rows: test_db.rows,
+  )
+}
+
+// All 128 seeds take ten minutes. To try them, make the seed the test's parameter.
+test "no sequence of requests breaks one of the database's rules, or gets a 500" {
+  set_time_limit(10m)
+  request_search.run(with_server, request_search.Seed(each(0..4)), set_up_customer)
 }
