@@ -9,6 +9,8 @@
   who may not be the one who had it when the deadline passed.
 - **Whose month is it?** Here a miss belongs to the month of its deadline, in the time zone of the
   customer's calendar.
+- **May a customer tell how busy the others are?** Here they can, from the gaps in ticket, reply and
+  event numbers. Hiding that would change every id in the API.
 
 ## What must always hold
 1. I never see or change another customer's tickets.
@@ -23,6 +25,8 @@
 
 ## Other rules
 - Time is kept in whole seconds, and shown in UTC.
+- A ticket, a list and the report show a miss by the clock of the server that answers. `/clock` goes
+  by the ticket's last event, if that's later.
 - Business hours follow the wall clock. An hour that the clocks skip isn't counted, and one that they
   repeat counts twice. Hours that pass midnight are two periods, and a period may end at 24:00.
 - A calendar's zone and weekly hours never change. For other hours, add a calendar and a contract.

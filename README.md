@@ -81,23 +81,60 @@ to make a write safe to retry. NOTES.md has the smaller rules and the limits.
 
 ## What's proved, and what's tested
 
-**Proved,** for any calendar and history of events, wherever the calculation returns:
+**Proved of the clock,** for any calendar and history of events, wherever the calculation returns:
 - The time used is exactly the number of seconds in which the ticket was open and the customer's
-  wall clock was within their hours, on a day that isn't a holiday. This trusts the zone database.
-- The deadline has passed exactly when that total is more than the time allowed.
+  wall clock was within their hours, on a day that isn't a holiday.
+- The deadline has passed exactly when that total is more than the contract allows for the ticket's
+  priority. The day that the report files it under is the customer's date at the deadline.
 - No event changes the time used before it. The total never falls as time passes, and it stands
   still while the ticket is waiting or closed.
+- Adding or removing a holiday doesn't change the time used before that day starts. Nor does it move
+  an earlier deadline, or that of a clock that had stopped by then.
 - In the table of actions, staff can stop a running clock only by a question or an answer, the
   customer's reply ends a pause, and a closed ticket can only be reopened.
 
-**Checked by the database on every write:** contracts and clock events are never changed, events are
-never deleted, and a ticket's status and priority are those of its last event.
+**Proved of the routes.** src/main.stet lists what may write, so a new route can't go around these.
+- Each deadline that's saved is the true one for the events, calendar and contract that the request
+  has read. After an event, the ticket's row is saved too.
+- A change to a ticket takes its calendar's lock and then its own, before it reads the events.
+- An event after the first has the status that the table of actions gives, and isn't dated before
+  the server's clock. So staff can stop a running clock only in a request that saves their reply.
+- A holiday is changed only if, by the server's clock, its day is still ahead once the deadlines
+  have been moved.
+- `/clock` shows the true total of the events that it has read, and a miss exactly when that's over
+  the allowance. A ticket shows a miss exactly when its saved deadline has passed.
 
-**Only tested:** that customers are kept apart and roles kept to their routes; that the routes give
-the proved code the right events, calendar and allowance, and save its deadline; that changing a
-holiday moves deadlines and leaves the past alone; the report; retries; and requests that race.
-Random histories are compared with a plain model, and test/real_server.py runs two copies of the
-built server with the largest inputs.
+**The proofs stop** at the SQL. They know which functions were called, and with what, but not which
+rows a statement reads, locks or writes. They trust the zone database and the server's clock. They
+don't say that a request succeeds, or anything about who may see what.
+
+**Checked by the database on every write:**
+- Contracts, events and replies never change, and events and replies are never deleted. A ticket
+  keeps its customer and its contract, and an event is never earlier than the one before it.
+- A ticket's status, priority and agent are those of its last event.
+- Each pause or answer has its own reply, from the same person at the same time. No other event of
+  the staff's stops a running clock. A question leaves the ticket waiting, an answer leaves it
+  closed, and a customer's reply leaves it open.
+- No event or reply comes from another customer's account.
+- A calendar's zone and hours never change, and no hours are added once a contract uses it.
+- A holiday isn't removed once its day has begun, or added then if a contract uses the calendar.
+  That goes by the database's clock at the commit. For a zone that Postgres doesn't know, it only
+  applies once the day has begun everywhere.
+
+**Only tested:**
+- That customers are kept apart, and roles kept to their routes. Scenes are also played with and
+  without one customer's data, and every reply to another has to be the same.
+- That the SQL gives the proved code the right rows, and finds all the deadlines that a holiday moves.
+- The report and the lists. Random histories of several customers, tickets, agents, contracts and
+  holidays are compared with a plain model, over two months' reports.
+- Retries, and requests that race. Pairs of replies, new tickets, priorities and a new holiday are
+  overlapped at each call to the database, and have to end as if they had taken turns.
+- The largest inputs, on two copies of the built server (test/real_server.py).
+
+**What a customer can still learn.** Tickets, replies, events, contracts, calendars and accounts are
+each numbered from one counter for all customers. So the gaps in a customer's own numbers show how
+many the others have added, and roughly when, though not whose they are or what they say. The tests
+above leave that out, and don't compare how long a reply takes.
 
 With 300,000 tickets, a report of 100,000 misses took 0.3 s. A holiday change that moved 20,000
 running deadlines took 10 s, and that calendar's tickets can't be changed meanwhile. One that takes
