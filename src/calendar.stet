@@ -68,8 +68,6 @@ pub fn Calendar.start_of(self, date: Date) -> Second {
   // No zone is eight days ahead of UTC.
   var start: Second = max(midnight - 8 * day_length, spans.first_second)
   while start < spans.last_second {
-    invariant @is_ahead(date, start)
-
     (offset, end) = @steady_offset(start, spans.last_second)
     if midnight - offset < end { return max(midnight - offset, start) }
     start = end

@@ -63,14 +63,14 @@ pub proof fn a_later_holiday_keeps_it_true(
     due.has_passed(now) == (used(history, changed, now) > allowed)
   } by {
     if now <= start {
+      // Until the day starts, the two totals are the same.
       ticket_clock.a_holiday_leaves_the_past_alone(history, calendar, changed, holiday, now)
     } else if due.has_passed(start) {
+      // A total that was over by then stays over.
       ticket_clock.used_time_only_grows(history, changed, start, now)
     } else {
+      // A stopped clock adds nothing under either calendar.
       ticket_clock.a_stopped_clock_stands_still(history, calendar, start)
-      ticket_clock.a_stopped_clock_stands_still(history, calendar, now)
-      ticket_clock.a_stopped_clock_stands_still(history, changed, start)
-      ticket_clock.a_stopped_clock_stands_still(history, changed, now)
     }
   }
 }

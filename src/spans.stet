@@ -87,7 +87,6 @@ pub fn Spans.last_time_within(self, allowed: Size) -> Second? {
             + total_before(@items[at + 1..], time)
       }
 
-      prove every time: Int { total_before(@items[at + 1..], time) >= 0 }
       prove every time: Int {
         if time <= span.to { total_before(@items[at + 1..], time) == 0 }
       }
