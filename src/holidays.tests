@@ -1,6 +1,7 @@
 import json
 import keys
-import server/scenarios { move_clock, set_peer }
+import tasks
+import server/scenarios { move_clock, set_peer, wait }
 import ./main { with_server }
 import ./scenes {
   customer_with_contract, manager, minutes_used, open_ticket, reply, set_contract, set_time,
@@ -77,5 +78,30 @@ test "a holiday moves every deadline, over several batches, even one at its very
     for at in 0..2 * batch_size + 1 {
       expect tickets.text_at("items.{at}.deadline") == "2027-03-03T00:00:00Z"
     }
+  })
+}
+
+test "a customer who keeps sending requests can't hold up a holiday on a shared calendar" {
+  with_server(() => {
+    (ann, bo) = (customer_with_contract("ann"), customer_with_contract("bo"))
+    expect set_contract(2, 1).status() == 201
+    (anns, bos) = (open_ticket(ann, "low"), open_ticket(bo))
+
+    // Each of Bo's requests is refused, so no quota ends them.
+    set_peer("sql", :slow(100ms))
+    until = Clock.monotonic() + 35s
+    (_, changed) = tasks.all(
+      () => tasks.map_index(4, i => {
+        wait(250ms * i)
+        while Clock.monotonic() < until { expect bo.post("{bos}/reopen", "").status() == 409 }
+      }),
+      () => {
+        wait(2s)
+        manager().put("/calendars/1/holidays/2027-03-02", "")
+      },
+    )
+
+    expect changed.status() == 204
+    expect ann.get(anns).text_at("deadline") == "2027-03-04T09:00:00Z"
   })
 }
