@@ -99,3 +99,30 @@ test "two requests that overlap end as if they had taken turns" {
     }
   })
 }
+
+// Four clients each send one kind of request six times. They're staggered, so some request always
+// holds the locks that they share. Another has to get its turn before any of them has finished.
+test "a request isn't overtaken by a stream of later ones" {
+  set_time_limit(5m)
+  (streamed, single) = (each(Request.all), each(Request.all))
+  with_server(() => {
+    ann = customer_with_contract("ann")
+    ticket = open_ticket(ann)
+    set_peer("sql", :slow(call_time))
+    (stream_ends, (status, ended)) = tasks.all(
+      () => tasks.map_index(4, client => {
+        wait(call_time * 3 * client)
+        for _ in 0..6 { _ = send(streamed, ann, ticket) }
+        Clock.monotonic()
+      }),
+      () => {
+        wait(call_time * 10)
+        (send(single, ann, ticket), Clock.monotonic())
+      },
+    )
+
+    // A stream of answers closes the ticket.
+    expect status < 300 or (streamed == :answer and status == 409)
+    expect stream_ends.all(stream_ended => ended < stream_ended)
+  })
+}
