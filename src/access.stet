@@ -11,6 +11,7 @@ import server/row
 import server/row_ids
 import server/tables
 import server/verbs
+import ./turns
 import ./workflow { Side }
 
 // ## Callers
@@ -174,6 +175,7 @@ pub fn calendars(user: User) -> sql.Rows<Calendars> { visible_calendars(user).re
 
 // Takes a shared lock. It's here so that no other module gets rows that a customer could write.
 pub fn share_calendar(edit tx: Tx, user: User, id: Int) {
+  turns.share(edit tx, :calendar, id)
   _ = row.required(
     tx.one<Int>("select id from {visible_calendars(user)} where id = {id} for share")
   )

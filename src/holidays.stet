@@ -13,6 +13,7 @@ import ./contracts
 import ./due { Due }
 import ./spans { Second }
 import ./tickets { Ticket }
+import ./turns
 
 pub fn add_routes(edit router: http.Router<Text>) {
   // One batch of the furthest deadlines that a calendar allows takes about 200 ms.
@@ -71,6 +72,7 @@ fn day_has_begun() -> error.Error {
 
 // This keeps out every change to the calendar's tickets (see `calendars.hold`).
 fn lock(edit tx: Tx, manager: Manager, id: Int) {
+  turns.wait_until_alone(edit tx, :calendar, id)
   _ = error.found(
     tx.one<Int>(
       "select id from {access.calendars_to_manage(manager)} where id = {id} for no key update"
