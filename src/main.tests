@@ -4,7 +4,7 @@ import tasks
 import server/access_test { Customer }
 import server/db { Schema }
 import server/request_search
-import server/scenarios { Reply, TestClient, anonymous, as_user, move_clock }
+import server/scenarios { Reply, TestClient, anonymous, as_user, move_clock, set_peer }
 import server/test_db
 import ./scenes {
   add_account, add_customer, add_office_calendar, assign, contract_body, customer_with_contract,
@@ -42,6 +42,22 @@ test "only a manager hands out tokens, and one that's replaced or revoked stops 
     expect manager().delete(path).status() == 204
     expect renewed.get("/me").status() == 401
     expect manager().post("/accounts/99/token", "").status() == 404
+  })
+}
+
+test "a manager can't outlast a revocation by replacing their own token at the same time" {
+  with_server(() => {
+    set_peer("sql", :slow(100ms))
+
+    // In the first rounds, one of the two may have to wait for a new connection.
+    for round in 0..8 {
+      var boss = add_account("boss {round}", "manager")
+      path = "/accounts/{id_of(boss)}/token"
+      (replaced, revoked) = tasks.all(() => boss.post(path, ""), () => manager().delete(path))
+      expect revoked.status() == 204
+      if replaced.status() == 201 { boss = with_token("boss", replaced.text_at("token")) }
+      expect boss.get("/me").status() == 401
+    }
   })
 }
 
