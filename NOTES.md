@@ -22,6 +22,7 @@
 5. A ticket has missed its deadline exactly when it has used more time than its priority allows.
 6. A month's report counts each ticket that missed its deadline in that month, once.
 7. Only a manager sets contracts and calendars, hands out tokens or reads the report.
+8. Once my token has been revoked or replaced, nothing more is saved with it.
 
 ## Other rules
 - Time is kept in whole seconds, and shown in UTC.
@@ -43,6 +44,7 @@
 - Any agent or manager may work any ticket, but only an agent can be assigned one. The report counts
   a ticket with no agent under null.
 - A missed ticket is in the report whatever its status. A deadline that's still ahead isn't.
+- Revoking or replacing a token waits for the requests that it has already let in.
 - `ADMIN_TOKEN` can't be revoked by a request. Change the setting.
 - A name or a subject has up to 200 characters, and a message up to 20,000. Neither may be blank.
 - A calendar has up to 70 periods and 2,000 holidays. A response time is from one minute to 52 weeks

@@ -1,6 +1,7 @@
 // Who is calling, and which rows they may reach. The tables' lines are private to this module, so
 // every statement has to take its rows from one of these functions.
 
+import error
 import json { Json }
 import keys
 import sql { Row }
@@ -22,24 +23,35 @@ pub Role is Json
 pub Role is Row
 
 // The first migration adds this account, which is a manager's.
-const admin_id: Str = "1"
+const admin_id = 1
+
+// What a request signed in with. The admin's token is a setting. Every other is stored, as its
+// hash.
+pub type Credential { account_id: Int, token_hash: [u8; 32]? }
+
+fn Credential.account_name(self) -> Text { "{@account_id}" }
 
 data TokenOwner is Row { id: Int, role: Role }
 
-// The admin's token is a setting. Every other is stored, as its hash.
-pub fn sign_in(request: http.SignInRequest, admin_token: keys.Key) -> auth.SignIn<Text> {
+pub fn sign_in(request: http.SignInRequest, admin_token: keys.Key) -> auth.SignIn<Credential> {
   proof = auth.verify_key("ADMIN_TOKEN", request.bearer(), admin_token) catch e {
     return auth.key_unavailable(e)
   }
 
   if proof is not none {
-    return auth.by_proof_lookup(proof, _ => :found(copy admin_id, Int(Role.manager)))
+    return auth.by_proof_lookup_with_id(
+      proof,
+      _ => :found(Credential { account_id: admin_id, token_hash: none }, Int(Role.manager)),
+      credential => credential.account_name(),
+    )
   }
 
-  auth.by_hash(request.bearer(), hash => {
-    owner = Accounts.whole().find_by_token<TokenOwner>("token_hash", hash) else return :unknown
-    :found("{owner.id}", Int(owner.role))
-  })
+  auth.by_hash_with_id(request.bearer(), look_up_token, credential => credential.account_name())
+}
+
+fn look_up_token(take hash: [u8; 32]) -> auth.LookupResult<Credential> {
+  owner = Accounts.whole().find_by_token<TokenOwner>("token_hash", hash) else return :unknown
+  :found(Credential { account_id: owner.id, token_hash: hash }, Int(owner.role))
 }
 
 // Anyone who has signed in. Staff, who are agents and managers, have no `customer_id`.
@@ -56,30 +68,39 @@ pub check Manager { pub user: User }
 
 data Employer is Row { id: Int, customer_id: Int? }
 
-fn find_user(edit tx: Tx, caller: SignedIn<Text>) -> User {
-  id = caller.id.to_int() else panic("sign_in names a caller by their account's number")
-  User { id, customer_id: row.required(tx.find<Employer>(Accounts.rows(), id)).customer_id }
+// The token may have been revoked since `sign_in` saw it. If it hasn't, a revocation now waits
+// until this transaction has ended.
+fn find_user(edit tx: Tx, caller: SignedIn<Credential>) -> User {
+  id = caller.id.account_id
+  hash = caller.id.token_hash else return User { id, customer_id: none }
+
+  turns.share(edit tx, :account, id)
+  account = tx.find<Employer>(Accounts.rows().where("token_hash = {hash}"), id)
+    else fail error.new(401, "That token has been revoked.", code: "token_revoked")
+  User { id, customer_id: account.customer_id }
 }
 
-pub User is verbs.Caller<Text> {
+pub User is verbs.Caller<Credential> {
   checks = []
-  fn admit(take by: SignedIn<Text>, _given: (), edit tx: Tx) -> User { find_user(edit tx, by) }
+  fn admit(take by: SignedIn<Credential>, _given: (), edit tx: Tx) -> User {
+    find_user(edit tx, by)
+  }
 }
 
-pub Staff is verbs.Caller<Text> {
+pub Staff is verbs.Caller<Credential> {
   checks = ["staff"]
   role = Int(Role.agent)
 
-  fn admit(take by: SignedIn<Text>, _given: (), edit tx: Tx) -> Staff {
+  fn admit(take by: SignedIn<Credential>, _given: (), edit tx: Tx) -> Staff {
     Staff { user: find_user(edit tx, by) }
   }
 }
 
-pub Manager is verbs.Caller<Text> {
+pub Manager is verbs.Caller<Credential> {
   checks = ["staff", "manager"]
   role = Int(Role.manager)
 
-  fn admit(take by: SignedIn<Text>, _given: (), edit tx: Tx) -> Manager {
+  fn admit(take by: SignedIn<Credential>, _given: (), edit tx: Tx) -> Manager {
     Manager { user: find_user(edit tx, by) }
   }
 }

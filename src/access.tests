@@ -77,3 +77,16 @@ test "nothing is saved with a token once it has been revoked or replaced" {
     expect statuses.size == 2 and statuses.has(401) and statuses.any(status => status < 300)
   })
 }
+
+test "of two managers who revoke each other at the same time, one keeps their token" {
+  with_server(() => {
+    set_peer("sql", :slow(call_time))
+    for _ in 0..3 {
+      (amy, bea) = (add_account("amy", "manager"), add_account("bea", "manager"))
+      (amys, beas) = ("/accounts/{id_of(amy)}/token", "/accounts/{id_of(bea)}/token")
+      statuses = tasks.all(() => amy.delete(beas).status(), () => bea.delete(amys).status())
+      expect (statuses, amy.get("/me").status(), bea.get("/me").status()) is ((204, 401), 200, 401)
+        | ((401, 204), 401, 200)
+    }
+  })
+}

@@ -8,11 +8,12 @@ import server/http { Created }
 import server/row
 import server/row_ids { Id }
 import server/verbs { Verbs }
-import ./access { Accounts, Manager, Role, Staff, User }
+import ./access { Accounts, Credential, Manager, Role, Staff, User }
 import ./customers
 import ./inputs { Name, Paging }
+import ./turns
 
-pub fn add_routes(edit router: http.Router<Text>) {
+pub fn add_routes(edit router: http.Router<Credential>) {
   router.query("GET /me", show_me)
   router.query("GET /accounts", list_accounts)
   router.change("POST /accounts", add_account)
@@ -50,18 +51,19 @@ fn add_account(manager: Manager, edit tx: Tx, new: NewAccount) -> Created<Accoun
     """)))
 }
 
-// The account's last token stops working.
 fn replace_token(manager: Manager, edit tx: Tx, id: Int) -> http.Response {
   token = auth.new_token()
-  tx.must_change(
-    "update {access.accounts_to_manage(manager)} set token_hash = {token.hash} where id = {id}"
-  )
+  set_token(edit tx, manager, id, token.hash)
   http.json_with_token(201, "token", token)
 }
 
-fn revoke_token(manager: Manager, edit tx: Tx, id: Int) {
+fn revoke_token(manager: Manager, edit tx: Tx, id: Int) { set_token(edit tx, manager, id, none) }
+
+// The account's last token stops working, once the requests that it has let in have ended.
+fn set_token(edit tx: Tx, manager: Manager, id: Int, hash: [u8; 32]?) {
+  turns.wait_until_alone(edit tx, :account, id)
   tx.must_change(
-    "update {access.accounts_to_manage(manager)} set token_hash = null where id = {id}"
+    "update {access.accounts_to_manage(manager)} set token_hash = {hash} where id = {id}"
   )
 }
 

@@ -5,7 +5,7 @@ import json { Json }
 import server/db { Tx }
 import server/http
 import server/verbs { Verbs }
-import ./access { Staff, User }
+import ./access { Credential, Staff, User }
 import ./accounts
 import ./calendars
 import ./clock_events { State }
@@ -17,7 +17,7 @@ import ./ticket_clock { Event }
 import ./tickets { Ticket, TicketView }
 import ./workflow { Action, Refusal }
 
-pub fn add_routes(edit router: http.Router<Text>) {
+pub fn add_routes(edit router: http.Router<Credential>) {
   // Staff can stop a running clock only by a question or an answer, and those come with a reply.
   claim before perform(_, _, _, action, _, _) { action is not :question | :answer }
 

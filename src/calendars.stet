@@ -9,12 +9,12 @@ import server/http { Created }
 import server/row
 import server/row_ids { Id }
 import server/verbs { Verbs }
-import ./access { Calendars, Manager, User }
+import ./access { Calendars, Credential, Manager, User }
 import ./calendar { Calendar }
 import ./inputs { Name, Paging }
 import ./week { Period, Week }
 
-pub fn add_routes(edit router: http.Router<Text>) {
+pub fn add_routes(edit router: http.Router<Credential>) {
   router.change("POST /calendars", add_calendar)
   router.query("GET /calendars", list_calendars)
   router.query("GET /calendars/:id", show_calendar)

@@ -5,7 +5,7 @@ import time { Timestamp }
 import server/db { Page, Tx }
 import server/http
 import server/verbs { Verbs }
-import ./access { User }
+import ./access { Credential, User }
 import ./calendars
 import ./clock_events { Kind }
 import ./contracts { Priority }
@@ -14,7 +14,7 @@ import ./ticket_clock
 import ./tickets
 import ./workflow { Status }
 
-pub fn add_routes(edit router: http.Router<Text>) {
+pub fn add_routes(edit router: http.Router<Credential>) {
   router.query("GET /tickets/:id/clock", show_clock)
   router.query("GET /tickets/:id/events", list_events)
 }

@@ -7,12 +7,12 @@ import server/db { Page, Tx }
 import server/http { Created }
 import server/row
 import server/verbs { Verbs }
-import ./access { Manager, User }
+import ./access { Credential, Manager, User }
 import ./calendars
 import ./customers
 import ./inputs { Paging }
 
-pub fn add_routes(edit router: http.Router<Text>) {
+pub fn add_routes(edit router: http.Router<Credential>) {
   router.change("POST /customers/:customer_id/contracts", add_contract)
   router.query("GET /customers/:customer_id/contracts", list_contracts)
 }

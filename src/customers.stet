@@ -6,10 +6,10 @@ import server/http { Created }
 import server/row
 import server/row_ids { Id }
 import server/verbs { Verbs }
-import ./access { Customers, Manager, User }
+import ./access { Credential, Customers, Manager, User }
 import ./inputs { Name, Paging }
 
-pub fn add_routes(edit router: http.Router<Text>) {
+pub fn add_routes(edit router: http.Router<Credential>) {
   router.change("POST /customers", add_customer)
   router.query("GET /customers", list_customers)
 }

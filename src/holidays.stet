@@ -6,7 +6,7 @@ import server/db { Tx }
 import server/http
 import server/row
 import server/verbs { Verbs }
-import ./access { Manager }
+import ./access { Credential, Manager }
 import ./calendars { max_holidays }
 import ./clock_events
 import ./contracts
@@ -15,7 +15,7 @@ import ./spans { Second }
 import ./tickets { Ticket }
 import ./turns
 
-pub fn add_routes(edit router: http.Router<Text>) {
+pub fn add_routes(edit router: http.Router<Credential>) {
   // One batch of the furthest deadlines that a calendar allows takes about 200 ms.
   router.with(http.Options { cpu: 3s }, group => {
     group.change("PUT /calendars/:id/holidays/:day", add_holiday)

@@ -8,7 +8,7 @@ import system
 import server/config
 import server/db { Db }
 import server/http
-import ./access
+import ./access { Credential }
 import ./accounts
 import ./actions
 import ./calendars
@@ -27,8 +27,7 @@ import ./tickets
 // Only these functions write to the database.
 claim never uses Db.write except [
   accounts.add_account,
-  accounts.replace_token,
-  accounts.revoke_token,
+  accounts.set_token,
   calendars.add_calendar,
   clock_events.add,
   contracts.add_contract,
@@ -49,7 +48,7 @@ claim never uses actions.perform except [actions.add_routes, replies.reply_to_ti
 
 // ## The server
 
-fn add_routes(edit router: http.Router<Text>) {
+fn add_routes(edit router: http.Router<Credential>) {
   accounts.add_routes(edit router)
   customers.add_routes(edit router)
   calendars.add_routes(edit router)

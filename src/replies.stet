@@ -7,7 +7,7 @@ import server/http { Created }
 import server/row
 import server/row_ids { Id }
 import server/verbs { Verbs }
-import ./access { Replies, User }
+import ./access { Credential, Replies, User }
 import ./actions
 import ./clock_events
 import ./inputs { Message, Paging }
@@ -15,7 +15,7 @@ import ./spans { Second }
 import ./tickets
 import ./workflow { Action }
 
-pub fn add_routes(edit router: http.Router<Text>) {
+pub fn add_routes(edit router: http.Router<Credential>) {
   router.change("POST /tickets/:id/replies", reply_to_ticket)
   router.query("GET /tickets/:id/replies", list_replies)
 }

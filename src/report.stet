@@ -5,11 +5,11 @@ import time { YearMonth }
 import server/db { Tx }
 import server/http
 import server/verbs { Verbs }
-import ./access { Manager }
+import ./access { Credential, Manager }
 import ./contracts { Priority }
 import ./tickets { Month }
 
-pub fn add_routes(edit router: http.Router<Text>) {
+pub fn add_routes(edit router: http.Router<Credential>) {
   // The report isn't paged, and may have 100,000 groups.
   router.with(
     http.Options { cpu: 3s },

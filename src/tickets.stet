@@ -8,7 +8,7 @@ import server/http { Created }
 import server/row
 import server/row_ids { Id }
 import server/verbs { Verbs }
-import ./access { Tickets, User }
+import ./access { Credential, Tickets, User }
 import ./calendars
 import ./clock_events { State, timestamp }
 import ./contracts { Contract, Priority }
@@ -20,7 +20,7 @@ import ./spans { Second }
 import ./ticket_clock { Event }
 import ./workflow { Status }
 
-pub fn add_routes(edit router: http.Router<Text>) {
+pub fn add_routes(edit router: http.Router<Credential>) {
   router.change("POST /tickets", open_ticket)
   router.query("GET /tickets", list_tickets)
   router.query("GET /tickets/:id", show_ticket)

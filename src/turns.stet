@@ -4,7 +4,7 @@
 import sql
 import server/db { Tx }
 
-pub type Subject = calendar
+pub type Subject = account | calendar
 
 // Waits for whoever has asked to be alone with it.
 pub fn share(edit tx: Tx, subject: Subject, id: Int) {
