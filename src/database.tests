@@ -51,6 +51,14 @@ test "the database keeps a day as it is once it has begun in the calendar's zone
   })
 }
 
+test "the database follows summer time in the zone CET" {
+  with_server(() => {
+    _ = customer_with_contract("ann", "CET")
+    set_time("2027-07-01 22:00")
+    expect is_refused("already begun", "insert into holiday values (1, '2027-07-02')")
+  })
+}
+
 test "a zone that the database doesn't know is guarded once the day has begun everywhere" {
   with_server(() => {
     _ = customer_with_contract("ann")
