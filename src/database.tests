@@ -1,10 +1,13 @@
 // The database's own rules. No route should be able to break one, so these send it plain SQL.
 import keys
 import sql
+import time { Date }
+import tzdata
 import server/db { Db, Tx }
 import server/scenarios { move_clock }
 import server/test_db
 import ./main { with_server }
+import ./samples
 import ./scenes { customer_with_contract, open_ticket, run_sql, set_time }
 
 with scenarios
@@ -56,6 +59,30 @@ test "the database follows summer time in the zone CET" {
     _ = customer_with_contract("ann", "CET")
     set_time("2027-07-01 22:00")
     expect is_refused("already begun", "insert into holiday values (1, '2027-07-02')")
+  })
+}
+
+// Postgres tries a name as an abbreviation first, and those have no summer time.
+test "the database agrees with the program on when a day begins, if a zone's name is ambiguous" {
+  day = Date.parse(each("2027-07-02", "2028-01-04")) else panic("not a date")
+  with_server(() => {
+    ambiguous = test_db.rows(
+      "select name from known_zone where upper(name) in (select abbrev from pg_timezone_abbrevs)"
+    )
+    zones = tzdata.names().filter(name => ambiguous.any(row => row[0] == name))
+    expect zones.has("CET")
+
+    for at, zone in zones {
+      (_, calendar) = (customer_with_contract(zone, zone), at + 1)
+      start = Moment.from_seconds(samples.office(zone).start_of(day))
+      move_clock(start - 1m - Clock.now())
+      run_sql("insert into holiday values ({calendar}, {day})")
+      run_sql("delete from holiday where calendar_id = {calendar}")
+      run_sql("insert into holiday values ({calendar}, {day})")
+
+      move_clock(1m)
+      expect is_refused("already begun", "delete from holiday where calendar_id = {calendar}")
+    }
   })
 }
 
