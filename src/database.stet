@@ -206,6 +206,45 @@ pub Migrations is db.Schema {
     db_rules.on_update("reply_is_final", "reply", "false"),
     db_rules.on_delete("reply_is_kept", "reply", "false"),
     db.step("check_new_events_and_replies", check_new_events_and_replies),
+
+    // Postgres would take these four names for abbreviations, which have no summer time. IANA gives
+    // each the rules of that city.
+    db.step(
+      "add_known_zone_full_name",
+      """
+        alter table known_zone add full_name text;
+        update known_zone set full_name = case name
+          when 'CET' then 'Europe/Brussels' when 'MET' then 'Europe/Brussels'
+          when 'EET' then 'Europe/Athens' when 'WET' then 'Europe/Lisbon' else name end
+        """,
+    ),
+    db_rules.on_insert(
+      "holiday_is_added_in_time",
+      "holiday",
+      """
+        not exists (select 1 from contract where calendar_id = new.calendar_id)
+        or new.day > (clock_timestamp() at time zone coalesce(
+          (select known_zone.full_name
+            from calendar join known_zone on known_zone.name = calendar.time_zone
+            where calendar.id = new.calendar_id),
+          'Etc/GMT+12'))::date
+        """,
+      message: "That day has already begun in the calendar's zone.",
+    ),
+    db_rules.on_delete(
+      "holiday_is_removed_in_time",
+      "holiday",
+      """
+        old.day > (clock_timestamp() at time zone coalesce(
+          (select known_zone.full_name
+            from calendar join known_zone on known_zone.name = calendar.time_zone
+            where calendar.id = old.calendar_id),
+          'Etc/GMT+12'))::date
+        """,
+      message: "That day has already begun in the calendar's zone.",
+    ),
+    db_rules.drop("added_holiday_is_ahead"),
+    db_rules.drop("removed_holiday_is_ahead"),
   ]
 }
 
