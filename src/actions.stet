@@ -80,10 +80,19 @@ pub fn perform(
         == :becomes(ticket.state.status)
   }
 
+  // An event keeps the ticket's priority and agent, unless the caller gave others.
+  claim before clock_events.add(_, _, _, _, _, state) {
+    last tickets.lock returned ticket
+      and state.priority == (priority else ticket.state.priority)
+      and state.agent_id == (agent_id else ticket.state.agent_id)
+  }
+
   // An event is never dated before the present, so `ticket_clock.used_time_is_kept` covers all of
-  // the past.
+  // the past. It's only dated later if the last one was.
   claim before clock_events.add(_, _, _, at, _, _) {
-    last clock_events.now returned now and now <= at
+    last clock_events.now returned now
+      and last clock_events.history returned history
+      and clock_events.is_now_after(at, history, now)
   }
 
   // After an event the row is saved, with the true deadline for the history that now ends with it.

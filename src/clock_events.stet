@@ -45,7 +45,16 @@ data ClockEvent is Row { at: Timestamp, kind: Kind, actor_id: Int, state: State 
 pub fn now() -> Second { Clock.now().seconds() }
 
 // A ticket's time never goes back, even if this machine's clock is behind the one that last wrote.
-pub fn now_after(events: [ticket_clock.Event]) -> Second { max(now(), events[events.size - 1].at) }
+pub fn now_after(events: [ticket_clock.Event]) -> Second {
+  claim last now returned present and is_now_after(result, events, present)
+
+  max(now(), events[events.size - 1].at)
+}
+
+// `time` is the present, unless the last event is later, and then it's that event's.
+pub spec fn is_now_after(time: Int, events: [ticket_clock.Event], present: Second) -> Bool {
+  events.last() is some(last) and time == if last.at > present { last.at } else { present }
+}
 
 pub fn timestamp(second: Second) -> Timestamp {
   claim result.to_parts() == (second, 0)

@@ -10,6 +10,7 @@ import ./calendars
 import ./clock_events { Kind }
 import ./contracts { Priority }
 import ./inputs { Paging }
+import ./spans { Second }
 import ./ticket_clock
 import ./tickets
 import ./workflow { Status }
@@ -33,6 +34,23 @@ Reading is Json { writes_null = true }
 fn show_clock(user: User, edit tx: Tx, id: Int) -> Reading {
   claim if succeeds {
     result.is_missed == (result.used_seconds > result.allowed_seconds)
+  }
+
+  // The reading is for the present.
+  claim if succeeds {
+    last clock_events.now returned now
+      and last clock_events.history(ticket_id: id) returned history
+      and clock_events.is_now_after(result.as_of.to_parts().0, history, now)
+  }
+
+  // The deadline is the last time at which the total is within the allowance.
+  claim if succeeds {
+    last calendars.load returned calendar
+      and last clock_events.history(ticket_id: id) returned history
+      and every time: Second {
+        (result.deadline is some(last) and last.to_parts().0 < time)
+          == (ticket_clock.used(history, calendar, time) > result.allowed_seconds)
+      }
   }
 
   claim if succeeds {

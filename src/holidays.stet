@@ -36,6 +36,11 @@ fn change(edit tx: Tx, manager: Manager, id: Int, day: Date, is_holiday: Bool) {
   claim before calendars.load(_, _, _) { lock(id: id) returned _ }
   claim after save(_, _, _, _, _) returned _ { move_deadlines(calendar_id: id) called }
 
+  // What's saved is what was asked for, and the checks below are about that day.
+  claim before save(_, _, calendar_id, saved_day, saved_as) {
+    calendar_id == id and saved_day == day and saved_as == is_holiday
+  }
+
   // Only deadlines and events from before the day are left as they are.
   claim before move_deadlines(_, _, _, start) {
     last calendars.load(id: id) returned calendar

@@ -72,6 +72,14 @@ pub fn Ticket.view(self) -> TicketView {
 data NewTicket is Json { subject: Name, body: Message, priority: Priority = :normal }
 
 fn open_ticket(user: User, edit tx: Tx, new: NewTicket) -> Created<TicketView> {
+  // A ticket starts at the present, under its customer's contract in force.
+  claim before insert(_, _, contract, _, at, _) {
+    last clock_events.now returned now
+      and at == now
+      and last contracts.in_force returned some(newest)
+      and contract == newest
+  }
+
   // The row's deadline is the true one for its contract, its calendar and its first event.
   claim before insert(_, _, contract, ticket, at, due) {
     any calendars.hold(_, _, calendar_id) returned calendar {
