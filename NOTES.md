@@ -4,13 +4,22 @@
 - **Does lowering a priority undo a miss?** Here it can. The spec says that whether the deadline has
   been missed follows from the true total, so a ticket is judged by the priority that it has now.
   Raising a priority can likewise put the deadline in the past, even in an earlier month. So a
-  month's report can change until its tickets are closed. The clock's events show who changed what.
+  month's report is never final: any agent can reopen a missed ticket, lower its priority and answer
+  it again, which takes it out. The clock's events show who changed what. The alternative is to keep
+  a miss once it has happened, or to let only managers lower a missed ticket's priority.
 - **Which agent does a miss count against?** Here it's the one that the ticket is assigned to now,
-  who may not be the one who had it when the deadline passed.
+  who may not be the one who had it when the deadline passed. So an agent can pass a miss to someone
+  else, or to nobody. The events say who had it then, so the report could go by that.
 - **Whose month is it?** Here a miss belongs to the month of its deadline, in the time zone of the
   customer's calendar.
 - **May a customer tell how busy the others are?** Here they can, from the gaps in ticket, reply and
   event numbers. Hiding that would change every id in the API.
+- **May staff close a ticket as soon as they've asked a question?** Here they can, so it ends with no
+  answer and no miss unless the customer reopens it. The alternative is a least time to wait.
+- **May a large holiday change hold up other requests?** Here it moves all its deadlines at once,
+  which takes seconds if there are tens of thousands (see README.md). A reply is dated when its turn
+  comes, so an answer that was sent just in time can then be a miss. Moving them in the background
+  would avoid that, but tickets would show their old deadlines for a while.
 
 ## What must always hold
 1. I never see or change another customer's tickets.
@@ -46,6 +55,7 @@
 - A missed ticket is in the report whatever its status. A deadline that's still ahead isn't.
 - Revoking or replacing a token waits for the requests that it has already let in.
 - `ADMIN_TOKEN` can't be revoked by a request. Change the setting.
+- `/healthz` says that the server is up, and doesn't ask the database.
 - A name or a subject has up to 200 characters, and a message up to 20,000. Neither may be blank.
 - A calendar has up to 70 periods and 2,000 holidays. A response time is from one minute to 52 weeks
   of its calendar's hours.

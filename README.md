@@ -12,7 +12,9 @@ It needs Postgres 14 or later. Build it with `stet build`, and then give it an e
     DATABASE_URL=postgres://… tmp/main &
 
 Or use `kit/bin/with-database tmp/main &`, which starts a database for development. It listens on
-127.0.0.1:8080, unless you set `HOST` or `PORT`. Several copies can share a database.
+127.0.0.1:8080, unless you set `HOST` or `PORT`. Several copies can share a database. If an upgrade of
+Postgres drops a time zone's name, delete that row from `known_zone`, or holiday changes in that
+zone will fail.
 
 `ADMIN_TOKEN` signs in the first manager. On a new database:
 
@@ -81,11 +83,11 @@ to make a write safe to retry. NOTES.md has the smaller rules and the limits.
 
 ## What's proved, and what's tested
 
-**Proved of the clock,** for any calendar and history of events, wherever the calculation returns:
+**Proved of the clock,** for any calendar and history of events:
 - The time used is exactly the number of seconds in which the ticket was open and the customer's
   wall clock was within their hours, on a day that isn't a holiday.
 - The deadline has passed exactly when that total is more than the contract allows for the ticket's
-  priority. The day that the report files it under is the customer's date at the deadline.
+  priority. The day that's saved with it, for the report, is the customer's date at the deadline.
 - No event changes the time used before it. The total never falls as time passes, and it stands
   still while the ticket is waiting or closed.
 - Adding or removing a holiday doesn't change the time used before that day starts. Nor does it move
@@ -93,20 +95,23 @@ to make a write safe to retry. NOTES.md has the smaller rules and the limits.
 - In the table of actions, staff can stop a running clock only by a question or an answer, the
   customer's reply ends a pause, and a closed ticket can only be reopened.
 
-**Proved of the routes.** src/main.stet lists what may write, so a new route can't go around these.
+**Proved of the routes.** src/main.stet lists what may write, so a new way to write has to be added
+there.
 - Each deadline that's saved is the true one for the events, calendar and contract that the request
   has read. After an event, the ticket's row is saved too.
 - A change to a ticket takes its calendar's lock and then its own, before it reads the events.
-- An event after the first has the status that the table of actions gives, and isn't dated before
-  the server's clock. So staff can stop a running clock only in a request that saves their reply.
+- An event after the first has the status that the table of actions gives. So staff can stop a
+  running clock only in a request that saves their reply.
+- An event is dated by the server's clock, or by the ticket's last event if that's later.
 - A holiday is changed only if, by the server's clock, its day is still ahead once the deadlines
   have been moved.
-- `/clock` shows the true total of the events that it has read, and a miss exactly when that's over
-  the allowance. A ticket shows a miss exactly when its saved deadline has passed.
+- `/clock` shows the true total so far and the true deadline, for the events that it has read. It
+  shows a miss exactly when that total is over the allowance.
+- A ticket shows a miss exactly when its saved deadline has passed.
 
 **The proofs stop** at the SQL. They know which functions were called, and with what, but not which
 rows a statement reads, locks or writes. They trust the zone database and the server's clock. They
-don't say that a request succeeds, or anything about who may see what.
+don't say that a calculation ends or a request succeeds, who counts as staff, or who may see what.
 
 **Checked by the database on every write:**
 - Contracts, events and replies never change, and events and replies are never deleted. A ticket
@@ -124,11 +129,14 @@ don't say that a request succeeds, or anything about who may see what.
 **Only tested:**
 - That customers are kept apart, and roles kept to their routes. Scenes are also played with and
   without one customer's data, and every reply to another has to be the same.
-- That the SQL gives the proved code the right rows, and finds all the deadlines that a holiday moves.
+- That nothing is saved with a token once it has been revoked or replaced.
+- That the proved code is given the right events, hours and holidays, that its answers are stored as
+  they are, and that a holiday change finds all the deadlines that it moves.
 - The report and the lists. Random histories of several customers, tickets, agents, contracts and
   holidays are compared with a plain model, over two months' reports.
 - Retries, and requests that race. Pairs of replies, new tickets, priorities and a new holiday are
-  overlapped at each call to the database, and have to end as if they had taken turns.
+  overlapped at each call to the database, and have to end as if they had taken turns. None of
+  them may be held up by a stream of later ones.
 - The largest inputs, on two copies of the built server (test/real_server.py).
 
 **What a customer can still learn.** Tickets, replies, events, contracts, calendars and accounts are
@@ -136,6 +144,8 @@ each numbered from one counter for all customers. So the gaps in a customer's ow
 many the others have added, and roughly when, though not whose they are or what they say. The tests
 above leave that out, and don't compare how long a reply takes.
 
-With 300,000 tickets, a report of 100,000 misses took 0.3 s. A holiday change that moved 20,000
-running deadlines took 10 s, and that calendar's tickets can't be changed meanwhile. One that takes
-over 30 s fails and is rolled back.
+**At large sizes.** With 300,000 tickets, a report of 100,000 misses took 0.3 s. A holiday change
+that moved 20,000 running deadlines took 3 to 10 s, and one that takes over 30 s fails and is rolled
+back. Changes to that calendar's tickets wait for it, and each holds a database connection. Once
+about a dozen are waiting on a server, its other requests wait too, for every customer. So make such
+a change at a quiet time.
