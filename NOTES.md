@@ -1,28 +1,10 @@
 # Notes
 
 ## Open questions about the spec
-- **Does lowering a priority undo a miss?** Here it can. The spec says that whether the deadline has
-  been missed follows from the true total, so a ticket is judged by the priority that it has now.
-  Raising a priority can likewise put the deadline in the past, even in an earlier month. So a
-  month's report is never final: any agent can reopen a missed ticket, lower its priority and answer
-  it again, which takes it out. The clock's events show who changed what. The alternative is to keep
-  a miss once it has happened, or to let only managers lower a missed ticket's priority.
-- **Which agent does a miss count against?** Here it's the one that the ticket is assigned to now,
-  who may not be the one who had it when the deadline passed. So an agent can pass a miss to someone
-  else, or to nobody. The events say who had it then, so the report could go by that.
-- **Whose month is it?** Here a miss belongs to the month of its deadline, in the time zone of the
-  customer's calendar.
-- **May a customer tell how busy the others are?** Here they can, from the gaps in ticket, reply and
-  event numbers. Hiding that would change every id in the API.
-- **May staff close a ticket as soon as they've asked a question?** Here they can, so it ends with no
-  answer and no miss unless the customer reopens it. The alternative is a least time to wait.
-- **May a large holiday change hold up other requests?** Here it moves all its deadlines at once,
-  which takes seconds if there are tens of thousands (see README.md). A reply is dated when its turn
-  comes, so an answer that was sent just in time can then be a miss. Moving them in the background
-  would avoid that, but tickets would show their old deadlines for a while.
+None.
 
 ## What must always hold
-1. I never see or change another customer's tickets.
+1. I never see another customer's tickets, by any filter, and never change them.
 2. My ticket's clock counts my business hours, all of them and nothing else.
 3. The clock doesn't count while the agent waits for me or the ticket is closed. Staff can't stop it
    without writing to me, and my reply starts it again.
@@ -32,8 +14,27 @@
 6. A month's report counts each ticket that missed its deadline in that month, once.
 7. Only a manager sets contracts and calendars, hands out tokens or reads the report.
 8. Once my token has been revoked or replaced, nothing more is saved with it.
+9. Once a ticket has missed its deadline, nothing that an agent or a customer does changes how the
+   report counts it: not its month, its priority or its agent.
 
 ## Other rules
+- A miss counts against the agent who had the ticket at its deadline, or under null if nobody did. An
+  assignment in the deadline's own second counts. If a new priority moves the deadline, even into the
+  past, it's whoever had the ticket at the new one. That goes for tickets that older builds saved too.
+- A ticket's `missed_agent_id` is that agent, or null if it isn't missed, and lists can be filtered by
+  it. `agent_id` is whoever has it now, and a missed ticket can still be reassigned.
+- Only a manager may change a missed ticket's priority, up or down. An agent gets 403 `manager_only`,
+  unless the ticket is closed (409 `is_closed`) or already has that priority (200, and no event).
+- Whether it's missed is judged at the second with which the change would be dated. Until then an
+  agent may change its priority, even if that makes it missed.
+- A ticket is judged by the priority that it has now. So a manager can undo a miss, and a higher
+  priority can add one to an earlier month's report.
+- A miss belongs to the month of its deadline, in the time zone of the customer's calendar.
+- Staff may close a ticket as soon as they've asked a question. The customer can reopen it, and the
+  time used is kept.
+- A holiday change moves all its deadlines at once, even if other requests have to wait. A reply is
+  dated when its turn comes, so an answer that was sent just in time can then be a miss.
+- The gaps in ticket, reply and event numbers may show a customer how busy the others are.
 - Time is kept in whole seconds, and shown in UTC.
 - A ticket, a list and the report show a miss by the clock of the server that answers. `/clock` goes
   by the ticket's last event, if that's later.
@@ -50,8 +51,7 @@
 - A ticket's priority is `normal` and a reply is a `comment`, unless the request says otherwise. The
   text that opens a ticket is its first reply.
 - A closed ticket takes no reply, priority or agent until it's reopened.
-- Any agent or manager may work any ticket, but only an agent can be assigned one. The report counts
-  a ticket with no agent under null.
+- Any agent or manager may work any ticket, but only an agent can be assigned one.
 - A missed ticket is in the report whatever its status. A deadline that's still ahead isn't.
 - Revoking or replacing a token waits for the requests that it has already let in.
 - `ADMIN_TOKEN` can't be revoked by a request. Change the setting.
