@@ -106,7 +106,7 @@ pub fn perform(
       and last clock_events.add(_, _, _, at, _, recorded) returned _
       and recorded == state
       and due.is_true_of(
-        history + [Event { at, status: state.status }],
+        history + [Event { at, status: state.status, agent_id: state.agent_id }],
         calendar,
         contract.response_minutes.seconds_for(state.priority),
       )
@@ -136,7 +136,7 @@ pub fn perform(
 
   if state == ticket.state { return (ticket, now) }
 
-  history.push(Event { at: now, status })
+  history.push(Event { at: now, status, agent_id: state.agent_id })
   due = Due.of(history, calendar, contract.response_minutes.seconds_for(state.priority))
   clock_events.add(edit tx, user, id, now, clock_events.kind_of(action), state)
   (tickets.save(edit tx, user, ticket, state, due), now)

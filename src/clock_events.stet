@@ -82,17 +82,22 @@ pub fn any_since(edit tx: Tx, user: User, calendar_id: Int, time: Second) -> Boo
     > 0
 }
 
-data Change is Row { ticket_id: Int, at: Moment, status: Status }
+data Change is Row { ticket_id: Int, at: Moment, status: Status, agent_id: Int? }
 
 pub type History = List<ticket_clock.Event>
 
 pub fn histories(edit tx: Tx, user: User, ticket_ids: [Int]) -> Map<Int, History> {
   var found = Map<Int, History>()
   for change in tx.all<Change>("""
-    select ticket_id, at, status from {access.clock_events(user)}
+    select ticket_id, at, status, agent_id from {access.clock_events(user)}
     where ticket_id = any({ticket_ids}) order by ticket_id, id
     """) {
-    event = ticket_clock.Event { at: change.at.seconds(), status: change.status }
+    event = ticket_clock.Event {
+      at: change.at.seconds(),
+      status: change.status,
+      agent_id: change.agent_id,
+    }
+
     found.get_or_insert(change.ticket_id, []).push(event)
   }
 

@@ -245,8 +245,41 @@ pub Migrations is db.Schema {
     ),
     db_rules.drop("added_holiday_is_ahead"),
     db_rules.drop("removed_holiday_is_ahead"),
+    db.step("add_deadline_agent", add_deadline_agent),
+
+    // Saving a deadline again has the trigger fill in its agent.
+    db.step("create_filled", "create table filled (last_id bigint); insert into filled values (0)"),
+    db.step(
+      "fill_deadline_agents",
+      """
+        with batch as (
+            select id from ticket where id > (select last_id from filled) order by id limit 1000),
+          saved as (
+            update ticket set deadline = deadline
+            where id in (select id from batch) and deadline is not null)
+        update filled set last_id = (select max(id) from batch) where exists (select 1 from batch)
+        """,
+    ).repeat_until_done(),
+    db.step("drop_filled", "drop table filled"),
   ]
 }
+
+// `Due.of` works this column out. But an older build may still be serving, and it saves an agent or
+// a deadline without it. So a write that leaves the column alone gets it from the events.
+const add_deadline_agent: sql.Sql = """
+  alter table ticket add deadline_agent_id bigint;
+
+  create function fill_deadline_agent() returns trigger language plpgsql as $$
+  begin
+    new.deadline_agent_id := (select agent_id from clock_event
+      where ticket_id = new.id and at <= new.deadline order by id desc limit 1);
+    return new;
+  end $$;
+
+  create trigger fill_deadline_agent before update of agent_id, deadline on ticket for each row
+    when (new.deadline_agent_id is not distinct from old.deadline_agent_id)
+    execute function fill_deadline_agent()
+  """
 
 // These run at each commit that adds an event or a reply. As db_rules they cost 40% of the writes
 // per second. Here the ticket's lock makes writers take turns, and a route already holds it. A

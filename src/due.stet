@@ -7,14 +7,20 @@ import ./clock_events { timestamp }
 import ./spans { Second }
 import ./ticket_clock { Event, used }
 
-// `deadline_day` is the customer's own date. Other modules can only get one from `Due.of` or a row.
-pub type Due { pub readonly deadline: Timestamp?, pub readonly deadline_day: Date? }
+// Other modules can only get one from `Due.of` or a row.
+pub type Due {
+  pub readonly deadline: Timestamp?,
+  pub readonly deadline_day: Date?,      // the customer's own date
+  pub readonly deadline_agent_id: Int?,  // who has the ticket then, and so whose miss it would be
+}
+
 pub Due is Row
 
 // Until something else happens, the copy shows a miss exactly when the true total is over the
-// allowance. Its day is the customer's date at the deadline.
+// allowance. Its day is the customer's date at the deadline, and its agent has the ticket then.
 pub spec fn Due.is_true_of(self, history: [Event], calendar: Calendar, allowed: Int) -> Bool {
   @has_day_in(calendar)
+    and @has_agent_in(history)
     and every now: Second { @has_passed(now) == (used(history, calendar, now) > allowed) }
 }
 
@@ -27,11 +33,20 @@ spec fn Due.has_day_in(self, calendar: Calendar) -> Bool {
   @deadline_day is some(day) and calendar.is_date_at(day, last.to_parts().0)
 }
 
+spec fn Due.has_agent_in(self, history: [Event]) -> Bool {
+  last = @deadline else return @deadline_agent_id is none
+  @deadline_agent_id == ticket_clock.holder(history, last.to_parts().0)
+}
+
 pub fn Due.of(history: [Event], calendar: Calendar, allowed: Size) -> Due {
   claim result.is_true_of(history, calendar, allowed)
 
   deadline = ticket_clock.deadline(history, calendar, allowed)
-  Due { deadline: deadline.map(timestamp), deadline_day: deadline.map(at => calendar.date_at(at)) }
+  Due {
+    deadline: deadline.map(timestamp),
+    deadline_day: deadline.map(at => calendar.date_at(at)),
+    deadline_agent_id: if deadline is some(at) { ticket_clock.agent_at(history, at) } else { none },
+  }
 }
 
 pub fn Due.is_missed(self, now: Second) -> Bool {

@@ -5,8 +5,9 @@ import ./calendar { Calendar }
 import ./spans { Second, Spans }
 import ./workflow { Status }
 
-// The ticket has this status from `at` until the next event. A history lists them in order.
-pub data Event { at: Second, status: Status }
+// The ticket has this status and agent from `at` until the next event. A history lists them in
+// order.
+pub data Event { at: Second, status: Status, agent_id: Int? }
 
 // ## What the clock means
 
@@ -17,6 +18,12 @@ spec fn was_running(history: [Event], second: Int) -> Bool {
   } else {
     was_running(history[..history.size - 1], second)
   }
+}
+
+// Who had the ticket in that second, once all of that second's events had happened.
+pub spec fn holder(history: [Event], second: Int) -> Int? {
+  last = history.last() else return none
+  if last.at <= second { last.agent_id } else { holder(history[..history.size - 1], second) }
 }
 
 spec fn counts(history: [Event], calendar: Calendar, second: Second) -> Bool {
@@ -129,6 +136,19 @@ pub fn deadline(history: [Event], calendar: Calendar, allowed: Size) -> Second? 
 }
 
 pub fn is_missed(due: Second?, now: Second) -> Bool { due is some(last) and now > last }
+
+pub fn agent_at(history: [Event], second: Second) -> Int? {
+  claim result == holder(history, second)
+
+  var agent_id: Int? = none
+  for i, event in history {
+    invariant agent_id == holder(history[..i], second)
+
+    if event.at <= second { agent_id = event.agent_id }
+  }
+
+  agent_id
+}
 
 // Returns the seconds before `until` that count against the ticket.
 fn counted_time(history: [Event], calendar: Calendar, until: Second) -> Spans {

@@ -1,6 +1,6 @@
 import ./samples { hour, office, utc }
 
-fn event(at: Str, status: Status) -> Event { Event { at: utc(at), status } }
+fn event(at: Str, status: Status) -> Event { Event { at: utc(at), status, agent_id: none } }
 
 // March 1, 2027 is a Monday.
 test "a deadline carries over a weekend and a holiday" {

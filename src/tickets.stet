@@ -85,7 +85,7 @@ fn open_ticket(user: User, edit tx: Tx, new: NewTicket) -> Created<TicketView> {
     any calendars.hold(_, _, calendar_id) returned calendar {
       calendar_id == contract.calendar_id
         and due.is_true_of(
-          [Event { at, status: :open }],
+          [Event { at, status: :open, agent_id: none }],
           calendar,
           contract.response_minutes.seconds_for(ticket.priority),
         )
@@ -106,7 +106,7 @@ fn open_ticket(user: User, edit tx: Tx, new: NewTicket) -> Created<TicketView> {
 
   now = clock_events.now()
   allowed = contract.response_minutes.seconds_for(new.priority)
-  due = Due.of([Event { at: now, status: :open }], calendar, allowed)
+  due = Due.of([Event { at: now, status: :open, agent_id: none }], calendar, allowed)
   ticket = insert(edit tx, user, contract, new, now, due)
   clock_events.add(edit tx, user, ticket.id.value, now, :opened, ticket.state)
   _ = replies.add(edit tx, user, ticket.id.value, now, :comment, new.body)
