@@ -34,6 +34,9 @@ fn wall_clock(calendar: Int, moment: Moment) -> Moment {
 
 data Contract { calendar: Int, normal_minutes: Int }
 
+// A quarter of an hour that counted against a ticket, and who had the ticket as it began.
+data Quarter { start: Moment, agent: Int? }
+
 data Ticket {
   id: Int,
   customer: Int,
@@ -41,7 +44,7 @@ data Ticket {
   priority: Text,
   status: Text = "open",
   agent: Int? = none,
-  counted_quarters: List<Moment> = [],
+  counted_quarters: List<Quarter> = [],
 }
 
 data Model {
@@ -64,12 +67,18 @@ fn Ticket.allowed_quarters(self) -> Int {
 
 fn Ticket.is_missed(self) -> Bool { @counted_quarters.size > @allowed_quarters() }
 
+// The deadline is the start of the first quarter that's over the allowance.
+fn Ticket.missed_agent(self) -> Int? {
+  first_over = try @counted_quarters.get(@allowed_quarters())
+  first_over.agent
+}
+
 fn Ticket.pass_quarter(edit self, quarter: Moment, holidays: Set<(Int, Text)>) {
   local = wall_clock(@contract.calendar, quarter)
   date = time.date(local)
   is_workday = date.weekday() <= 5 and not holidays.has((@contract.calendar, "{date}"))
   if @status == "open" and is_workday and 9 <= time.time_of_day(local).hour < 17 {
-    @counted_quarters.push(quarter)
+    @counted_quarters.push(Quarter { start: quarter, agent: @agent })
   }
 }
 
@@ -82,13 +91,13 @@ fn Model.deadline(self, ticket: Ticket) -> Text {
   }
 
   first_over = later.counted_quarters.get(ticket.allowed_quarters()) else return "null"
-  json.encode(time.Timestamp.of(first_over))
+  json.encode(time.Timestamp.of(first_over.start))
 }
 
 fn Model.missed_in(self, month: Str) -> List<Ticket> {
   @tickets.filter(ticket => {
     first_over = ticket.counted_quarters.get(ticket.allowed_quarters()) else return false
-    "{time.date(wall_clock(ticket.contract.calendar, first_over))}".starts_with(month)
+    "{time.date(wall_clock(ticket.contract.calendar, first_over.start))}".starts_with(month)
   })
 }
 
@@ -105,7 +114,8 @@ fn Model.report(self, month: Str) -> Report {
     var breakdown = List<Group>()
     for priority in priorities {
       for (agent_id, agent_name) in agents {
-        missed = own.count(ticket => ticket.priority == priority and ticket.agent == agent_id)
+        missed =
+          own.count(ticket => ticket.priority == priority and ticket.missed_agent() == agent_id)
         if missed > 0 {
           breakdown.push(Group { priority, agent_id, agent_name, missed })
         }

@@ -1,4 +1,4 @@
-// Which customers had tickets miss their deadlines in a month.
+// Which customers had tickets miss their deadlines in a month, and which agents had them then.
 import json { Json }
 import sql { Row }
 import time { YearMonth }
@@ -30,12 +30,13 @@ fn missed_deadlines(manager: Manager, edit tx: Tx, wanted: Wanted) -> Report {
   user = manager.user
   lines = tx.all<Line>("""
     select ticket.customer_id, customer.name as customer_name, ticket.priority,
-      ticket.agent_id, account.name as agent_name, count(*) as missed
+      ticket.deadline_agent_id as agent_id, account.name as agent_name, count(*) as missed
     from {tickets.missed_in(user, wanted.month)}
       join {access.customers(user)} on customer.id = ticket.customer_id
-      left join {access.accounts(user)} on account.id = ticket.agent_id
-    group by ticket.customer_id, customer.name, ticket.priority, ticket.agent_id, account.name
-    order by ticket.customer_id, ticket.agent_id
+      left join {access.accounts(user)} on account.id = ticket.deadline_agent_id
+    group by ticket.customer_id, customer.name, ticket.priority, ticket.deadline_agent_id,
+      account.name
+    order by ticket.customer_id, ticket.deadline_agent_id
     """)
 
   var customers = List<CustomerMisses>()
