@@ -261,6 +261,13 @@ pub Migrations is db.Schema {
         """,
     ).repeat_until_done(),
     db.step("drop_filled", "drop table filled"),
+    db.step(
+      "index_deadline_agents",
+      """
+        create index concurrently if not exists ticket_by_deadline_agent
+        on ticket (deadline_agent_id, id) where deadline_agent_id is not null
+        """,
+    ),
   ]
 }
 

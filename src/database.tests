@@ -8,7 +8,9 @@ import server/scenarios { move_clock }
 import server/test_db
 import ./main { with_server }
 import ./samples
-import ./scenes { customer_with_contract, open_ticket, report_for, run_sql, set_time }
+import ./scenes {
+  customer_with_contract, listed, manager, open_ticket, report_for, run_sql, set_time,
+}
 
 with scenarios
 with keys.Keys, keys.KeyChecks = scenes.fake_keys()
@@ -256,6 +258,7 @@ test "tickets that were already saved get the agent who had them at their deadli
       expect test_db.rows(
         "select id || ' ' || deadline_agent_id from ticket where deadline_agent_id is not null order by id"
       ) == [["1 3"], ["2500 4"]]
+      expect listed(manager(), "missed_agent_id=3") == [1]
       expect report_for("2027-02").json_at("customers.0.breakdown")
         == `[{"priority":"urgent","agent_id":3,"agent_name":"Gus","missed":1},`
           + `{"priority":"urgent","agent_id":4,"agent_name":"Hal","missed":1}]`

@@ -3,7 +3,7 @@ import keys
 import server/scenarios { TestClient, move_clock }
 import ./main { with_server }
 import ./scenes {
-  add_account, assign, customer_with_contract, manager, open_ticket, reply, report_for,
+  add_account, assign, customer_with_contract, listed, manager, open_ticket, reply, report_for,
   set_priority, set_time,
 }
 
@@ -39,10 +39,17 @@ test "a miss stays with the agent who had the ticket, whoever has it later" {
     (ann, gus, hal) = ann_gus_and_hal()
     ticket = open_ticket(ann, "urgent")
     at("09:10")
-    _ = assign(gus, ticket, gus_id)
+    expect assign(gus, ticket, gus_id).json_at("missed_agent_id") == "null"
     at("10:30")
-    expect assign(hal, ticket, hal_id).int_at("agent_id") == hal_id
+    for shown in [assign(hal, ticket, hal_id), ann.get(ticket)] {
+      expect shown.int_at("agent_id") == hal_id and shown.int_at("missed_agent_id") == gus_id
+    }
+
     expect report_lines() == ["1 urgent 3 Gus"]
+    expect listed(manager(), "missed_agent_id={gus_id}") == [1]
+    expect listed(manager(), "agent_id={hal_id}") == [1]
+    expect listed(manager(), "missed_agent_id={hal_id}") == []
+    expect listed(customer_with_contract("bo"), "missed_agent_id={gus_id}") == []
 
     at("10:40")
     expect hal.put("{ticket}/agent", `{"agent_id":null}`).json_at("agent_id") == "null"
@@ -63,6 +70,8 @@ test "an assignment in the deadline's own second counts, and a later one doesn't
     at("10:30")
     _ = assign(hal, tickets[2], hal_id)
     expect report_lines() == ["1 urgent 3 Gus", "1 urgent 4 Hal", "1 urgent null null"]
+    expect tickets.map(ticket => ann.get(ticket).json_at("missed_agent_id"))
+      == ["{hal_id}", "{gus_id}", "null"]
   })
 }
 
@@ -77,6 +86,7 @@ test "a priority that moves the deadline into the past gives the miss to whoever
     at("12:00")
     raised = set_priority(hal, ticket, "urgent")
     expect raised.status() == 200 and raised.text_at("deadline") == "2027-03-01T10:00:00Z"
+    expect raised.int_at("missed_agent_id") == gus_id
     expect report_lines() == ["1 urgent 3 Gus"]
   })
 }
@@ -96,6 +106,32 @@ test "an agent who takes a ticket during a pause has it at the later deadline" {
     at("14:45")
     taken_back = assign(gus, ticket, gus_id)
     expect taken_back.text_at("deadline") == "2027-03-01T14:30:00Z"
+    expect taken_back.int_at("missed_agent_id") == hal_id
     expect report_lines() == ["1 urgent 4 Hal"]
+  })
+}
+
+test "an agent's misses are listed once they've happened, with any of the other filters" {
+  with_server(() => {
+    (ann, gus, hal) = ann_gus_and_hal()
+    tickets = ["urgent", "urgent", "high", "low"].map(priority => open_ticket(ann, priority))
+    for ticket in tickets { _ = assign(gus, ticket, gus_id) }
+    by_gus = "missed_agent_id={gus_id}"
+    at("10:00")
+    expect listed(manager(), by_gus) == []
+    move_clock(1s)
+    expect listed(manager(), by_gus) == [1, 2]
+
+    at("14:00")
+    _ = [assign(hal, tickets[0], hal_id), reply(gus, tickets[1], "answer")]
+    expect listed(manager(), by_gus) == [1, 2, 3] and listed(ann, by_gus) == [1, 2, 3]
+    expect listed(manager(), "{by_gus}&missed_in=2027-03&customer_id=1&priority=urgent") == [1, 2]
+    expect listed(manager(), "{by_gus}&missed_in=2027-04") == []
+    expect listed(manager(), "{by_gus}&agent_id={hal_id}") == [1]
+    expect listed(manager(), "{by_gus}&status=closed") == [2]
+
+    next = manager().get("/tickets?{by_gus}&limit=2").text_at("next")
+    expect listed(manager(), "{by_gus}&after={next}") == [3]
+    expect manager().get("/tickets?missed_agent_id=Gus").status() == 400
   })
 }

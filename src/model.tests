@@ -184,8 +184,11 @@ fn work_on(edit ticket: Ticket, edit rng: random.Rng, people: [TestClient]) {
     9 | 10 => {
       agent = agents[rng.below(3)].0
       body = `{"agent_id":` + json.encode(agent) + "}"
-      expect staff.put("{path}/agent", body).status() == if is_closed { 409 } else { 200 }
-      if not is_closed { ticket.agent = agent }
+      assigned = staff.put("{path}/agent", body)
+      expect assigned.status() == if is_closed { 409 } else { 200 }
+      if is_closed { return }
+      ticket.agent = agent
+      expect assigned.json_at("missed_agent_id") == json.encode(ticket.missed_agent())
     }
     else => {
       is_owner = rng.below(2) == 0
@@ -212,6 +215,7 @@ fn Model.compare_tickets(self, one: Ticket, owner: TestClient) {
     expect all.json_at("items.{at}.agent_id") == json.encode(ticket.agent)
     expect all.json_at("items.{at}.deadline") == @deadline(ticket)
     expect all.json_at("items.{at}.is_missed") == "{ticket.is_missed()}"
+    expect all.json_at("items.{at}.missed_agent_id") == json.encode(ticket.missed_agent())
   }
 
   clock = owner.get("/tickets/{one.id}/clock")
@@ -228,6 +232,12 @@ fn Model.compare_misses(self, customer: Int, person: TestClient) {
     expect report_for(month).body == json.encode(@report(month))
     expect listed(person, "missed_in={month}")
       == @missed_in(month).filter(ticket => ticket.customer == customer).map(ticket => ticket.id)
+  }
+
+  for agent in [5, 6] {
+    @set_clock()
+    own = @tickets.filter(ticket => ticket.customer == customer and ticket.missed_agent() == agent)
+    expect listed(person, "missed_agent_id={agent}") == own.map(ticket => ticket.id)
   }
 }
 

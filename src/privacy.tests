@@ -44,6 +44,9 @@ const lists: List<Text> = [
   "/tickets?priority=high",
   "/tickets?missed_in=2027-03",
   "/tickets?missed_in=2027-03&customer_id=1",
+  "/tickets?missed_agent_id=4&limit=1",
+  "/tickets?missed_agent_id=4&customer_id=1",
+  "/tickets?missed_agent_id=4&missed_in=2027-03",
   "/customers?limit=1",
   "/calendars?limit=2",
   "/customers/2/contracts?limit=2",
@@ -57,6 +60,7 @@ test "a customer can't tell that another has tickets, replies or misses" {
     _ = worlds.secretly(owner: ann, outsiders: [bo, anonymous()], () => {
       opened = try_to_open(ann.with_header("idempotency-key", "k"), "urgent")
       (waiting, closed) = (open_ticket(ann), open_ticket(ann))
+      _ = assign(al, "/tickets/{opened.int_at("id")}", id_of(al))
       _ = [assign(al, waiting, id_of(al)), set_priority(al, waiting, "high")]
       _ = [reply(al, waiting, "question"), reply(al, closed, "answer")]
       opened

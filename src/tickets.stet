@@ -47,6 +47,7 @@ pub data TicketView {
   agent_id: Int?,
   deadline: Timestamp?,
   is_missed: Bool,
+  missed_agent_id: Int?,
 }
 
 pub TicketView is Json { writes_null = true }
@@ -54,7 +55,9 @@ pub TicketView is Json { writes_null = true }
 pub fn Ticket.view(self) -> TicketView {
   claim result.deadline == @due.deadline
   claim last clock_events.now returned now and result.is_missed == @due.is_missed(now)
+  claim result.missed_agent_id == if result.is_missed { @due.deadline_agent_id } else { none }
 
+  is_missed = @due.is_missed(clock_events.now())
   TicketView {
     id: @id,
     customer_id: @customer_id,
@@ -65,7 +68,8 @@ pub fn Ticket.view(self) -> TicketView {
     priority: @state.priority,
     agent_id: @state.agent_id,
     deadline: @due.deadline,
-    is_missed: @due.is_missed(clock_events.now()),
+    is_missed,
+    missed_agent_id: if is_missed { @due.deadline_agent_id } else { none },
   }
 }
 
@@ -141,12 +145,13 @@ pub fn save(edit tx: Tx, user: User, ticket: Ticket, state: State, due: Due) -> 
   changed
 }
 
-// This is `Due.is_missed` in SQL, for the deadlines that fall in one month.
+// This is `Due.is_missed` in SQL.
+fn missed(user: User) -> sql.Rows<Tickets> {
+  access.tickets(user).read_only().where("deadline < {timestamp(clock_events.now())}")
+}
+
 pub fn missed_in(user: User, month: YearMonth) -> sql.Rows<Tickets> {
-  now = timestamp(clock_events.now())
-  access.tickets(user)
-    .read_only()
-    .where("deadline < {now} and deadline_day between {month.first_day()} and {month.last_day()}")
+  missed(user).where("deadline_day between {month.first_day()} and {month.last_day()}")
 }
 
 // Postgres has no year 0.
@@ -158,11 +163,13 @@ data Filter is http.Query {
   customer_id: Int? = none,
   agent_id: Int? = none,
   missed_in: Month? = none,
+  missed_agent_id: Int? = none,
 }
 
 fn list_tickets(user: User, edit tx: Tx, filter: Filter, paging: Paging) -> Page<TicketView> {
   var rows = match filter.missed_in {
     some(month) => missed_in(user, month)
+    none if filter.missed_agent_id is not none => missed(user)
     none => access.tickets(user).read_only()
   }
 
@@ -170,6 +177,7 @@ fn list_tickets(user: User, edit tx: Tx, filter: Filter, paging: Paging) -> Page
   if filter.priority is some(priority) { rows = rows.where("priority = {priority}") }
   if filter.customer_id is some(id) { rows = rows.where("customer_id = {id}") }
   if filter.agent_id is some(id) { rows = rows.where("agent_id = {id}") }
+  if filter.missed_agent_id is some(id) { rows = rows.where("deadline_agent_id = {id}") }
   page = tx.page<Ticket>(rows, "id", paging.page())
   Page { items: page.items.map(ticket => ticket.view()), next: page.next }
 }
