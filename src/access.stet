@@ -55,7 +55,7 @@ fn look_up_token(take hash: [u8; 32]) -> auth.LookupResult<Credential> {
 }
 
 // Anyone who has signed in. Staff, who are agents and managers, have no `customer_id`.
-pub check User { pub id: Int, pub customer_id: Int? }
+pub check User { pub id: Int, pub role: Role, pub customer_id: Int? }
 
 pub fn User.side(self) -> Side {
   if @customer_id is none { :staff } else { :customer }
@@ -66,18 +66,18 @@ pub check Staff { pub user: User }
 
 pub check Manager { pub user: User }
 
-data Employer is Row { id: Int, customer_id: Int? }
+data Employer is Row { id: Int, role: Role, customer_id: Int? }
 
 // The token may have been revoked since `sign_in` saw it. If it hasn't, a revocation now waits
 // until this transaction has ended.
 fn find_user(edit tx: Tx, caller: SignedIn<Credential>) -> User {
   id = caller.id.account_id
-  hash = caller.id.token_hash else return User { id, customer_id: none }
+  hash = caller.id.token_hash else return User { id, role: :manager, customer_id: none }
 
   turns.share(edit tx, :account, id)
   account = tx.find<Employer>(Accounts.rows().where("token_hash = {hash}"), id)
     else fail error.new(401, "That token has been revoked.", code: "token_revoked")
-  User { id, customer_id: account.customer_id }
+  User { id, role: account.role, customer_id: account.customer_id }
 }
 
 pub User is verbs.Caller<Credential> {

@@ -136,6 +136,17 @@ pub fn perform(
 
   if state == ticket.state { return (ticket, now) }
 
+  // A new priority would change how the report counts a miss, or undo it.
+  if state.priority != ticket.state.priority and user.role != :manager {
+    allowed = contract.response_minutes.seconds_for(ticket.state.priority)
+    if ticket_clock.seconds_used(history, calendar, now) > allowed {
+      fail error.forbidden(
+        "Only a manager can change a missed ticket's priority.",
+        code: "manager_only",
+      )
+    }
+  }
+
   history.push(Event { at: now, status, agent_id: state.agent_id })
   due = Due.of(history, calendar, contract.response_minutes.seconds_for(state.priority))
   clock_events.add(edit tx, user, id, now, clock_events.kind_of(action), state)

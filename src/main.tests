@@ -320,7 +320,7 @@ test "a new priority keeps the time used, and the deadline follows from the tota
     raised = set_priority(al, ticket, "urgent")
     expect raised.text_at("deadline") == "2027-03-02T09:30:00Z"
     expect raised.json_at("is_missed") == "true"
-    lowered = set_priority(al, ticket, "low")
+    lowered = set_priority(manager(), ticket, "low")
     expect lowered.text_at("deadline") == "2027-03-03T16:30:00Z"
     expect lowered.json_at("is_missed") == "false"
     expect minutes_used(ticket) == 150

@@ -1,10 +1,11 @@
-// Whose miss it is. Every ticket opens at 09:00:00 on Monday, March 1, and times are on that day.
+// Whose miss it is, and who may change it. Every ticket opens at 09:00:00 on Monday, March 1, and
+// times are on that day.
 import keys
-import server/scenarios { TestClient, move_clock }
+import server/scenarios { Reply, TestClient, move_clock }
 import ./main { with_server }
 import ./scenes {
-  add_account, assign, customer_with_contract, listed, manager, open_ticket, reply, report_for,
-  set_priority, set_time,
+  add_account, assign, customer_with_contract, event_kinds, listed, manager, open_ticket, reply,
+  report_for, set_priority, set_time,
 }
 
 with scenarios
@@ -33,6 +34,8 @@ fn report_lines() -> List<Text> {
       .replace(`"`, "")
   })
 }
+
+// ## Whose miss it is
 
 test "a miss stays with the agent who had the ticket, whoever has it later" {
   with_server(() => {
@@ -88,6 +91,7 @@ test "a priority that moves the deadline into the past gives the miss to whoever
     expect raised.status() == 200 and raised.text_at("deadline") == "2027-03-01T10:00:00Z"
     expect raised.int_at("missed_agent_id") == gus_id
     expect report_lines() == ["1 urgent 3 Gus"]
+    expect is_manager_only(set_priority(hal, ticket, "normal"))
   })
 }
 
@@ -133,5 +137,88 @@ test "an agent's misses are listed once they've happened, with any of the other 
     next = manager().get("/tickets?{by_gus}&limit=2").text_at("next")
     expect listed(manager(), "{by_gus}&after={next}") == [3]
     expect manager().get("/tickets?missed_agent_id=Gus").status() == 400
+  })
+}
+
+// ## Who may change a missed ticket's priority
+
+fn is_manager_only(response: Reply) -> Bool {
+  response.status() == 403 and response.contains(`"manager_only"`)
+}
+
+test "an agent can't undo a miss by reopening the ticket and lowering it, but a manager can" {
+  with_server(() => {
+    (ann, gus, hal) = ann_gus_and_hal()
+    boss = if each(true, false) { manager() } else { add_account("boss", "manager") }
+    ticket = open_ticket(ann, "urgent")
+    at("09:10")
+    _ = assign(gus, ticket, gus_id)
+    at("10:30")
+    _ = reply(gus, ticket, "answer")
+
+    at("11:00")
+    for person in [gus, boss] {
+      for priority in ["low", "urgent"] {
+        refused = set_priority(person, ticket, priority)
+        expect refused.status() == 409 and refused.contains(`"is_closed"`)
+      }
+    }
+
+    expect gus.post("{ticket}/reopen", "").status() == 200
+    expect is_manager_only(set_priority(gus, ticket, "low"))
+    expect set_priority(gus, ticket, "urgent").status() == 200
+    expect event_kinds(ticket) == ["opened", "assigned", "answered", "reopened"]
+    expect report_lines() == ["1 urgent 3 Gus"]
+
+    at("11:30")
+    lowered = set_priority(boss, ticket, "high")
+    expect ann.get("{ticket}/clock").int_at("used_seconds") == 7200
+    expect lowered.text_at("deadline") == "2027-03-01T13:30:00Z"
+    expect lowered.json_at("is_missed") == "false" and lowered.json_at("missed_agent_id") == "null"
+    expect report_lines() == []
+
+    at("12:00")
+    _ = assign(hal, ticket, hal_id)
+    at("14:00")
+    expect report_lines() == ["1 high 4 Hal"]
+  })
+}
+
+test "an agent may change a priority in the deadline's own second, and not in the next" {
+  with_server(() => {
+    (ann, gus, _) = ann_gus_and_hal()
+    (first, second) = (open_ticket(ann, "urgent"), open_ticket(ann, "urgent"))
+    at("10:00")
+    lowered = set_priority(gus, first, "normal")
+    expect lowered.status() == 200 and lowered.text_at("deadline") == "2027-03-02T09:00:00Z"
+    move_clock(1s)
+    expect is_manager_only(set_priority(gus, second, "normal"))
+  })
+}
+
+test "an agent can't raise a missed ticket's priority either, even while it's waiting" {
+  with_server(() => {
+    (ann, gus, _) = ann_gus_and_hal()
+    ticket = open_ticket(ann, "high")
+    at("14:00")
+    _ = reply(gus, ticket, each("comment", "question"))
+    expect is_manager_only(set_priority(gus, ticket, "urgent"))
+    expect report_lines() == ["1 high null null"]
+  })
+}
+
+test "a server whose clock is behind the ticket's last event doesn't let an agent change a miss" {
+  with_server(() => {
+    (ann, gus, hal) = ann_gus_and_hal()
+    ticket = open_ticket(ann, "urgent")
+    _ = assign(gus, ticket, gus_id)
+    at("10:30")
+    _ = reply(gus, ticket, "question")
+
+    at("09:45")
+    expect is_manager_only(set_priority(gus, ticket, "low"))
+    expect assign(hal, ticket, hal_id).status() == 200
+    at("10:30")
+    expect report_lines() == ["1 urgent 3 Gus"]
   })
 }

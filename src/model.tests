@@ -156,8 +156,10 @@ fn change_holiday(edit model: Model, edit rng: random.Rng) {
   if method == "PUT" { model.holidays.add(day) } else { model.holidays.swap_remove(day) }
 }
 
-fn work_on(edit ticket: Ticket, edit rng: random.Rng, people: [TestClient]) {
-  (path, owner, staff) = ("/tickets/{ticket.id}", people[ticket.customer - 1], manager())
+fn work_on(edit ticket: Ticket, edit rng: random.Rng, people: [TestClient], al: TestClient) {
+  is_manager = rng.below(3) == 0
+  (path, owner, staff) =
+    ("/tickets/{ticket.id}", people[ticket.customer - 1], if is_manager { manager() } else { al })
   is_closed = ticket.status == "closed"
   match rng.below(12) {
     0..=5 if is_closed => {
@@ -178,8 +180,10 @@ fn work_on(edit ticket: Ticket, edit rng: random.Rng, people: [TestClient]) {
     }
     7 | 8 => {
       priority = priorities[rng.below(4)]
-      expect set_priority(staff, path, priority).status() == if is_closed { 409 } else { 200 }
-      if not is_closed { ticket.priority = priority }
+      needs_manager = ticket.is_missed() and priority != ticket.priority
+      status = if is_closed { 409 } else if needs_manager and not is_manager { 403 } else { 200 }
+      expect set_priority(staff, path, priority).status() == status
+      if status == 200 { ticket.priority = priority }
     }
     9 | 10 => {
       agent = agents[rng.below(3)].0
@@ -252,7 +256,7 @@ test "the tickets, their clocks and the reports agree with a plain model" {
       add_office_calendar("NZ", "Pacific/Auckland"),
     ]
     people = customer_names.map(name => add_account(name, "customer", add_customer(name)))
-    _ = [add_account("al", "agent"), add_account("amy", "agent")]
+    (al, _) = (add_account("al", "agent"), add_account("amy", "agent"))
     contracts = [(1, 480), (1, 720), (2, 480)].map(((calendar, normal_minutes)) => Contract {
       calendar,
       normal_minutes,
@@ -276,7 +280,7 @@ test "the tickets, their clocks and the reports agree with a plain model" {
       match rng.below(12) {
         0 => change_contract(edit model, edit rng)
         1..=3 => change_holiday(edit model, edit rng)
-        else => work_on(edit model.tickets[at], edit rng, people)
+        else => work_on(edit model.tickets[at], edit rng, people, al)
       }
 
       ticket = model.tickets[at]
