@@ -10,7 +10,7 @@ import ./accounts
 import ./calendars
 import ./clock_events { State }
 import ./contracts { Priority }
-import ./due { Due }
+import ./due { Due, a_miss_outlasts_later_events }
 import ./quotas
 import ./spans { Second }
 import ./ticket_clock { Event }
@@ -112,6 +112,35 @@ pub fn perform(
       )
   }
 
+  // Only a manager gives a ticket a new priority once it's over its allowance at the event's time.
+  claim before clock_events.add(_, _, _, at, _, state) {
+    last tickets.lock(id: id) returned ticket
+      and last contracts.of_ticket(ticket_id: id) returned contract
+      and last calendars.hold(id: contract.calendar_id) returned calendar
+      and last clock_events.history(ticket_id: id) returned history
+      and if user.role != :manager and state.priority != ticket.state.priority {
+        ticket_clock.used(history, calendar, at)
+          <= contract.response_minutes.seconds_for(ticket.state.priority)
+      }
+  }
+
+  // Nothing that an agent or a customer does changes how the report counts a true miss.
+  claim before tickets.save(_, _, ticket, state, due) {
+    last contracts.of_ticket(ticket_id: id) returned contract
+      and last calendars.hold(id: contract.calendar_id) returned calendar
+      and last clock_events.history(ticket_id: id) returned history
+      and last clock_events.add(_, _, _, at, _, _) returned _
+      and if user.role != :manager
+          and ticket.due.has_passed(at)
+          and ticket.due.is_true_of(
+            history,
+            calendar,
+            contract.response_minutes.seconds_for(ticket.state.priority),
+          ) {
+            state.priority == ticket.state.priority and due.counts_as(ticket.due)
+          }
+  }
+
   contract = contracts.of_ticket(edit tx, user, id)
   calendar = calendars.hold(edit tx, user, contract.calendar_id)
   ticket = tickets.lock(edit tx, user, id)
@@ -137,8 +166,8 @@ pub fn perform(
   if state == ticket.state { return (ticket, now) }
 
   // A new priority would change how the report counts a miss, or undo it.
+  allowed = contract.response_minutes.seconds_for(ticket.state.priority)
   if state.priority != ticket.state.priority and user.role != :manager {
-    allowed = contract.response_minutes.seconds_for(ticket.state.priority)
     if ticket_clock.seconds_used(history, calendar, now) > allowed {
       fail error.forbidden(
         "Only a manager can change a missed ticket's priority.",
@@ -147,8 +176,18 @@ pub fn perform(
     }
   }
 
-  history.push(Event { at: now, status, agent_id: state.agent_id })
+  spec earlier = history
+  event = Event { at: now, status, agent_id: state.agent_id }
+  history.push(event)
   due = Due.of(history, calendar, contract.response_minutes.seconds_for(state.priority))
+  prove if state.priority == ticket.state.priority
+      and ticket.due.has_passed(now)
+      and ticket.due.is_true_of(earlier, calendar, allowed) {
+    due.counts_as(ticket.due)
+  } by {
+    a_miss_outlasts_later_events(ticket.due, due, earlier, event, calendar, allowed)
+  }
+
   clock_events.add(edit tx, user, id, now, clock_events.kind_of(action), state)
   (tickets.save(edit tx, user, ticket, state, due), now)
 }

@@ -24,7 +24,7 @@ pub spec fn Due.is_true_of(self, history: [Event], calendar: Calendar, allowed: 
     and every now: Second { @has_passed(now) == (used(history, calendar, now) > allowed) }
 }
 
-spec fn Due.has_passed(self, now: Second) -> Bool {
+pub spec fn Due.has_passed(self, now: Second) -> Bool {
   @deadline is some(last) and last.to_parts().0 < now
 }
 
@@ -53,6 +53,42 @@ pub fn Due.is_missed(self, now: Second) -> Bool {
   claim result == @has_passed(now)
 
   ticket_clock.is_missed(@deadline.map(last => Second(last.to_parts().0)), now)
+}
+
+// They have the same deadline, and the report gives them the same month and the same agent.
+pub spec fn Due.counts_as(self, other: Due) -> Bool {
+  @deadline is some(own)
+    and other.deadline is some(others)
+    and own.to_parts().0 == others.to_parts().0
+    and @deadline_day == other.deadline_day
+    and @deadline_agent_id == other.deadline_agent_id
+}
+
+// Once a deadline has passed, no event changes the miss, so long as the allowance stays the same.
+pub proof fn a_miss_outlasts_later_events(
+  due: Due,
+  next: Due,
+  history: [Event],
+  event: Event,
+  calendar: Calendar,
+  allowed: Size,
+) {
+  require due.is_true_of(history, calendar, allowed), due.has_passed(event.at)
+  require next.is_true_of(history + [event], calendar, allowed)
+  claim next.counts_as(due)
+
+  // The totals up to the event are as they were, and those decide the deadline.
+  prove every now: Second {
+    if now <= event.at { next.has_passed(now) == due.has_passed(now) }
+  } by {
+    ticket_clock.used_time_is_kept(history, event, calendar, now)
+  }
+
+  if due.deadline is some(deadline) {
+    last = deadline.to_parts().0
+    prove not due.has_passed(spans.first_second)
+    prove not next.has_passed(last) and next.has_passed(last + 1)
+  }
 }
 
 // A holiday needn't be applied to a ticket whose deadline is before that day starts, or whose clock
