@@ -1,7 +1,8 @@
 // Whose miss it is, and who may change it. Every ticket opens at 09:00:00 on Monday, March 1, and
 // times are on that day.
 import keys
-import server/scenarios { Reply, TestClient, move_clock }
+import tasks
+import server/scenarios { Reply, TestClient, move_clock, set_peer, wait }
 import ./main { with_server }
 import ./scenes {
   add_account, assign, customer_with_contract, event_kinds, listed, manager, open_ticket, reply,
@@ -220,5 +221,71 @@ test "a server whose clock is behind the ticket's last event doesn't let an agen
     expect assign(hal, ticket, hal_id).status() == 200
     at("10:30")
     expect report_lines() == ["1 urgent 3 Gus"]
+  })
+}
+
+// ## Requests that race
+
+const call_time = 20ms
+
+test "of two agents who change a priority at once, the second is judged by what the first did" {
+  with_server(() => {
+    (ann, gus, hal) = ann_gus_and_hal()
+    tickets = List.filled_by(20, _ => open_ticket(ann))
+    at("12:00")
+    set_peer("sql", :slow(call_time))
+
+    var lowerings = Set<Int>()
+    for round, ticket in tickets {
+      (raised, lowered) = tasks.all(
+        () => {
+          wait(call_time * 5)
+          set_priority(gus, ticket, "urgent")
+        },
+        () => {
+          wait(call_time * round)
+          set_priority(hal, ticket, "low")
+        },
+      )
+
+      // Either Hal's came first, or the ticket was missed by his turn.
+      expect raised.status() == 200 and ann.get(ticket).text_at("priority") == "urgent"
+      lowerings.add(lowered.status())
+    }
+
+    expect lowerings == Set.of([200, 403])
+  })
+}
+
+// The deadline's second ends at each of the requests' database calls in turn.
+test "a request that's under way as the deadline passes goes by the date of its event" {
+  with_server(() => {
+    (ann, gus, hal) = ann_gus_and_hal()
+    var endings = Set<(Bool, Int)>()
+    for round in 0..20 {
+      at("09:00")
+      (passed_on, lowered) = (open_ticket(ann, "urgent"), open_ticket(ann, "urgent"))
+      _ = assign(gus, passed_on, gus_id)
+      at("10:00")
+      move_clock(1s - call_time * round)
+      set_peer("sql", :slow(call_time))
+      (_, lowering) =
+        tasks.all(() => assign(hal, passed_on, hal_id), () => set_priority(gus, lowered, "low"))
+      set_peer("sql", :ok)
+
+      at("10:30")
+      is_in_time = ann.get("{passed_on}/events").text_at("items.2.at") == "2027-03-01T10:00:00Z"
+      expect ann.get(passed_on).int_at("missed_agent_id")
+        == if is_in_time { hal_id } else { gus_id }
+      if lowering.status() == 200 {
+        expect ann.get("{lowered}/events").text_at("items.1.at") == "2027-03-01T10:00:00Z"
+      } else {
+        expect is_manager_only(lowering) and event_kinds(lowered) == ["opened"]
+      }
+
+      endings.add((is_in_time, lowering.status()))
+    }
+
+    expect endings.has((true, 200)) and endings.has((false, 403))
   })
 }

@@ -48,6 +48,20 @@ def add_customer(hours, holidays, minutes):
     return token, f"/calendars/{calendar}"
 
 
+def add_agent():
+    """Returns an agent's id and token."""
+    account = call(MANAGER, "POST", "/accounts", {"name": "Gus", "role": "agent"}, 201)["id"]
+    return account, call(MANAGER, "POST", f"/accounts/{account}/token", status=201)["token"]
+
+
+def take_and_lower(ticket):
+    """An agent works on a ticket that isn't missed."""
+    agent_id, agent = add_agent()
+    call(agent, "PUT", ticket + "/agent", {"agent_id": agent_id})
+    assert call(agent, "PUT", ticket + "/priority", {"priority": "low"})["missed_agent_id"] is None
+    assert call(agent, "GET", f"/tickets?missed_agent_id={agent_id}")["items"] == []
+
+
 def open_ticket(token, copy=0):
     ticket = call(token, "POST", "/tickets", {"subject": "Help", "body": "Please"}, 201, copy)
     return f"/tickets/{ticket['id']}"
@@ -72,6 +86,7 @@ def furthest_deadline():
     tickets = [open_ticket(token) for _ in range(120)]
     assert check_saved_deadline(tickets[0])[:10] == str(first + datetime.timedelta(weeks=2052))
 
+    take_and_lower(tickets[0])
     call(MANAGER, "PUT", f"{calendar}/holidays/9999-12-31", status=409)
     call(MANAGER, "DELETE", f"{calendar}/holidays/{first}", status=204)
     for ticket in tickets[0], tickets[-1]:
@@ -92,6 +107,7 @@ def longest_texts_and_history():
         call(token, "POST", ticket + "/close")
         call(token, "POST", ticket + "/reopen")
     call(token, "POST", ticket + "/replies", {"body": "One too many"}, 409)
+    take_and_lower(ticket)
     check_saved_deadline(ticket)
 
 
