@@ -247,7 +247,7 @@ pub Migrations is db.Schema {
     db_rules.drop("removed_holiday_is_ahead"),
     db.step("add_deadline_agent", add_deadline_agent),
 
-    // Saving a deadline again has the trigger fill in its agent.
+    // Saving a ticket's agent again has the trigger fill in its deadline's.
     db.step("create_filled", "create table filled (last_id bigint); insert into filled values (0)"),
     db.step(
       "fill_deadline_agents",
@@ -255,7 +255,7 @@ pub Migrations is db.Schema {
         with batch as (
             select id from ticket where id > (select last_id from filled) order by id limit 1000),
           saved as (
-            update ticket set deadline = deadline
+            update ticket set agent_id = agent_id
             where id in (select id from batch) and deadline is not null)
         update filled set last_id = (select max(id) from batch) where exists (select 1 from batch)
         """,
@@ -271,8 +271,9 @@ pub Migrations is db.Schema {
   ]
 }
 
-// `Due.of` works this column out. But an older build may still be serving, and it saves an agent or
-// a deadline without it. So a write that leaves the column alone gets it from the events.
+// `Due.of` works this column out. But an older build may still be serving, and it doesn't. So a
+// change of state that leaves the column alone gets it from the events. A holiday needs no such
+// help, since it only moves deadlines that are after the last event.
 const add_deadline_agent: sql.Sql = """
   alter table ticket add deadline_agent_id bigint;
 
@@ -283,8 +284,8 @@ const add_deadline_agent: sql.Sql = """
     return new;
   end $$;
 
-  create trigger fill_deadline_agent before update of agent_id, deadline on ticket for each row
-    when (new.deadline_agent_id is not distinct from old.deadline_agent_id)
+  create trigger fill_deadline_agent before update of status, priority, agent_id on ticket
+    for each row when (new.deadline_agent_id is not distinct from old.deadline_agent_id)
     execute function fill_deadline_agent()
   """
 

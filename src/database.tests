@@ -267,26 +267,35 @@ test "tickets that were already saved get the agent who had them at their deadli
 }
 
 // This is what an older build writes. Any account will do as the agent.
-fn assign_as_an_older_build(agent_id: Int) {
+fn save_as_an_older_build(status: Str, priority: Str, agent_id: Int, changes: sql.Fragment<Event>) {
   with db.Pool = db.new_pool(), Db = test_db.of_scene() {
     db.transaction(tx => {
       tx.execute("""
         insert into clock_event (ticket_id, at, kind, actor_id, status, priority, agent_id)
-        values (1, date_trunc('second', now()), 'assigned', 1, 'open', 'normal', {agent_id})
+        values (1, date_trunc('second', now()), 'any', {ann}, {status}, {priority}, {agent_id})
         """)
-      tx.execute("update ticket set agent_id = {agent_id}")
+      tx.execute("update ticket set {changes}")
     })
   }
 }
 
+fn deadline_agent() -> Text? { test_db.rows("select deadline_agent_id from ticket")[0][0] }
+
 test "the database keeps a deadline's agent right for an older build that's still serving" {
   with_ticket(() => {
-    assign_as_an_older_build(ann)
+    save_as_an_older_build("open", "normal", ann, "agent_id = {ann}")
     set_time("2027-03-02 09:01")
-    assign_as_an_older_build(bo)
-    expect test_db.rows("select deadline_agent_id from ticket") == [["{ann}"]]
+    save_as_an_older_build("open", "normal", bo, "agent_id = {bo}")
+    expect deadline_agent() == "{ann}"
 
-    run_sql("update ticket set deadline = '2027-03-03 09:00'")
-    expect test_db.rows("select deadline_agent_id from ticket") == [["{bo}"]]
+    save_as_an_older_build("open", "low", bo, "priority = 'low', deadline = '2027-03-03 09:00'")
+    expect deadline_agent() == "{bo}"
+    save_as_an_older_build(
+      "closed",
+      "low",
+      bo,
+      "status = 'closed', deadline = null, deadline_day = null",
+    )
+    expect deadline_agent() is none
   })
 }
