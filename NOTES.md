@@ -1,7 +1,10 @@
 # Notes
 
 ## Open questions about the spec
-None.
+- **May newer zone rules move a miss that has happened?** Here they can. If a build has other rules
+  for hours that a ticket has already used, its next change saves the deadline by those, even if an
+  agent or a customer makes it. That keeps rule 5 at the cost of rule 9. The alternative is to work
+  out all the saved deadlines again when the rules change.
 
 ## What must always hold
 1. I never see another customer's tickets, by any filter, and never change them.
@@ -26,7 +29,8 @@ None.
 - Only a manager may change a missed ticket's priority, up or down. An agent gets 403 `manager_only`,
   unless the ticket is closed (409 `is_closed`) or already has that priority (200, and no event).
 - Whether it's missed is judged at the second with which the change would be dated. Until then an
-  agent may change its priority, even if that makes it missed.
+  agent may change its priority, even if that makes it missed. So a change that's dated in time,
+  because it was still being saved or its server's clock is behind, can alter a miss that was shown.
 - A ticket is judged by the priority that it has now. So a manager can undo a miss, and a higher
   priority can add one to an earlier month's report.
 - A miss belongs to the month of its deadline, in the time zone of the customer's calendar.

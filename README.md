@@ -16,6 +16,10 @@ Or use `kit/bin/with-database tmp/main &`, which starts a database for developme
 Postgres drops a time zone's name, delete that row from `known_zone`, or holiday changes in that
 zone will fail.
 
+A new build migrates the database as it starts, and an older one can keep serving meanwhile. Filling
+in whose miss each of 300,000 saved tickets was took 15 s. Builds from before `missed_agent_id` still
+let an agent change a missed ticket's priority, so stop them once the new one is up.
+
 `ADMIN_TOKEN` signs in the first manager. On a new database:
 
     api() { token=$1 path=$2; shift 2; curl -s "127.0.0.1:8080$path" -H "Authorization: Bearer $token" "$@"; echo; }
@@ -52,6 +56,10 @@ A ticket `is_missed` once its total is more than its current priority allows. It
 last moment at which an answer is in time, and is null if the clock has stopped with no miss. So
 time that runs out exactly at Friday's closing gives a deadline of Monday's opening.
 
+A miss counts against whoever had the ticket at its deadline, even if it's reassigned later. That's
+the ticket's `missed_agent_id`, which is null if it isn't missed or nobody had it. While a ticket is
+missed, only a manager may change its priority, which can undo the miss.
+
 ## Routes
 
 Staff are agents and managers. A customer's people see only that customer's tickets, contracts and
@@ -69,13 +77,13 @@ calendars, and get 404 for any other's.
 | `POST /customers/:id/contracts` | Managers | `calendar_id`, and `response_minutes` for each priority |
 | `GET /customers`, `/customers/:id/contracts`, `/calendars`, `/calendars/:id` | Anyone signed in | |
 | `POST /tickets` | Customers | `subject`, `body`, and `priority` (`low`, `normal`, `high` or `urgent`) |
-| `GET /tickets` | Anyone signed in | Any of `status`, `priority`, `customer_id`, `agent_id` and `missed_in=2027-03` |
+| `GET /tickets` | Anyone signed in | Any of `status`, `priority`, `customer_id`, `agent_id`, `missed_agent_id` and `missed_in=2027-03` |
 | `GET /tickets/:id`, and under it `/replies`, `/clock` and `/events` | Anyone signed in | |
 | `POST /tickets/:id/replies` | Anyone signed in | `body`, and `kind` (`comment`, `question` or `answer`) |
 | `POST /tickets/:id/close`, `/tickets/:id/reopen` | Anyone signed in | |
-| `PUT /tickets/:id/priority` | Staff | `priority` |
+| `PUT /tickets/:id/priority` | Staff | `priority`. An agent who would change a missed ticket's gets 403 `manager_only` |
 | `PUT /tickets/:id/agent` | Staff | `agent_id`, or null for nobody |
-| `GET /reports/missed-deadlines` | Managers | `month=2027-03`. Gives each customer's misses, by priority and agent |
+| `GET /reports/missed-deadlines` | Managers | `month=2027-03`. Gives each customer's misses, by priority and by who had the ticket at its deadline |
 | `GET /healthz` | Anyone | |
 
 A list has up to 100 `items`. Pass its `next` as `after` for more. Send an `Idempotency-Key` header
@@ -88,6 +96,7 @@ to make a write safe to retry. NOTES.md has the smaller rules and the limits.
   wall clock was within their hours, on a day that isn't a holiday.
 - The deadline has passed exactly when that total is more than the contract allows for the ticket's
   priority. The day that's saved with it, for the report, is the customer's date at the deadline.
+  The agent that's saved with it is whoever had the ticket at the end of that second.
 - No event changes the time used before it. The total never falls as time passes, and it stands
   still while the ticket is waiting or closed.
 - Adding or removing a holiday doesn't change the time used before that day starts. Nor does it move
@@ -107,11 +116,18 @@ there.
   have been moved.
 - `/clock` shows the true total so far and the true deadline, for the events that it has read. It
   shows a miss exactly when that total is over the allowance.
-- A ticket shows a miss exactly when its saved deadline has passed.
+- A ticket shows a miss exactly when its saved deadline has passed. It shows the agent that's saved
+  with the deadline then, and none before.
+- Only a manager's event changes the priority of a ticket that's over its allowance at that event's
+  time.
+- If an agent's or a customer's event is dated after the saved deadline, the ticket is saved with the
+  same priority, deadline, day and deadline's agent. That takes the saved ones to have been true,
+  which newer zone rules can upset (see NOTES.md).
 
 **The proofs stop** at the SQL. They know which functions were called, and with what, but not which
 rows a statement reads, locks or writes. They trust the zone database and the server's clock. They
-don't say that a calculation ends or a request succeeds, who counts as staff, or who may see what.
+don't say that a calculation ends or a request succeeds, who counts as staff or as a manager, or who
+may see what.
 
 **Checked by the database on every write:**
 - Contracts, events and replies never change, and events and replies are never deleted. A ticket
@@ -134,9 +150,12 @@ don't say that a calculation ends or a request succeeds, who counts as staff, or
   they are, and that a holiday change finds all the deadlines that it moves.
 - The report and the lists. Random histories of several customers, tickets, agents, contracts and
   holidays are compared with a plain model, over two months' reports.
+- That an agent can still change a priority until the ticket is missed, and a manager afterward.
+- The deadline's agent for tickets that older builds saved. A trigger fills that in from the events,
+  at any change of state that leaves it as it was.
 - Retries, and requests that race. Pairs of replies, new tickets, priorities and a new holiday are
   overlapped at each call to the database, and have to end as if they had taken turns. None of
-  them may be held up by a stream of later ones.
+  them may be held up by a stream of later ones. Priorities and assignments also race the deadline.
 - The largest inputs, on two copies of the built server (test/real_server.py).
 
 **What a customer can still learn.** Tickets, replies, events, contracts, calendars and accounts are
