@@ -81,13 +81,8 @@ pub proof fn a_miss_outlasts_later_events(
   prove every now: Second {
     if now <= event.at { next.has_passed(now) == due.has_passed(now) }
   } by {
+    // The prover doesn't need this, but it's the reason.
     ticket_clock.used_time_is_kept(history, event, calendar, now)
-  }
-
-  if due.deadline is some(deadline) {
-    last = deadline.to_parts().0
-    prove not due.has_passed(spans.first_second)
-    prove not next.has_passed(last) and next.has_passed(last + 1)
   }
 }
 

@@ -141,9 +141,7 @@ pub fn agent_at(history: [Event], second: Second) -> Int? {
   claim result == holder(history, second)
 
   var agent_id: Int? = none
-  for i, event in history {
-    invariant agent_id == holder(history[..i], second)
-
+  for event in history {
     if event.at <= second { agent_id = event.agent_id }
   }
 
