@@ -1,10 +1,7 @@
 # Notes
 
 ## Open questions about the spec
-- **May newer zone rules move a miss that has happened?** Here they can. If a build has other rules
-  for hours that a ticket has already used, its next change saves the deadline by those, even if an
-  agent or a customer makes it. That keeps rule 5 at the cost of rule 9. The alternative is to work
-  out all the saved deadlines again when the rules change.
+None.
 
 ## What must always hold
 1. I never see another customer's tickets, by any filter, and never change them.
@@ -19,8 +16,32 @@
 8. Once my token has been revoked or replaced, nothing more is saved with it.
 9. Once a ticket has missed its deadline, nothing that an agent or a customer does changes how the
    report counts it: not its month, its priority or its agent.
+10. No open ticket is ever with an agent who's away, whatever requests arrive together.
+11. Taking the next ticket never gives me one that somebody has, and never takes me past my limit.
+12. Taking a ticket or going away never changes the time used, a deadline, or how the report counts a
+    miss that has happened.
+
+Rules 9 and 12 have one stated limit. If a build has newer zone rules for a ticket's hours, the
+ticket's next change saves its deadline by those, whoever makes it. That keeps rule 5, and can move a
+miss that has happened.
 
 ## Other rules
+- The queue has the open tickets, by deadline, then higher priority, then lower id. A ticket that
+  doesn't change or move is neither skipped nor repeated between its pages.
+- A queue item's `seconds_left` is its allowance less the time used. It goes by the same clock as its
+  `is_missed`. `due_by` is an RFC 3339 time, and one with an offset means that same moment.
+- Taking the next ticket is an ordinary assignment, of the queue's first unassigned ticket. If that
+  ticket is being changed, the request waits to see whether it's still to be had.
+- An agent with `max_open` open tickets or more can't take the next. Nothing else heeds the limit, and
+  lowering it takes nothing away.
+- Going away unassigns all the agent's open tickets, each by an event of the caller's, or fails and
+  changes nothing. Coming back returns none.
+- An away agent keeps their waiting and closed tickets, and the event that opens one unassigns it.
+  They can still do all but be given a ticket.
+- Assigning a ticket to an away agent gets 409 `agent_away`, even a waiting one that's already theirs.
+  A closed one gets `is_closed`, as for any agent.
+- Revoking an agent's token makes them away, even if they had none, and both happen or neither does.
+  Replacing a token changes nothing else. Agents whose tokens an older build revoked aren't away.
 - A miss counts against the agent who had the ticket at its deadline, or under null if nobody did. An
   assignment in the deadline's own second counts. If a new priority moves the deadline, even into the
   past, it's whoever had the ticket at the new one. That goes for tickets that older builds saved too.
@@ -49,7 +70,7 @@
 - A holiday can't be added or removed once its day has begun, even if that happens during the
   request. A day has also begun if a server whose clock is ahead has saved an event in it or later.
 - Zone rules are built into the program. A build with newer ones moves a saved deadline only when
-  its ticket next changes, though `/clock` shows the new one at once.
+  its ticket next changes, though `/clock` and `seconds_left` go by the new ones at once.
 - A customer's newest contract applies to new tickets. A ticket keeps the one that it was opened
   under, even when it's reopened. A customer with no contract can't open a ticket.
 - A ticket's priority is `normal` and a reply is a `comment`, unless the request says otherwise. The
