@@ -71,6 +71,13 @@ pub fn of_ticket(edit tx: Tx, user: User, ticket_id: Int) -> Contract {
     """))
 }
 
+pub fn by_id(edit tx: Tx, user: User, ids: [Int]) -> Map<Int, Contract> {
+  Map.of(
+    tx.all<Contract>("select * from {access.contracts(user)} where id = any({ids})"),
+    contract => (contract.id, contract),
+  )
+}
+
 // Returns the response times of each contract that uses the calendar, by the contract's id.
 pub fn promises_on(edit tx: Tx, user: User, calendar_id: Int) -> Map<Int, ResponseMinutes> {
   Map.of(

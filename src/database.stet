@@ -268,6 +268,16 @@ pub Migrations is db.Schema {
         on ticket (deadline_agent_id, id) where deadline_agent_id is not null
         """,
     ),
+    db.step(
+      "index_queue",
+      """
+        create index concurrently if not exists ticket_in_queue on ticket (
+          deadline,
+          (case priority when 'urgent' then 0 when 'high' then 1 when 'normal' then 2 else 3 end),
+          id)
+        where status = 'open'
+        """,
+    ),
   ]
 }
 

@@ -18,6 +18,7 @@ import ./contracts
 import ./customers
 import ./database
 import ./holidays
+import ./queue
 import ./replies
 import ./report
 import ./tickets
@@ -57,6 +58,7 @@ fn add_routes(edit router: http.Router<Credential>) {
   replies.add_routes(edit router)
   clocks.add_routes(edit router)
   actions.add_routes(edit router)
+  queue.add_routes(edit router)
   holidays.add_routes(edit router)
   report.add_routes(edit router)
   router.health("/healthz", () => true)

@@ -596,6 +596,7 @@ fn set_up_customer(name: Str) -> Customer {
       "/calendars/:id/holidays/:day",
       "/tickets/:id/priority",
       "/tickets/:id/agent",
+      "/queue",
       "/reports/*",
     ],
     never_changes: [

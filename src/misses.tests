@@ -5,23 +5,12 @@ import tasks
 import server/scenarios { Reply, TestClient, move_clock, set_peer, wait }
 import ./main { with_server }
 import ./scenes {
-  add_account, assign, customer_with_contract, event_kinds, listed, manager, open_ticket, reply,
-  report_for, set_priority, set_time,
+  add_account, ann_gus_and_hal, assign, at, customer_with_contract, event_kinds, gus_id, hal_id,
+  listed, manager, open_ticket, reply, report_for, set_priority, set_time,
 }
 
 with scenarios
 with keys.Keys, keys.KeyChecks = scenes.fake_keys()
-
-const gus_id = 3
-const hal_id = 4
-
-fn ann_gus_and_hal() -> (TestClient, TestClient, TestClient) {
-  people = (customer_with_contract("ann"), add_account("Gus", "agent"), add_account("Hal", "agent"))
-  at("09:00")
-  people
-}
-
-fn at(time: Str) { set_time("2027-03-01 {time}") }
 
 // The lines of March's report, such as "1 urgent 3 Gus". Only Ann has tickets.
 fn report_lines() -> List<Text> {

@@ -77,6 +77,17 @@ pub fn set_time(text: Str) {
   move_clock(Moment.from_seconds(samples.utc(text)) - Clock.now())
 }
 
+pub const gus_id = 3
+pub const hal_id = 4
+
+pub fn ann_gus_and_hal() -> (TestClient, TestClient, TestClient) {
+  people = (customer_with_contract("ann"), add_account("Gus", "agent"), add_account("Hal", "agent"))
+  at("09:00")
+  people
+}
+
+pub fn at(time: Str) { set_time("2027-03-01 {time}") }
+
 pub fn set_priority(person: TestClient, ticket: Str, priority: Str) -> Reply {
   person.put("{ticket}/priority", json.object().put("priority", priority).finish())
 }
@@ -100,6 +111,13 @@ pub fn listed(person: TestClient, query: Str) -> List<Int> {
   page = person.get("/tickets?{query}")
   List.filled_by(page.int_at("items.size"), i => page.int_at("items.{i}.id"))
 }
+
+pub fn queue_field(field: Str, query: Str = "") -> List<Int> {
+  page = manager().get("/queue?{query}")
+  List.filled_by(page.int_at("items.size"), i => page.int_at("items.{i}.{field}"))
+}
+
+pub fn queued(query: Str = "") -> List<Int> { queue_field("id", query) }
 
 pub fn run_sql(statement: sql.Statement) {
   with db.Pool = db.new_pool(), Db = test_db.of_scene() {

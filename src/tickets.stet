@@ -57,7 +57,11 @@ pub fn Ticket.view(self) -> TicketView {
   claim last clock_events.now returned now and result.is_missed == @due.is_missed(now)
   claim result.missed_agent_id == if result.is_missed { @due.deadline_agent_id } else { none }
 
-  is_missed = @due.is_missed(clock_events.now())
+  @view_at(clock_events.now())
+}
+
+pub fn Ticket.view_at(self, now: Second) -> TicketView {
+  is_missed = @due.is_missed(now)
   TicketView {
     id: @id,
     customer_id: @customer_id,

@@ -1,0 +1,83 @@
+// The open tickets, in the order that they need an answer.
+import format { Flat }
+import json { Json }
+import sql { Row }
+import time { Timestamp }
+import server/db { Page, Tx }
+import server/http
+import server/verbs { Verbs }
+import ./access { Credential, Staff, Tickets, User }
+import ./calendar { Calendar }
+import ./calendars
+import ./clock_events
+import ./contracts { Priority }
+import ./inputs { Paging }
+import ./ticket_clock
+import ./tickets { Ticket, TicketView }
+
+pub fn add_routes(edit router: http.Router<Credential>) {
+  // A page may have 100 long histories, on as many calendars.
+  router.with(http.Options { cpu: 3s }, group => group.query("GET /queue", list_queue))
+}
+
+data Item is Json { ticket: Flat<TicketView>, seconds_left: Int }
+
+// All of the items are for the same second.
+fn items_of(edit tx: Tx, user: User, listed: [Ticket]) -> List<Item> {
+  histories = clock_events.histories(edit tx, user, listed.map(ticket => ticket.id.value))
+  terms = contracts.by_id(edit tx, user, listed.map(ticket => ticket.contract_id))
+  var hours = Map<Int, Calendar>()
+  for id in Set.of(terms.map((_, contract) => contract.calendar_id)) {
+    hours[id] = calendars.load(edit tx, user, id)
+  }
+
+  now = clock_events.now()
+  listed.map(ticket => {
+    history = histories.get(ticket.id.value) else panic("a ticket is added with its first event")
+    contract = terms.get(ticket.contract_id) else panic("a ticket keeps its contract")
+    calendar = hours.get(contract.calendar_id) else panic("each contract's calendar was loaded")
+    allowed = contract.response_minutes.seconds_for(ticket.state.priority)
+    Item {
+      ticket: Flat(ticket.view_at(now)),
+      seconds_left: allowed - ticket_clock.seconds_used(history, calendar, now),
+    }
+  })
+}
+
+// An open ticket always has a deadline, so `due_at` isn't optional, and a page can use an index.
+data Place is Row { ticket: Ticket, due_at: Moment, rank: Int }
+
+// The queue's indexes in database.stet have this order, with `rank` written the same way.
+fn in_order(edit tx: Tx, rows: sql.Rows<Tickets>, wanted: db.PageRequest) -> Page<Ticket> {
+  places: sql.Rows<Place> = """
+    select *, deadline as due_at,
+      case priority when 'urgent' then 0 when 'high' then 1 when 'normal' then 2 else 3 end as rank
+    from {rows} where status = 'open'
+    """
+  page = tx.page<Place>(places, "due_at, rank, id", wanted)
+  Page { items: page.items.map(place => place.ticket), next: page.next }
+}
+
+// A Bool would also take words such as "on".
+type TrueOrFalse = Text where it == "true" or it == "false", "must be true or false"
+
+data Filter is http.Query {
+  agent_id: Int? = none,
+  unassigned: TrueOrFalse? = none,
+  customer_id: Int? = none,
+  priority: Priority? = none,
+  due_by: Timestamp? = none,
+}
+
+fn list_queue(staff: Staff, edit tx: Tx, filter: Filter, paging: Paging) -> Page<Item> {
+  var rows = access.tickets(staff.user).read_only()
+  if filter.agent_id is some(id) { rows = rows.where("agent_id = {id}") }
+  if filter.unassigned == "true" { rows = rows.where("agent_id is null") }
+  if filter.unassigned == "false" { rows = rows.where("agent_id is not null") }
+  if filter.customer_id is some(id) { rows = rows.where("customer_id = {id}") }
+  if filter.priority is some(priority) { rows = rows.where("priority = {priority}") }
+  if filter.due_by is some(last) { rows = rows.where("deadline <= {last.moment()}") }
+
+  page = in_order(edit tx, rows, paging.page())
+  Page { items: items_of(edit tx, staff.user, page.items), next: page.next }
+}
