@@ -64,6 +64,9 @@ pub fn User.side(self) -> Side {
 // An agent or a manager.
 pub check Staff { pub user: User }
 
+// An agent, and not a manager.
+pub check Agent { pub user: User }
+
 pub check Manager { pub user: User }
 
 data Employer is Row { id: Int, role: Role, customer_id: Int? }
@@ -93,6 +96,17 @@ pub Staff is verbs.Caller<Credential> {
 
   fn admit(take by: SignedIn<Credential>, _given: (), edit tx: Tx) -> Staff {
     Staff { user: find_user(edit tx, by) }
+  }
+}
+
+pub Agent is verbs.Caller<Credential> {
+  checks = ["staff", "agent"]
+  role = Int(Role.agent)
+
+  fn admit(take by: SignedIn<Credential>, _given: (), edit tx: Tx) -> Agent {
+    user = find_user(edit tx, by)
+    if user.role != :agent { fail error.forbidden("Only an agent can do that.") }
+    Agent { user }
   }
 }
 

@@ -278,6 +278,16 @@ pub Migrations is db.Schema {
         where status = 'open'
         """,
     ),
+    db.step(
+      "index_unassigned_queue",
+      """
+        create index concurrently if not exists unassigned_ticket_in_queue on ticket (
+          deadline,
+          (case priority when 'urgent' then 0 when 'high' then 1 when 'normal' then 2 else 3 end),
+          id)
+        where status = 'open' and agent_id is null
+        """,
+    ),
   ]
 }
 

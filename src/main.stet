@@ -45,7 +45,12 @@ claim never uses tickets.insert except [tickets.open_ticket]
 claim never uses tickets.save except [actions.perform, holidays.move_deadlines]
 claim never uses holidays.save except [holidays.change]
 claim never uses replies.add except [tickets.open_ticket, replies.reply_to_ticket]
-claim never uses actions.perform except [actions.add_routes, replies.reply_to_ticket]
+
+claim never uses actions.perform except [
+  actions.add_routes,
+  queue.try_to_take,
+  replies.reply_to_ticket,
+]
 
 // ## The server
 

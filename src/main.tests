@@ -572,6 +572,13 @@ fn set_up_customer(name: Str) -> Customer {
   _ = ["close", "reopen"].map(action => person.post("{closed}/{action}", ""))
   _ = reply(agent, closed, "answer")
 
+  // The agent takes this customer's urgent ticket. The others let that work more than once.
+  for priority in ["urgent", "low", "low", "low"] { _ = open_ticket(person, priority) }
+  _ = [
+    agent.post("/queue/next", ""),
+    agent.get("/queue?after={agent.get("/queue?limit=1").text_at("next")}"),
+  ]
+
   _ = [add_account("boss", "manager").get("/me"), person.get("/tickets?missed_in=2027-03")]
   _ = report_for("2027-03")
   lists = [
@@ -596,7 +603,7 @@ fn set_up_customer(name: Str) -> Customer {
       "/calendars/:id/holidays/:day",
       "/tickets/:id/priority",
       "/tickets/:id/agent",
-      "/queue",
+      "/queue/*",
       "/reports/*",
     ],
     never_changes: [

@@ -1,4 +1,5 @@
-// The open tickets, in the order that they need an answer.
+// The open tickets, in the order that they need an answer, and taking the next of them.
+import error
 import format { Flat }
 import json { Json }
 import sql { Row }
@@ -6,7 +7,8 @@ import time { Timestamp }
 import server/db { Page, Tx }
 import server/http
 import server/verbs { Verbs }
-import ./access { Credential, Staff, Tickets, User }
+import ./access { Agent, Credential, Staff, Tickets, User }
+import ./actions
 import ./calendar { Calendar }
 import ./calendars
 import ./clock_events
@@ -14,11 +16,15 @@ import ./contracts { Priority }
 import ./inputs { Paging }
 import ./ticket_clock
 import ./tickets { Ticket, TicketView }
+import ./turns
 
 pub fn add_routes(edit router: http.Router<Credential>) {
   // A page may have 100 long histories, on as many calendars.
   router.with(http.Options { cpu: 3s }, group => group.query("GET /queue", list_queue))
+  router.change("POST /queue/next", take_next)
 }
+
+// ## Reading it
 
 data Item is Json { ticket: Flat<TicketView>, seconds_left: Int }
 
@@ -80,4 +86,34 @@ fn list_queue(staff: Staff, edit tx: Tx, filter: Filter, paging: Paging) -> Page
 
   page = in_order(edit tx, rows, paging.page())
   Page { items: items_of(edit tx, staff.user, page.items), next: page.next }
+}
+
+// ## Taking the next ticket
+
+fn take_next(agent: Agent, edit tx: Tx) -> Item {
+  user = agent.user
+
+  // Otherwise agents who ask at once would all go for the same ticket, and all but one try again.
+  turns.wait_until_alone(edit tx, :queue, 0)
+  loop {
+    unassigned = access.tickets(user).read_only().where("agent_id is null")
+    page = in_order(edit tx, unassigned, db.PageRequest { limit: 1 })
+    first = page.items.first()
+      else fail error.conflict("No open ticket is unassigned.", code: "queue_empty")
+    taken = tx.savepoint(attempt => try_to_take(edit attempt, user, first)) else continue
+    return items_of(edit tx, user, [taken])[0]
+  }
+}
+
+// Waits for any change to the ticket, since skipping it could leave it over. If there was one, this
+// returns none, and rolls its savepoint back so that the next try begins without these locks.
+fn try_to_take(edit tx: Tx, user: User, first: Ticket) -> Ticket? {
+  id = first.id.value
+  access.share_calendar(edit tx, user, contracts.of_ticket(edit tx, user, id).calendar_id)
+  if tickets.lock(edit tx, user, id) != first {
+    tx.rollback()
+    return none
+  }
+
+  actions.perform(edit tx, user, id, :assign, agent_id: some(user.id)).0
 }

@@ -2,11 +2,13 @@
 // day.
 import json
 import keys
-import server/scenarios { move_clock }
+import tasks
+import server/scenarios { move_clock, set_peer, wait }
 import ./main { with_server }
 import ./scenes {
   add_account, add_customer, ann_gus_and_hal, assign, at, customer_with_contract, gus_id, hal_id,
-  manager, open_ticket, queue_field, queued, reply, set_contract,
+  event_kinds, id_of, is_conflict, manager, open_ticket, queue_field, queued, reply, set_contract,
+  set_priority, ask_for_next,
 }
 import ./samples
 import ./week { Weekday }
@@ -136,5 +138,99 @@ test "the queue's filters work together, and a bad value gets 400" {
       "after=3",
     )
     expect gus.get("/queue?{query}").status() == 400
+  })
+}
+
+// ## Taking the next ticket
+
+test "an agent takes the first unassigned ticket, and agents who ask at once get different ones" {
+  with_server(() => {
+    (ann, gus, hal) = ann_gus_and_hal()
+    for priority in ["normal", "urgent", "high", "urgent"] { _ = open_ticket(ann, priority) }
+    at("09:10")
+    _ = assign(hal, "/tickets/2", hal_id)
+    expect queued("unassigned=true") == [4, 3, 1]
+
+    taken = ask_for_next(gus)
+    expect taken.status() == 200 and taken.body == gus.get("/queue").json_at("items.1")
+    expect ["id", "agent_id", "seconds_left"].map(field => taken.int_at(field)) == [4, gus_id, 3000]
+    expect event_kinds("/tickets/4") == ["opened", "assigned"]
+    expect gus.get("/tickets/4/events").int_at("items.1.actor_id") == gus_id
+    expect ask_for_next(hal).int_at("id") == 3 and ask_for_next(gus).int_at("id") == 1
+    expect is_conflict(ask_for_next(hal), "queue_empty")
+    for person in [manager(), add_account("boss", "manager"), ann] {
+      expect ask_for_next(person).status() == 403
+    }
+
+    for _ in 0..15 { _ = open_ticket(ann) }
+    agents = List.filled_by(20, i => add_account("agent {i}", "agent"))
+    set_peer("sql", :slow(5ms))
+    replies = tasks.map_index(20, i => ask_for_next(agents[i]))
+    expect replies.count(response => is_conflict(response, "queue_empty")) == 5
+
+    var ids = List<Int>()
+    for i, response in replies {
+      if response.status() != 200 { continue }
+      ids.push(response.int_at("id"))
+      expect ann.get("/tickets/{response.int_at("id")}").int_at("agent_id") == id_of(agents[i])
+    }
+
+    expect ids.sorted() == List.filled_by(15, i => 5 + i)
+  })
+}
+
+test "a retry doesn't take a second ticket, even if a response is lost" {
+  with_server(() => {
+    (ann, gus, _) = ann_gus_and_hal()
+    _ = [open_ticket(ann), open_ticket(ann)]
+    keyed = gus.with_header("idempotency-key", "k")
+    _ = simulate(only: [:lost_reply], () => ask_for_next(keyed))
+    expect ask_for_next(keyed).int_at("id") == 1 and queued("unassigned=true") == [2]
+  })
+}
+
+const call_time = 20ms
+
+// The take begins at each of the other request's database calls in turn, and then ahead of it.
+test "taking the next waits for a change to the first ticket, and goes by what that did" {
+  set_time_limit(5m)
+  change = each("comment", "assigned", "answered", "priority_changed")
+  with_server(() => {
+    (ann, gus, hal) = ann_gus_and_hal()
+    var got_first = Set<Bool>()
+    for round in 0..32 {
+      (first, second) = (open_ticket(ann, "urgent"), open_ticket(ann, "high"))
+      set_peer("sql", :slow(call_time))
+      (changed, taken) = tasks.all(
+        () => {
+          wait(call_time * round)
+          match change {
+            "comment" => reply(ann, first)
+            "assigned" => assign(hal, first, hal_id)
+            "answered" => reply(hal, first, "answer")
+            else => set_priority(hal, first, "low")
+          }
+        },
+        () => {
+          wait(call_time * 14)
+          ask_for_next(gus)
+        },
+      )
+
+      set_peer("sql", :ok)
+      expect changed.status() < 300
+      is_first = "/tickets/{taken.int_at("id")}" == first
+      if is_first {
+        expect ann.get("{first}/events").int_at("items.1.actor_id") == gus_id
+      } else {
+        expect "/tickets/{taken.int_at("id")}" == second
+        expect event_kinds(first) == ["opened", change]
+      }
+
+      got_first.add(is_first)
+      for id in queued() { _ = ann.post("/tickets/{id}/close", "") }
+    }
+
+    expect got_first == if change == "comment" { Set.of([true]) } else { Set.of([true, false]) }
   })
 }

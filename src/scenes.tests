@@ -119,6 +119,12 @@ pub fn queue_field(field: Str, query: Str = "") -> List<Int> {
 
 pub fn queued(query: Str = "") -> List<Int> { queue_field("id", query) }
 
+pub fn ask_for_next(agent: TestClient) -> Reply { agent.post("/queue/next", "") }
+
+pub fn is_conflict(response: Reply, code: Str) -> Bool {
+  response.status() == 409 and response.contains(`"` + code + `"`)
+}
+
 pub fn run_sql(statement: sql.Statement) {
   with db.Pool = db.new_pool(), Db = test_db.of_scene() {
     db.transaction(tx => tx.execute(statement))

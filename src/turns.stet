@@ -4,7 +4,9 @@
 import sql
 import server/db { Tx }
 
-pub type Subject = account | calendar
+// A request takes these in this order, and then its tickets' rows. There's one queue, whose id
+// is 0.
+pub type Subject = account | queue | calendar
 
 // Waits for whoever has asked to be alone with it.
 pub fn share(edit tx: Tx, subject: Subject, id: Int) {
