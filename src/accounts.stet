@@ -23,8 +23,15 @@ pub fn add_routes(edit router: http.Router<Credential>) {
   router.change("DELETE /accounts/:id/token", revoke_token)
 }
 
-data Account is Row { id: Id<Accounts>, name: Text, role: Role, customer_id: Int? }
-Account is Json { writes_null = true }
+pub data Account is Row {
+  id: Id<Accounts>,
+  name: Text,
+  role: Role,
+  customer_id: Int?,
+  max_open: Int?,
+}
+
+pub Account is Json { writes_null = true }
 
 fn show_me(user: User, edit tx: Tx) -> Account {
   row.required(tx.find<Account>(access.accounts(user), user.id))

@@ -15,6 +15,7 @@ import ./quotas
 import ./spans { Second }
 import ./ticket_clock { Event }
 import ./tickets { Ticket, TicketView }
+import ./turns
 import ./workflow { Action, Refusal }
 
 pub fn add_routes(edit router: http.Router<Credential>) {
@@ -142,6 +143,13 @@ pub fn perform(
   }
 
   contract = contracts.of_ticket(edit tx, user, id)
+
+  // This takes turns with `agents.lock`, if it may give an agent an open ticket.
+  may_open = action == :reopen or (action == :comment and user.side() == :customer)
+  receiver = agent_id
+    else if may_open { tickets.find(edit tx, user, id).state.agent_id } else { none }
+  if receiver is some(account_id) { turns.share(edit tx, :agent, account_id) }
+
   calendar = calendars.hold(edit tx, user, contract.calendar_id)
   ticket = tickets.lock(edit tx, user, id)
 

@@ -288,6 +288,10 @@ pub Migrations is db.Schema {
         where status = 'open' and agent_id is null
         """,
     ),
+    db.step(
+      "add_max_open",
+      "alter table account add max_open bigint check (max_open between 1 and 1000)",
+    ),
   ]
 }
 

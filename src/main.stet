@@ -11,6 +11,7 @@ import server/http
 import ./access { Credential }
 import ./accounts
 import ./actions
+import ./agents
 import ./calendars
 import ./clock_events
 import ./clocks
@@ -29,6 +30,7 @@ import ./tickets
 claim never uses Db.write except [
   accounts.add_account,
   accounts.set_token,
+  agents.set_max_open,
   calendars.add_calendar,
   clock_events.add,
   contracts.add_contract,
@@ -56,6 +58,7 @@ claim never uses actions.perform except [
 
 fn add_routes(edit router: http.Router<Credential>) {
   accounts.add_routes(edit router)
+  agents.add_routes(edit router)
   customers.add_routes(edit router)
   calendars.add_routes(edit router)
   contracts.add_routes(edit router)

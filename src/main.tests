@@ -580,6 +580,7 @@ fn set_up_customer(name: Str) -> Customer {
   ]
 
   _ = [add_account("boss", "manager").get("/me"), person.get("/tickets?missed_in=2027-03")]
+  _ = manager().put("/accounts/{id_of(agent)}/max-open", `{"max_open":100}`)
   _ = report_for("2027-03")
   lists = [
     "/calendars",

@@ -251,7 +251,7 @@ test "a request that's under way as the deadline passes goes by the date of its 
   with_server(() => {
     (ann, gus, hal) = ann_gus_and_hal()
     var endings = Set<(Bool, Int)>()
-    for round in 0..20 {
+    for round in 0..25 {
       at("09:00")
       (passed_on, lowered) = (open_ticket(ann, "urgent"), open_ticket(ann, "urgent"))
       _ = assign(gus, passed_on, gus_id)

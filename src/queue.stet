@@ -9,6 +9,7 @@ import server/http
 import server/verbs { Verbs }
 import ./access { Agent, Credential, Staff, Tickets, User }
 import ./actions
+import ./agents
 import ./calendar { Calendar }
 import ./calendars
 import ./clock_events
@@ -92,6 +93,10 @@ fn list_queue(staff: Staff, edit tx: Tx, filter: Filter, paging: Paging) -> Page
 
 fn take_next(agent: Agent, edit tx: Tx) -> Item {
   user = agent.user
+  account = agents.lock(edit tx, user, user.id)
+  if account.max_open is some(limit) and agents.count_open_tickets(edit tx, user) >= limit {
+    fail error.conflict("You have as many open tickets as you may take.", code: "at_capacity")
+  }
 
   // Otherwise agents who ask at once would all go for the same ticket, and all but one try again.
   turns.wait_until_alone(edit tx, :queue, 0)

@@ -6,7 +6,7 @@ import server/db { Tx }
 
 // A request takes these in this order, and then its tickets' rows. There's one queue, whose id
 // is 0.
-pub type Subject = account | queue | calendar
+pub type Subject = account | agent | queue | calendar
 
 // Waits for whoever has asked to be alone with it.
 pub fn share(edit tx: Tx, subject: Subject, id: Int) {
