@@ -140,6 +140,19 @@ pub fn accounts(user: User) -> sql.Rows<Accounts> {
 
 pub fn accounts_to_manage(_: Manager) -> sql.Writable<Accounts, sql.Everyone> { Accounts.rows() }
 
+// A manager says whether anyone is away, and an agent whether they are.
+pub fn accounts_to_mark_away(staff: Staff) -> sql.Writable<Accounts, sql.Everyone> {
+  if staff.user.role == :manager { return Accounts.rows() }
+  Accounts.rows().where("id = {staff.user.id}")
+}
+
+// The answer holds until the transaction ends. It's here since a customer's reply depends on it,
+// and a customer can't read an agent's account.
+pub fn is_away(edit tx: Tx, agent_id: Int) -> Bool {
+  turns.share(edit tx, :agent, agent_id)
+  row.required(tx.one<Bool>("select away from {Accounts.rows()} where id = {agent_id}"))
+}
+
 // ## Customers
 
 pub type Customers {}

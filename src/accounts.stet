@@ -28,6 +28,7 @@ pub data Account is Row {
   name: Text,
   role: Role,
   customer_id: Int?,
+  away: Bool,
   max_open: Int?,
 }
 

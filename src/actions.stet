@@ -7,6 +7,7 @@ import server/http
 import server/verbs { Verbs }
 import ./access { Credential, Staff, User }
 import ./accounts
+import ./agents
 import ./calendars
 import ./clock_events { State }
 import ./contracts { Priority }
@@ -54,7 +55,7 @@ fn assign(staff: Staff, edit tx: Tx, id: Int, new: NewAgent) -> TicketView {
 }
 
 // Returns the ticket as it now is, and when the action was taken. The ticket stays locked. It
-// keeps its priority and its agent, unless you pass others.
+// keeps its priority and its agent, unless you pass others, or it opens while its agent is away.
 pub fn perform(
   edit tx: Tx,
   user: User,
@@ -144,7 +145,9 @@ pub fn perform(
 
   contract = contracts.of_ticket(edit tx, user, id)
 
-  // This takes turns with `agents.lock`, if it may give an agent an open ticket.
+  // Whoever may get an open ticket by this is locked first. If the ticket is reassigned before its
+  // own lock, `is_away` locks the new agent out of order. At worst that's a deadlock, which is run
+  // again.
   may_open = action == :reopen or (action == :comment and user.side() == :customer)
   receiver = agent_id
     else if may_open { tickets.find(edit tx, user, id).state.agent_id } else { none }
@@ -163,14 +166,22 @@ pub fn perform(
     quotas.check_new_entry(edit tx, user, id)
   }
 
-  var history = clock_events.history(edit tx, user, id)
-  now = clock_events.now_after(history)
-  state = State {
+  var state = State {
     status,
     priority: priority else ticket.state.priority,
     agent_id: agent_id else ticket.state.agent_id,
   }
 
+  if state.agent_id is some(account_id) {
+    if agent_id is not none {
+      if access.is_away(edit tx, account_id) { fail agents.agent_away() }
+    } else if status == :open and ticket.state.status != :open {
+      if access.is_away(edit tx, account_id) { state.agent_id = none }
+    }
+  }
+
+  var history = clock_events.history(edit tx, user, id)
+  now = clock_events.now_after(history)
   if state == ticket.state { return (ticket, now) }
 
   // A new priority would change how the report counts a miss, or undo it.

@@ -5,12 +5,14 @@ import server/db { Tx }
 import server/http
 import server/row
 import server/verbs { Verbs }
-import ./access { Credential, Manager, User }
+import ./access { Credential, Manager, Staff, User }
 import ./accounts { Account }
+import ./actions
 import ./turns
 
 pub fn add_routes(edit router: http.Router<Credential>) {
   router.change("PUT /accounts/:id/max-open", set_max_open)
+  router.change("PUT /accounts/:id/away", put_away)
 }
 
 // Returns the agent's account. Until the transaction ends, no other can change it or give them an
@@ -19,6 +21,8 @@ pub fn lock(edit tx: Tx, user: User, id: Int) -> Account {
   turns.wait_until_alone(edit tx, :agent, id)
   error.found(tx.find<Account>(access.accounts(user).where("role = 'agent'"), id))
 }
+
+// ## Limits
 
 pub fn count_open_tickets(edit tx: Tx, agent: User) -> Int {
   row.required(
@@ -39,4 +43,49 @@ fn set_max_open(manager: Manager, edit tx: Tx, id: Int, new: NewLimit) -> Accoun
       "update {access.accounts_to_manage(manager)} set max_open = {max_open} where id = {id} returning *"
     )
   )
+}
+
+// ## Being away
+
+pub fn agent_away() -> error.Error { error.conflict("The agent is away.", code: "agent_away") }
+
+data NewAway is Json { away: Bool }
+
+fn put_away(staff: Staff, edit tx: Tx, id: Int, new: http.Later<NewAway>) -> Account {
+  if staff.user.role != :manager and staff.user.id != id {
+    fail error.forbidden("Only that agent or a manager can do that.")
+  }
+
+  set_away(edit tx, staff, id, new.read().away)
+}
+
+pub fn set_away(edit tx: Tx, staff: Staff, id: Int, away: Bool) -> Account {
+  _ = lock(edit tx, staff.user, id)
+  account = save_away(edit tx, staff, id, away)
+  if away { unassign_open_tickets(edit tx, staff.user, id) }
+  account
+}
+
+fn save_away(edit tx: Tx, staff: Staff, id: Int, away: Bool) -> Account {
+  row.required(
+    tx.execute_one<Account>(
+      "update {access.accounts_to_mark_away(staff)} set away = {away} where id = {id} returning *"
+    )
+  )
+}
+
+// The agent is locked, so they get no more open tickets. But one may be answered or passed on until
+// its own lock is taken, and then the second statement leaves it out.
+fn unassign_open_tickets(edit tx: Tx, user: User, agent_id: Int) {
+  open = access.tickets(user).where("status = 'open' and agent_id = {agent_id}")
+  for calendar_id in tx.all<Int>("""
+    select distinct calendar_id from {access.contracts(user)}
+    where id in (select ticket.contract_id from {open}) order by calendar_id
+    """) {
+    access.share_calendar(edit tx, user, calendar_id)
+  }
+
+  for id in tx.all<Int>("select id from {open} order by id for update") {
+    _ = actions.perform(edit tx, user, id, :assign, agent_id: some(none))
+  }
 }

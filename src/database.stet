@@ -292,6 +292,7 @@ pub Migrations is db.Schema {
       "add_max_open",
       "alter table account add max_open bigint check (max_open between 1 and 1000)",
     ),
+    db.step("add_away", "alter table account add away boolean not null default false"),
   ]
 }
 

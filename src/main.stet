@@ -30,6 +30,7 @@ import ./tickets
 claim never uses Db.write except [
   accounts.add_account,
   accounts.set_token,
+  agents.save_away,
   agents.set_max_open,
   calendars.add_calendar,
   clock_events.add,
@@ -50,6 +51,7 @@ claim never uses replies.add except [tickets.open_ticket, replies.reply_to_ticke
 
 claim never uses actions.perform except [
   actions.add_routes,
+  agents.unassign_open_tickets,
   queue.try_to_take,
   replies.reply_to_ticket,
 ]

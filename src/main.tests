@@ -8,8 +8,8 @@ import server/scenarios { Reply, TestClient, anonymous, as_user, move_clock, set
 import server/test_db
 import ./scenes {
   add_account, add_customer, add_office_calendar, assign, contract_body, customer_with_contract,
-  event_kinds, id_of, listed, manager, minutes_used, open_ticket, reply, report_for, run_sql,
-  set_contract, set_priority, set_time, try_to_open, with_token,
+  event_kinds, id_of, listed, manager, mark_away, minutes_used, open_ticket, reply, report_for,
+  run_sql, set_contract, set_priority, set_time, try_to_open, with_token,
 }
 
 with scenarios
@@ -565,10 +565,10 @@ test "a customer can reply to a question even on a full ticket, so staff can't p
 
 fn set_up_customer(name: Str) -> Customer {
   (person, agent) = (customer_with_contract(name), add_account("agent", "agent"))
-  customer_id = person.get("/me").int_at("customer_id")
+  (customer_id, agent_id) = (person.get("/me").int_at("customer_id"), id_of(agent))
   _ = set_contract(customer_id, add_office_calendar(name))
   (ticket, closed) = (open_ticket(person), open_ticket(person))
-  _ = [reply(agent, ticket, "question"), reply(person, ticket), assign(agent, ticket, id_of(agent))]
+  _ = [reply(agent, ticket, "question"), reply(person, ticket), assign(agent, ticket, agent_id)]
   _ = ["close", "reopen"].map(action => person.post("{closed}/{action}", ""))
   _ = reply(agent, closed, "answer")
 
@@ -580,7 +580,8 @@ fn set_up_customer(name: Str) -> Customer {
   ]
 
   _ = [add_account("boss", "manager").get("/me"), person.get("/tickets?missed_in=2027-03")]
-  _ = manager().put("/accounts/{id_of(agent)}/max-open", `{"max_open":100}`)
+  _ = manager().put("/accounts/{agent_id}/max-open", `{"max_open":100}`)
+  _ = mark_away(agent, agent_id, false)
   _ = report_for("2027-03")
   lists = [
     "/calendars",
@@ -608,7 +609,9 @@ fn set_up_customer(name: Str) -> Customer {
       "/reports/*",
     ],
     never_changes: [
-      ([person, agent], "select account::text from account"),
+      ([person], "select account::text from account"),
+      ([agent], "select (id, name, role, token_hash, customer_id, max_open)::text from account"),
+      ([agent], "select away::text from account where id <> {agent_id}"),
       ([person, agent], "select customer::text from customer"),
       ([person, agent], "select contract::text from contract"),
       ([person, agent], "select calendar::text from calendar"),
@@ -616,7 +619,7 @@ fn set_up_customer(name: Str) -> Customer {
       ([person, agent], "select holiday::text from holiday"),
     ],
     refused: [
-      (agent, "POST PUT DELETE /accounts/*"),
+      (agent, "POST PUT DELETE /accounts/* except /accounts/:id/away"),
       (agent, "POST PUT DELETE /customers/*"),
       (agent, "POST PUT DELETE /calendars/*"),
       (agent, "/reports/*"),

@@ -94,6 +94,7 @@ fn list_queue(staff: Staff, edit tx: Tx, filter: Filter, paging: Paging) -> Page
 fn take_next(agent: Agent, edit tx: Tx) -> Item {
   user = agent.user
   account = agents.lock(edit tx, user, user.id)
+  if account.away { fail agents.agent_away() }
   if account.max_open is some(limit) and agents.count_open_tickets(edit tx, user) >= limit {
     fail error.conflict("You have as many open tickets as you may take.", code: "at_capacity")
   }

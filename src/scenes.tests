@@ -121,6 +121,10 @@ pub fn queued(query: Str = "") -> List<Int> { queue_field("id", query) }
 
 pub fn ask_for_next(agent: TestClient) -> Reply { agent.post("/queue/next", "") }
 
+pub fn mark_away(person: TestClient, id: Int, away: Bool = true) -> Reply {
+  person.put("/accounts/{id}/away", json.object().put("away", away).finish())
+}
+
 pub fn is_conflict(response: Reply, code: Str) -> Bool {
   response.status() == 409 and response.contains(`"` + code + `"`)
 }
