@@ -69,6 +69,8 @@ pub check Agent { pub user: User }
 
 pub check Manager { pub user: User }
 
+pub fn Manager.as_staff(self) -> Staff { Staff { user: @user } }
+
 data Employer is Row { id: Int, role: Role, customer_id: Int? }
 
 // The token may have been revoked since `sign_in` saw it. If it hasn't, a revocation now waits

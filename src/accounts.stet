@@ -9,6 +9,7 @@ import server/row
 import server/row_ids { Id }
 import server/verbs { Verbs }
 import ./access { Accounts, Credential, Manager, Role, Staff, User }
+import ./agents
 import ./customers
 import ./inputs { Name, Paging }
 import ./turns
@@ -65,7 +66,14 @@ fn replace_token(manager: Manager, edit tx: Tx, id: Int) -> http.Response {
   http.json_with_token(201, "token", token)
 }
 
-fn revoke_token(manager: Manager, edit tx: Tx, id: Int) { set_token(edit tx, manager, id, none) }
+// The token is saved last. That write holds up any event that names the account, whose request may
+// have locked a ticket that going away needs.
+fn revoke_token(manager: Manager, edit tx: Tx, id: Int) {
+  turns.wait_until_alone(edit tx, :account, id)
+  staff = manager.as_staff()
+  if is_agent(edit tx, staff, id) { _ = agents.set_away(edit tx, staff, id, true) }
+  set_token(edit tx, manager, id, none)
+}
 
 // The account's last token stops working, once the requests that it has let in have ended.
 fn set_token(edit tx: Tx, manager: Manager, id: Int, hash: [u8; 32]?) {

@@ -4,8 +4,8 @@ import tasks
 import server/scenarios { Reply, TestClient, set_peer }
 import ./main { with_server }
 import ./scenes {
-  ann_gus_and_hal, ask_for_next, assign, at, event_kinds, mark_away, report_for, run_sql,
-  set_priority, gus_id, hal_id, is_conflict, manager, open_ticket, queued, reply,
+  ann_gus_and_hal, ask_for_next, assign, at, event_kinds, mark_away, report_for, with_token,
+  run_sql, set_priority, gus_id, hal_id, is_conflict, manager, open_ticket, queued, reply,
 }
 
 with scenarios
@@ -176,7 +176,37 @@ test "going away that fails partway changes nothing" {
     for _ in 0..3 { _ = assign(gus, open_ticket(ann), gus_id) }
     run_sql("alter table ticket add check (id < 3 or agent_id is not null)")
     expect mark_away(gus, gus_id).status() >= 400
+    expect manager().delete("/accounts/{gus_id}/token").status() >= 400
     expect gus.get("/me").json_at("away") == "false" and queued("agent_id={gus_id}") == [1, 2, 3]
     expect event_kinds("/tickets/1") == ["opened", "assigned"]
+  })
+}
+
+// ## Tokens
+
+fn new_token(id: Int) -> TestClient {
+  with_token("account {id}", manager().post("/accounts/{id}/token", "").text_at("token"))
+}
+
+test "revoking an agent's token makes them away, and no new token changes whether they are" {
+  with_server(() => {
+    (ann, gus, _) = ann_gus_and_hal()
+    ticket = open_ticket(ann)
+    _ = assign(gus, ticket, gus_id)
+    expect new_token(gus_id).get("/me").json_at("away") == "false"
+    expect ann.get(ticket).int_at("agent_id") == gus_id
+
+    expect manager().delete("/accounts/{gus_id}/token").status() == 204
+    expect manager().get("/accounts").json_at("items.2.away") == "true"
+    expect last_event(ticket) == "assigned by 1 to null" and queued("unassigned=true") == [1]
+
+    returned = new_token(gus_id)
+    expect returned.get("/me").json_at("away") == "true"
+    _ = mark_away(returned, gus_id, false)
+    expect returned.get("/me").json_at("away") == "false"
+
+    expect manager().delete("/accounts/2/token").status() == 204
+    expect new_token(2).get("/me").json_at("away") == "false"
+    expect manager().delete("/accounts/99/token").status() == 404
   })
 }
