@@ -293,6 +293,8 @@ pub Migrations is db.Schema {
       "alter table account add max_open bigint check (max_open between 1 and 1000)",
     ),
     db.step("add_away", "alter table account add away boolean not null default false"),
+    db.step("check_tickets_agent", check_tickets_agent),
+    db.step("check_away_agent", check_away_agent),
   ]
 }
 
@@ -374,4 +376,35 @@ const check_new_events_and_replies: sql.Sql = """
     deferrable initially deferred for each row execute function check_clock_event();
   create constraint trigger check_reply after insert on reply
     deferrable initially deferred for each row execute function check_reply()
+  """
+
+// These two keep open tickets from an agent who's away, even if an older build is still serving.
+// The lock on the account's row makes them take turns.
+const check_tickets_agent: sql.Sql = """
+  create function check_tickets_agent() returns trigger language plpgsql as $$
+  begin
+    if (select away from account where id = new.agent_id for share) then
+      raise 'An open ticket''s agent is away.' using errcode = 'P0OFF';
+    end if;
+
+    return null;
+  end $$;
+
+  create trigger check_tickets_agent after insert or update of status, agent_id on ticket
+    for each row when (new.status = 'open' and new.agent_id is not null)
+    execute function check_tickets_agent()
+  """
+
+const check_away_agent: sql.Sql = """
+  create function check_away_agent() returns trigger language plpgsql as $$
+  begin
+    if exists (select 1 from ticket where status = 'open' and agent_id = new.id) then
+      raise 'An open ticket''s agent is away.' using errcode = 'P0OFF';
+    end if;
+
+    return null;
+  end $$;
+
+  create constraint trigger check_away_agent after update of away on account
+    deferrable initially deferred for each row when (new.away) execute function check_away_agent()
   """

@@ -1,23 +1,25 @@
 // The database's own rules. No route should be able to break one, so these send it plain SQL.
 import keys
 import sql
+import tasks
 import time { Date }
 import tzdata
 import server/db { Db, Tx }
-import server/scenarios { move_clock }
+import server/scenarios { move_clock, set_peer, wait }
 import server/test_db
 import ./main { with_server }
 import ./samples
 import ./scenes {
-  customer_with_contract, listed, manager, open_ticket, report_for, run_sql, set_time,
+  ann_gus_and_hal, assign, customer_with_contract, gus_id, listed, manager, mark_away, open_ticket,
+  reply, report_for, run_sql, set_time,
 }
 
 with scenarios
 with keys.Keys, keys.KeyChecks = scenes.fake_keys()
 
-// `reason` is a rule's name, or its message if it has one.
+// `reason` is a rule's name, its message if it has one, or a trigger's `errcode`.
 fn is_refused(reason: Str, statement: sql.Statement) -> Bool {
-  run_sql(statement) catch e { return "{e}".contains(reason) }
+  run_sql(statement) catch e { return "{e}".contains(reason) or "{e.code}" == reason }
   false
 }
 
@@ -258,6 +260,7 @@ test "tickets that were already saved get the agent who had them at their deadli
       expect test_db.rows(
         "select id || ' ' || deadline_agent_id from ticket where deadline_agent_id is not null order by id"
       ) == [["1 3"], ["2500 4"]]
+      expect test_db.rows("select id from account where (away or max_open is not null)") == []
       expect listed(manager(), "missed_agent_id=3") == [1]
       expect report_for("2027-02").json_at("customers.0.breakdown")
         == `[{"priority":"urgent","agent_id":3,"agent_name":"Gus","missed":1},`
@@ -297,5 +300,56 @@ test "the database keeps a deadline's agent right for an older build that's stil
       "status = 'closed', deadline = null, deadline_day = null",
     )
     expect deadline_agent() is none
+  })
+}
+
+// An older build neither looks whether the agent is away nor takes their lock. Returns the
+// `errcode` of a refusal, or "saved".
+fn give_gus_as_an_older_build(calls_before_commit: Int = 0) -> Text {
+  with db.Pool = db.new_pool(), Db = test_db.of_scene() {
+    db.transaction(tx => {
+      tx.execute("""
+        insert into clock_event (ticket_id, at, kind, actor_id, status, priority, agent_id)
+        values (1, date_trunc('second', now()), 'any', {ann}, 'open', 'normal', {gus_id})
+        """)
+      _ = tx.execute_and_count("""
+        update ticket set status = 'open', agent_id = {gus_id},
+          deadline = '2027-03-02 09:00', deadline_day = '2027-03-02'
+        """)
+      for _ in 0..calls_before_commit { _ = tx.one<Int>("select 1") }
+    }) catch e {
+      return "{e.code}"
+    }
+  }
+
+  "saved"
+}
+
+test "the database keeps an open ticket from an away agent, whichever is saved first" {
+  with_server(() => {
+    (customer, gus, _) = ann_gus_and_hal()
+    ticket = open_ticket(customer)
+    _ = assign(gus, ticket, gus_id)
+    expect is_refused("P0OFF", "update account set away = true where id = {gus_id}")
+
+    if each(true, false) { _ = reply(gus, ticket, "question") }
+    expect mark_away(gus, gus_id).status() == 200
+    expect give_gus_as_an_older_build() == "P0OFF"
+  })
+}
+
+test "going away waits for an older build's assignment, and then undoes it" {
+  with_server(() => {
+    (customer, gus, _) = ann_gus_and_hal()
+    ticket = open_ticket(customer)
+    set_peer("sql", :slow(20ms))
+    expect tasks.all(
+      () => give_gus_as_an_older_build(60),
+      () => {
+        wait(500ms)
+        mark_away(gus, gus_id).status()
+      },
+    ) == ("saved", 200)
+    expect customer.get(ticket).json_at("agent_id") == "null"
   })
 }
