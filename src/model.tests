@@ -8,8 +8,8 @@ import server/scenarios { TestClient, move_clock }
 import ./main { with_server }
 import ./samples { utc }
 import ./scenes {
-  add_account, add_customer, add_office_calendar, listed, manager, reply, report_for, set_contract,
-  set_priority, try_to_open,
+  add_account, add_customer, add_office_calendar, ask_for_next, is_conflict, listed, manager,
+  mark_away, reply, report_for, set_contract, set_priority, try_to_open,
 }
 
 with scenarios
@@ -52,6 +52,8 @@ data Model {
   contracts: List<Contract>,
   holidays: Set<(Int, Text)> = Set(),
   tickets: List<Ticket> = [],
+  away: Set<Int> = Set(),
+  limits: Map<Int, Int?> = Map(),
 }
 
 fn Ticket.allowed_quarters(self) -> Int {
@@ -92,6 +94,25 @@ fn Model.deadline(self, ticket: Ticket) -> Text {
 
   first_over = later.counted_quarters.get(ticket.allowed_quarters()) else return "null"
   json.encode(time.Timestamp.of(first_over.start))
+}
+
+// Deadlines sort as their text does, and `priorities` has the highest first.
+fn Model.queue(self) -> List<Ticket> {
+  @tickets
+    .filter(ticket => ticket.status == "open")
+    .sorted_by(
+      ticket => (
+        @deadline(ticket),
+        priorities.find(ticket.priority) else panic("not a priority"),
+        ticket.id,
+      )
+    )
+}
+
+fn Ticket.seconds_left(self) -> Int { (@allowed_quarters() - @counted_quarters.size) * 900 }
+
+fn Ticket.leave_if_away(edit self, away: Set<Int>) {
+  if @status == "open" and @agent is some(id) and away.has(id) { @agent = none }
 }
 
 fn Model.missed_in(self, month: Str) -> List<Ticket> {
@@ -156,7 +177,52 @@ fn change_holiday(edit model: Model, edit rng: random.Rng) {
   if method == "PUT" { model.holidays.add(day) } else { model.holidays.swap_remove(day) }
 }
 
-fn work_on(edit ticket: Ticket, edit rng: random.Rng, people: [TestClient], al: TestClient) {
+fn take_next(edit model: Model, id: Int, agent: TestClient) {
+  (taken, queue) = (ask_for_next(agent), model.queue())
+  if model.away.has(id) {
+    expect is_conflict(taken, "agent_away")
+  } else if model.limits.get(id) is some(some(limit))
+      and queue.count(ticket => ticket.agent == id) >= limit {
+    expect is_conflict(taken, "at_capacity")
+  } else if queue.first_where(ticket => ticket.agent is none) is some(first) {
+    expect taken.int_at("id") == first.id and taken.int_at("seconds_left") == first.seconds_left()
+    model.tickets[first.id - 1].agent = id
+  } else {
+    expect is_conflict(taken, "queue_empty")
+  }
+}
+
+// One of the agents takes the next ticket, goes away, comes back or gets a new limit.
+fn use_queue(edit model: Model, edit rng: random.Rng, al_and_amy: [TestClient]) {
+  id = 5 + rng.below(2)
+  agent = al_and_amy[id - 5]
+  match rng.below(8) {
+    0 => {
+      expect mark_away(agent, id).status() == 200
+      model.away.add(id)
+      for edit ticket in model.tickets { ticket.leave_if_away(model.away) }
+    }
+    1..=3 => {
+      expect mark_away(agent, id, false).status() == 200
+      model.away.swap_remove(id)
+    }
+    4 => {
+      limit = [some(1), some(2), none][rng.below(3)]
+      body = `{"max_open":` + json.encode(limit) + "}"
+      expect manager().put("/accounts/{id}/max-open", body).status() == 200
+      model.limits[id] = limit
+    }
+    else => take_next(edit model, id, agent)
+  }
+}
+
+fn work_on(
+  edit ticket: Ticket,
+  edit rng: random.Rng,
+  people: [TestClient],
+  al: TestClient,
+  away: Set<Int>,
+) {
   is_manager = rng.below(3) == 0
   (path, owner, staff) =
     ("/tickets/{ticket.id}", people[ticket.customer - 1], if is_manager { manager() } else { al })
@@ -166,6 +232,7 @@ fn work_on(edit ticket: Ticket, edit rng: random.Rng, people: [TestClient], al: 
       expect (if rng.below(2) == 0 { owner } else { staff }).post("{path}/reopen", "").status()
         == 200
       ticket.status = "open"
+      ticket.leave_if_away(away)
     }
     0..=6 => {
       (person, kind, status) = [
@@ -177,6 +244,7 @@ fn work_on(edit ticket: Ticket, edit rng: random.Rng, people: [TestClient], al: 
       ][rng.below(5)]
       expect reply(person, path, kind).status() == if is_closed { 409 } else { 201 }
       if not is_closed { ticket.status = status }
+      ticket.leave_if_away(away)
     }
     7 | 8 => {
       priority = priorities[rng.below(4)]
@@ -189,8 +257,9 @@ fn work_on(edit ticket: Ticket, edit rng: random.Rng, people: [TestClient], al: 
       agent = agents[rng.below(3)].0
       body = `{"agent_id":` + json.encode(agent) + "}"
       assigned = staff.put("{path}/agent", body)
-      expect assigned.status() == if is_closed { 409 } else { 200 }
-      if is_closed { return }
+      is_refused = is_closed or (agent is some(id) and away.has(id))
+      expect assigned.status() == if is_refused { 409 } else { 200 }
+      if is_refused { return }
       ticket.agent = agent
       expect assigned.json_at("missed_agent_id") == json.encode(ticket.missed_agent())
     }
@@ -230,6 +299,16 @@ fn Model.compare_tickets(self, one: Ticket, owner: TestClient) {
   }
 }
 
+fn Model.compare_queue(self) {
+  @set_clock()
+  (page, queue) = (manager().get("/queue"), @queue())
+  expect page.int_at("items.size") == queue.size
+  for at, ticket in queue {
+    expect page.int_at("items.{at}.id") == ticket.id
+    expect page.int_at("items.{at}.seconds_left") == ticket.seconds_left()
+  }
+}
+
 fn Model.compare_misses(self, customer: Int, person: TestClient) {
   for month in ["2027-03", "2027-04"] {
     @set_clock()
@@ -246,7 +325,7 @@ fn Model.compare_misses(self, customer: Int, person: TestClient) {
 }
 
 // A run lasts about ten days, so it passes a change of the clocks, and maybe the end of a month.
-test "the tickets, their clocks and the reports agree with a plain model" {
+test "the tickets, their clocks, the queue and the reports agree with a plain model" {
   set_time_limit(5m)
   start = Moment.from_seconds(utc(each("2027-03-11 15:00", "2027-03-29 15:00")))
   var rng = random.new(each(0..8) + start.seconds())
@@ -256,7 +335,7 @@ test "the tickets, their clocks and the reports agree with a plain model" {
       add_office_calendar("NZ", "Pacific/Auckland"),
     ]
     people = customer_names.map(name => add_account(name, "customer", add_customer(name)))
-    (al, _) = (add_account("al", "agent"), add_account("amy", "agent"))
+    (al, amy) = (add_account("al", "agent"), add_account("amy", "agent"))
     contracts = [(1, 480), (1, 720), (2, 480)].map(((calendar, normal_minutes)) => Contract {
       calendar,
       normal_minutes,
@@ -280,8 +359,12 @@ test "the tickets, their clocks and the reports agree with a plain model" {
       match rng.below(12) {
         0 => change_contract(edit model, edit rng)
         1..=3 => change_holiday(edit model, edit rng)
-        else => work_on(edit model.tickets[at], edit rng, people, al)
+        else => work_on(edit model.tickets[at], edit rng, people, al, model.away)
       }
+
+      model.set_clock()
+      if rng.below(2) == 0 { use_queue(edit model, edit rng, [al, amy]) }
+      model.compare_queue()
 
       ticket = model.tickets[at]
       model.compare_tickets(ticket, people[ticket.customer - 1])
