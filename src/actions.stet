@@ -82,11 +82,49 @@ pub fn perform(
         == :becomes(ticket.state.status)
   }
 
-  // An event keeps the ticket's priority and agent, unless the caller gave others.
+  // An event keeps the ticket's priority and agent, unless the caller gave others, or it opens the
+  // ticket while that agent is away.
   claim before clock_events.add(_, _, _, _, _, state) {
     last tickets.lock returned ticket
       and state.priority == (priority else ticket.state.priority)
-      and state.agent_id == (agent_id else ticket.state.agent_id)
+      and (state.agent_id == (agent_id else ticket.state.agent_id)
+        or (agent_id is none
+          and ticket.state.status != :open
+          and state.status == :open
+          and state.agent_id is none
+          and ticket.state.agent_id is some(left)
+          and last access.is_away(agent_id: left) returned true))
+  }
+
+  // No event gives an open ticket to an agent who's away.
+  claim before clock_events.add(_, _, _, _, _, state) {
+    last tickets.lock returned ticket
+      and if state.status == :open and state.agent_id is some(holder) {
+        (ticket.state.status == :open and ticket.state.agent_id == holder)
+          or last access.is_away(agent_id: holder) returned false
+      }
+  }
+
+  // An assignment changes neither the clock nor a true deadline, whoever makes it, nor how the
+  // report counts a miss.
+  claim before tickets.save(_, _, ticket, state, due) {
+    last contracts.of_ticket(ticket_id: id) returned contract
+      and last calendars.hold(id: contract.calendar_id) returned calendar
+      and last clock_events.history(ticket_id: id) returned history
+      and last clock_events.add(_, _, _, at, _, _) returned _
+      and if action == :assign
+          and priority is none
+          and history.last()?.status == ticket.state.status
+          and ticket.due.is_true_of(
+            history,
+            calendar,
+            contract.response_minutes.seconds_for(ticket.state.priority),
+          ) {
+            state.status == ticket.state.status
+              and state.priority == ticket.state.priority
+              and (every time: Second { due.has_passed(time) == ticket.due.has_passed(time) })
+              and if ticket.due.has_passed(at) { due.counts_as(ticket.due) }
+          }
   }
 
   // An event is never dated before the present, so `ticket_clock.used_time_is_kept` covers all of
@@ -205,6 +243,15 @@ pub fn perform(
     due.counts_as(ticket.due)
   } by {
     a_miss_outlasts_later_events(ticket.due, due, earlier, event, calendar, allowed)
+  }
+
+  prove if earlier.last()?.status == status and earlier[earlier.size - 1].at <= now {
+    every time: Second {
+      ticket_clock.used(earlier + [event], calendar, time)
+        == ticket_clock.used(earlier, calendar, time)
+    }
+  } by {
+    ticket_clock.an_assignment_uses_no_time(earlier, event, calendar)
   }
 
   clock_events.add(edit tx, user, id, now, clock_events.kind_of(action), state)

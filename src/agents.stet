@@ -60,6 +60,12 @@ fn put_away(staff: Staff, edit tx: Tx, id: Int, new: http.Later<NewAway>) -> Acc
 }
 
 pub fn set_away(edit tx: Tx, staff: Staff, id: Int, away: Bool) -> Account {
+  claim before save_away(_, _, saved_id, saved) {
+    saved_id == id and saved == away and lock(id: id) returned _
+  }
+
+  claim if succeeds and away { unassign_open_tickets(agent_id: id) returned _ }
+
   _ = lock(edit tx, staff.user, id)
   account = save_away(edit tx, staff, id, away)
   if away { unassign_open_tickets(edit tx, staff.user, id) }
@@ -77,6 +83,10 @@ fn save_away(edit tx: Tx, staff: Staff, id: Int, away: Bool) -> Account {
 // The agent is locked, so they get no more open tickets. But one may be answered or passed on until
 // its own lock is taken, and then the second statement leaves it out.
 fn unassign_open_tickets(edit tx: Tx, user: User, agent_id: Int) {
+  claim before actions.perform(_, actor, _, action, priority, new_agent) {
+    actor == user and action == :assign and priority is none and new_agent == some(none)
+  }
+
   open = access.tickets(user).where("status = 'open' and agent_id = {agent_id}")
   for calendar_id in tx.all<Int>("""
     select distinct calendar_id from {access.contracts(user)}

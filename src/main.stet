@@ -46,6 +46,8 @@ claim never uses Db.write except [
 claim never uses clock_events.add except [tickets.open_ticket, actions.perform]
 claim never uses tickets.insert except [tickets.open_ticket]
 claim never uses tickets.save except [actions.perform, holidays.move_deadlines]
+claim never uses agents.save_away except [agents.set_away]
+claim never uses queue.try_to_take except [queue.take_next]
 claim never uses holidays.save except [holidays.change]
 claim never uses replies.add except [tickets.open_ticket, replies.reply_to_ticket]
 

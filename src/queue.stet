@@ -15,7 +15,8 @@ import ./calendars
 import ./clock_events
 import ./contracts { Priority }
 import ./inputs { Paging }
-import ./ticket_clock
+import ./spans { Second }
+import ./ticket_clock { Event }
 import ./tickets { Ticket, TicketView }
 import ./turns
 
@@ -43,12 +44,32 @@ fn items_of(edit tx: Tx, user: User, listed: [Ticket]) -> List<Item> {
     history = histories.get(ticket.id.value) else panic("a ticket is added with its first event")
     contract = terms.get(ticket.contract_id) else panic("a ticket keeps its contract")
     calendar = hours.get(contract.calendar_id) else panic("each contract's calendar was loaded")
-    allowed = contract.response_minutes.seconds_for(ticket.state.priority)
-    Item {
-      ticket: Flat(ticket.view_at(now)),
-      seconds_left: allowed - ticket_clock.seconds_used(history, calendar, now),
-    }
+    item_at(
+      ticket,
+      history,
+      calendar,
+      contract.response_minutes.seconds_for(ticket.state.priority),
+      now,
+    )
   })
+}
+
+fn item_at(
+  ticket: Ticket,
+  history: [Event],
+  calendar: Calendar,
+  allowed: Size,
+  now: Second,
+) -> Item {
+  claim result.seconds_left == allowed - ticket_clock.used(history, calendar, now)
+  claim if ticket.due.is_true_of(history, calendar, allowed) {
+    result.ticket.value.is_missed == (result.seconds_left < 0)
+  }
+
+  Item {
+    ticket: Flat(ticket.view_at(now)),
+    seconds_left: allowed - ticket_clock.seconds_used(history, calendar, now),
+  }
 }
 
 // An open ticket always has a deadline, so `due_at` isn't optional, and a page can use an index.
@@ -92,6 +113,17 @@ fn list_queue(staff: Staff, edit tx: Tx, filter: Filter, paging: Paging) -> Page
 // ## Taking the next ticket
 
 fn take_next(agent: Agent, edit tx: Tx) -> Item {
+  // The caller's tickets are counted under their lock, and one more is within their limit.
+  claim before agents.count_open_tickets(_, _) { agents.lock(id: agent.user.id) returned _ }
+  claim before try_to_take(_, taker, _) {
+    taker == agent.user
+      and last agents.lock(id: agent.user.id) returned account
+      and not account.away
+      and if account.max_open is some(limit) {
+        last agents.count_open_tickets(agent: taker) returned held and held + 1 <= limit
+      }
+  }
+
   user = agent.user
   account = agents.lock(edit tx, user, user.id)
   if account.away { fail agents.agent_away() }
@@ -111,12 +143,27 @@ fn take_next(agent: Agent, edit tx: Tx) -> Item {
   }
 }
 
-// Waits for any change to the ticket, since skipping it could leave it over. If there was one, this
-// returns none, and rolls its savepoint back so that the next try begins without these locks.
+// Waits for any change to the ticket, since skipping it could leave it over. If that took or moved
+// it, this returns none, and rolls its savepoint back so that the next try has none of these locks.
 fn try_to_take(edit tx: Tx, user: User, first: Ticket) -> Ticket? {
+  // It's a plain assignment to the caller, of a ticket that's open and nobody's under its lock.
+  claim before actions.perform(_, actor, id, action, priority, agent_id) {
+    actor == user
+      and action == :assign
+      and priority is none
+      and agent_id == some(some(user.id))
+      and last tickets.lock(id: id) returned locked
+      and locked.state.status == :open
+      and locked.state.agent_id is none
+  }
+
   id = first.id.value
   access.share_calendar(edit tx, user, contracts.of_ticket(edit tx, user, id).calendar_id)
-  if tickets.lock(edit tx, user, id) != first {
+  locked = tickets.lock(edit tx, user, id)
+  if locked.state.status != :open
+      or locked.state.agent_id is not none
+      or locked.due != first.due
+      or locked.state.priority != first.state.priority {
     tx.rollback()
     return none
   }

@@ -47,6 +47,28 @@ pub proof fn used_time_is_kept(history: [Event], event: Event, calendar: Calenda
   if time > spans.first_second { used_time_is_kept(history, event, calendar, time - 1) }
 }
 
+// An event that keeps the ticket's status changes the total at no time, before it or after.
+pub proof fn an_assignment_uses_no_time(history: [Event], event: Event, calendar: Calendar) {
+  require history.last() is some(last) and last.status == event.status and last.at <= event.at
+  claim every time: Second {
+    used(history + [event], calendar, time) == used(history, calendar, time)
+  }
+
+  prove every time: Second {
+    used(history + [event], calendar, time) == used(history, calendar, time)
+  } by {
+    same_status_same_total(history, event, calendar, time)
+  }
+}
+
+proof fn same_status_same_total(history: [Event], event: Event, calendar: Calendar, time: Second) {
+  require history.last() is some(last) and last.status == event.status and last.at <= event.at
+  decreases time - spans.first_second
+  claim used(history + [event], calendar, time) == used(history, calendar, time)
+
+  if time > spans.first_second { same_status_same_total(history, event, calendar, time - 1) }
+}
+
 // Adding or removing a holiday doesn't change the time that was used before that day began.
 pub proof fn a_holiday_leaves_the_past_alone(
   history: [Event],
