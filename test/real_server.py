@@ -15,13 +15,16 @@ PRIORITIES = ["low", "normal", "high", "urgent"]
 TODAY = datetime.datetime.now(datetime.timezone.utc).date()
 
 
-def call(token, method, path, body=None, status=200, copy=0):
+def call(token, method, path, body=None, status=200, copy=0, refusals=()):
+    """Returns the reply's JSON, or None for a 409 whose code is one of `refusals`."""
     connection = http.client.HTTPConnection("127.0.0.1", PORTS[copy % 2], timeout=60)
     headers = {"authorization": f"Bearer {token}", "content-type": "application/json"}
     connection.request(method, path, None if body is None else json.dumps(body), headers)
     response = connection.getresponse()
     text = response.read()
     connection.close()
+    if response.status == 409 and json.loads(text).get("code") in refusals:
+        return None
     assert response.status == status, (method, path, response.status, text[:300])
     return json.loads(text) if text.startswith(b"{") else None
 
@@ -91,6 +94,13 @@ def furthest_deadline():
     call(MANAGER, "DELETE", f"{calendar}/holidays/{first}", status=204)
     for ticket in tickets[0], tickets[-1]:
         assert check_saved_deadline(ticket)[:10] == str(first + datetime.timedelta(weeks=2051))
+    assert len(call(MANAGER, "GET", "/queue")["items"]) == 100
+
+    agent_id, agent = add_agent()
+    for ticket in tickets:
+        call(agent, "PUT", ticket + "/agent", {"agent_id": agent_id})
+    call(MANAGER, "DELETE", f"/accounts/{agent_id}/token", status=204)
+    assert call(MANAGER, "GET", "/queue?unassigned=false")["items"] == []
 
 
 def longest_texts_and_history():
@@ -130,6 +140,67 @@ def holidays_race_with_tickets():
     assert all(check_saved_deadline(ticket) for ticket in tickets)
 
 
+def agents_race_for_tickets():
+    """Twelve agents take what the other scenes left, and each goes away as they ask again."""
+    agents = [add_agent() for _ in range(12)]
+
+    def take(n):
+        return call(agents[n % 12][1], "POST", "/queue/next", copy=n // 12, refusals=["at_capacity"])
+
+    def leave_or_take(n):
+        agent_id, agent = agents[n // 4]
+        if n % 4 == 1:
+            call(MANAGER, "PUT", f"/accounts/{agent_id}/away", {"away": True}, copy=n)
+        else:
+            call(agent, "POST", "/queue/next", copy=n, refusals=["agent_away"])
+
+    def set_limits(limit):
+        for agent_id, _ in agents:
+            call(MANAGER, "PUT", f"/accounts/{agent_id}/max-open", {"max_open": limit})
+
+    with ThreadPoolExecutor(24) as pool:
+        set_limits(10)
+        taken = [item["id"] for item in pool.map(take, range(12 * 15)) if item]
+        assert len(taken) == len(set(taken)) == 12 * 10
+        set_limits(None)
+        list(pool.map(leave_or_take, range(12 * 4)))
+    for agent_id, _ in agents:
+        assert call(MANAGER, "GET", f"/queue?agent_id={agent_id}")["items"] == []
+
+
+def longest_queue():
+    """100,000 copies of one ticket, so all are tied. Hal has all but 1,000, and Gus gets those."""
+    token, _ = add_customer([{"day": "monday", "from": "09:00", "to": "17:00"}], [], [1] * 4)
+    original = open_ticket(token).split("/")[-1]
+    (gus_id, gus), (hal_id, hal) = add_agent(), add_agent()
+    subprocess.run(["psql", "-Xq", os.environ["DATABASE_URL"], "-c", f"""
+        with added as (
+          insert into ticket (customer_id, contract_id, subject, opened_at, status, priority,
+            agent_id, deadline, deadline_day)
+          select customer_id, contract_id, subject, opened_at, status, priority,
+            case when n > 99000 then {gus_id} else {hal_id} end, deadline, deadline_day
+          from ticket, generate_series(1, 100000) n where id = {original} returning *)
+        insert into clock_event (ticket_id, at, kind, actor_id, status, priority, agent_id)
+        select id, opened_at, 'opened', 1, status, priority, agent_id from added;
+        analyze ticket, clock_event"""], check=True)
+
+    def quickly(*request):
+        began = time.monotonic()
+        reply = call(*request)
+        assert time.monotonic() - began < 1, request
+        return reply
+
+    for query in "", "unassigned=true", f"agent_id={gus_id}", "priority=normal&unassigned=false":
+        page = quickly(gus, "GET", f"/queue?{query}")
+        assert len(quickly(gus, "GET", f"/queue?{query}&after={page['next']}")["items"]) == 100
+
+    call(MANAGER, "PUT", f"/accounts/{hal_id}/max-open", {"max_open": 1000})
+    assert quickly(hal, "POST", "/queue/next", None, 409)["code"] == "at_capacity"
+    assert quickly(gus, "POST", "/queue/next")["agent_id"] == gus_id
+    call(gus, "PUT", f"/accounts/{gus_id}/away", {"away": True})
+    assert quickly(gus, "GET", f"/queue?agent_id={gus_id}")["items"] == []
+
+
 servers = [
     subprocess.Popen(
         [os.environ["PROGRAM"]], env={**os.environ, "ADMIN_TOKEN": MANAGER, "PORT": str(port)}
@@ -139,7 +210,13 @@ servers = [
 try:
     wait_until_ready(0)
     wait_until_ready(1)
-    for scene in furthest_deadline, longest_texts_and_history, holidays_race_with_tickets:
+    for scene in (
+        furthest_deadline,
+        longest_texts_and_history,
+        holidays_race_with_tickets,
+        agents_race_for_tickets,
+        longest_queue,
+    ):
         began = time.monotonic()
         scene()
         print(f"{scene.__name__}: {time.monotonic() - began:.1f} s")
