@@ -18,7 +18,9 @@ zone will fail.
 
 A new build migrates the database as it starts, and an older one can keep serving meanwhile. Filling
 in whose miss each of 300,000 saved tickets was took 15 s. Builds from before `missed_agent_id` still
-let an agent change a missed ticket's priority, so stop them once the new one is up.
+let an agent change a missed ticket's priority, so stop them once the new one is up. Do the same with
+builds from before the queue. Revoking a token there doesn't make an agent away, and a request that
+would leave an open ticket with an away agent gets 500.
 
 `ADMIN_TOKEN` signs in the first manager. On a new database:
 
@@ -60,6 +62,25 @@ A miss counts against whoever had the ticket at its deadline, even if it's reass
 the ticket's `missed_agent_id`, which is null if it isn't missed or nobody had it. While a ticket is
 missed, only a manager may change its priority, which can undo the miss.
 
+## The queue
+
+`GET /queue` lists the open tickets, earliest deadline first. Ties go to the higher priority, and
+then to the lower id. Each item is the ticket with its `seconds_left` of business time, which is
+negative once it's missed.
+
+`POST /queue/next` assigns an agent the first ticket that nobody has, and returns it as such an item.
+It gets 409 with the first of these that applies:
+
+| Code | When |
+|-|-|
+| `agent_away` | The agent is away |
+| `at_capacity` | They have `max_open` open tickets or more. Only this route heeds that limit |
+| `queue_empty` | No open ticket is unassigned |
+
+Going away unassigns all of an agent's open tickets. They keep their waiting and closed ones, but one
+that opens while they're away is left unassigned. Revoking an agent's token also makes them away.
+Every account shows `away` and `max_open`, which start as false and null.
+
 ## Routes
 
 Staff are agents and managers. A customer's people see only that customer's tickets, contracts and
@@ -71,6 +92,8 @@ calendars, and get 404 for any other's.
 | `GET /accounts` | Staff | |
 | `POST /accounts` | Managers | `name`, `role` (`customer`, `agent` or `manager`), and a customer's `customer_id` |
 | `POST`, `DELETE /accounts/:id/token` | Managers | Replaces or revokes the token |
+| `PUT /accounts/:id/max-open` | Managers | An agent's `max_open`, from 1 to 1,000, or null for none |
+| `PUT /accounts/:id/away` | That agent, or managers | `away`, true or false |
 | `POST /customers` | Managers | `name` |
 | `POST /calendars` | Managers | `name`, an IANA `time_zone`, weekly `hours`, and `holidays` |
 | `PUT`, `DELETE /calendars/:id/holidays/:day` | Managers | The day can't have begun |
@@ -82,7 +105,9 @@ calendars, and get 404 for any other's.
 | `POST /tickets/:id/replies` | Anyone signed in | `body`, and `kind` (`comment`, `question` or `answer`) |
 | `POST /tickets/:id/close`, `/tickets/:id/reopen` | Anyone signed in | |
 | `PUT /tickets/:id/priority` | Staff | `priority`. An agent who would change a missed ticket's gets 403 `manager_only` |
-| `PUT /tickets/:id/agent` | Staff | `agent_id`, or null for nobody |
+| `PUT /tickets/:id/agent` | Staff | `agent_id`, or null for nobody. One who's away gets 409 `agent_away` |
+| `GET /queue` | Staff | Any of `agent_id`, `unassigned` (true or false), `customer_id`, `priority` and `due_by=2027-03-01T13:00:00Z`, which includes that second |
+| `POST /queue/next` | Agents, and not managers | |
 | `GET /reports/missed-deadlines` | Managers | `month=2027-03`. Gives each customer's misses, by priority and by who had the ticket at its deadline |
 | `GET /healthz` | Anyone | |
 
@@ -98,7 +123,8 @@ to make a write safe to retry. NOTES.md has the smaller rules and the limits.
   priority. The day that's saved with it, for the report, is the customer's date at the deadline.
   The agent that's saved with it is whoever had the ticket at the end of that second.
 - No event changes the time used before it. The total never falls as time passes, and it stands
-  still while the ticket is waiting or closed.
+  still while the ticket is waiting or closed. An event that keeps the ticket's status, as an
+  assignment does, doesn't change the total at any time.
 - Adding or removing a holiday doesn't change the time used before that day starts. Nor does it move
   an earlier deadline, or that of a clock that had stopped by then.
 - In the table of actions, staff can stop a running clock only by a question or an answer, the
@@ -123,6 +149,17 @@ there.
 - If an agent's or a customer's event is dated after the saved deadline, the ticket is saved with the
   same priority, deadline, day and deadline's agent. That takes the saved ones to have been true,
   which newer zone rules can upset (see NOTES.md).
+- Taking the next ticket and going away change tickets only by assigning them. An assignment keeps
+  the ticket's status, priority and deadline, and a miss's day and agent. That also takes the saved
+  ones to have been true.
+- An event gives an agent an open ticket only if the request has read that they aren't away. An event
+  that isn't an assignment drops an agent only as it opens the ticket, and only if they're away.
+- Taking the next ticket assigns the caller one that was open and nobody's once it was locked. It
+  does so only if they aren't away, and the count of their open tickets that it read is under their
+  limit.
+- A queue item's `seconds_left` is the allowance less the true total, for the events, calendar and
+  allowance that it's given. If the saved deadline is true, it's negative exactly when the item shows
+  a miss.
 
 **The proofs stop** at the SQL. They know which functions were called, and with what, but not which
 rows a statement reads, locks or writes. They trust the zone database and the server's clock. They
@@ -137,6 +174,7 @@ may see what.
   the staff's stops a running clock. A question leaves the ticket waiting, an answer leaves it
   closed, and a customer's reply leaves it open.
 - No event or reply comes from another customer's account.
+- No open ticket is with an agent who's away.
 - A calendar's zone and hours never change, and no hours are added once a contract uses it.
 - A holiday isn't removed once its day has begun, or added then if a contract uses the calendar.
   That goes by the database's clock at the commit. For a zone that Postgres doesn't know, it only
@@ -148,15 +186,19 @@ may see what.
 - That nothing is saved with a token once it has been revoked or replaced.
 - That the proved code is given the right events, hours and holidays, that its answers are stored as
   they are, and that a holiday change finds all the deadlines that it moves.
-- The report and the lists. Random histories of several customers, tickets, agents, contracts and
-  holidays are compared with a plain model, over two months' reports.
+- The report, the lists and the queue. Random histories of several customers, tickets, agents,
+  contracts and holidays are compared with a plain model, over two months' reports.
+- That the ticket that's taken is the queue's first, that an agent's open tickets are counted rightly,
+  that going away finds them all, and that revoking a token makes an agent away.
 - That an agent can still change a priority until the ticket is missed, and a manager afterward.
 - The deadline's agent for tickets that older builds saved. A trigger fills that in from the events,
   at any change of state that leaves it as it was.
 - Retries, and requests that race. Pairs of replies, new tickets, priorities and a new holiday are
   overlapped at each call to the database, and have to end as if they had taken turns. None of
   them may be held up by a stream of later ones. Priorities and assignments also race the deadline.
-- The largest inputs, on two copies of the built server (test/real_server.py).
+  Taking the next ticket, going away and revoking a token are overlapped with the requests that
+  could clash with them, at every third call.
+- The largest inputs, on two copies of the built server (test/real_server.py, which needs `psql`).
 
 **What a customer can still learn.** Tickets, replies, events, contracts, calendars and accounts are
 each numbered from one counter for all customers. So the gaps in a customer's own numbers show how
@@ -168,3 +210,10 @@ that moved 20,000 running deadlines took 3 to 10 s, and one that takes over 30 s
 back. Changes to that calendar's tickets wait for it, and each holds a database connection. Once
 about a dozen are waiting on a server, its other requests wait too, for every customer. So make such
 a change at a quiet time.
+
+With 176,000 open tickets, a page of the queue took 3 to 40 ms, and taking the next took 5 ms. A page
+of 100 ten-year-old tickets, each with 1,000 events and a largest calendar of its own, took 0.35 s.
+Agents who take the next do so one at a time, so they all wait for a holiday change on the first
+ticket's calendar. Going away takes about 2 ms for each open ticket, or 11 ms with the furthest
+deadlines. Past 30 s, or 10 s of CPU time, it fails and changes nothing, and so does revoking that
+agent's token. To lock such an agent out at once, replace their token instead.
