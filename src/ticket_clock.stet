@@ -53,20 +53,6 @@ pub proof fn an_assignment_uses_no_time(history: [Event], event: Event, calendar
   claim every time: Second {
     used(history + [event], calendar, time) == used(history, calendar, time)
   }
-
-  prove every time: Second {
-    used(history + [event], calendar, time) == used(history, calendar, time)
-  } by {
-    same_status_same_total(history, event, calendar, time)
-  }
-}
-
-proof fn same_status_same_total(history: [Event], event: Event, calendar: Calendar, time: Second) {
-  require history.last() is some(last) and last.status == event.status and last.at <= event.at
-  decreases time - spans.first_second
-  claim used(history + [event], calendar, time) == used(history, calendar, time)
-
-  if time > spans.first_second { same_status_same_total(history, event, calendar, time - 1) }
 }
 
 // Adding or removing a holiday doesn't change the time that was used before that day began.
@@ -133,7 +119,7 @@ pub fn deadline(history: [Event], calendar: Calendar, allowed: Size) -> Second? 
   // A running clock always gets there, since every week has some hours and holidays run out.
   var days_ahead = if last.status == :open { 7 } else { 0 }
   loop {
-    invariant days_ahead >= 0
+    invariant days_ahead >= 0  // So `until` is never before the last event.
 
     until: Second = last.at + days_ahead * 86_400
     counted = counted_time(history, calendar, until)
@@ -144,7 +130,7 @@ pub fn deadline(history: [Event], calendar: Calendar, allowed: Size) -> Second? 
       } by {
         if now > until {
           used_time_only_grows(history, calendar, until, now)
-          spans.stops_growing(counted, until, now)
+          spans.stops_growing(counted, until, now)  // Nothing past `until` was counted.
           prove counted.total(until) == used(history, calendar, until)
           if last.status != :open { a_stopped_clock_stands_still(history, calendar, until) }
         }
