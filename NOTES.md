@@ -1,7 +1,14 @@
 # Notes
 
 ## Open questions about the spec
-None.
+**What should making today a holiday do once a ticket has used some of today's hours?** The ticket "A
+holiday for today" asks for 204, and for none of the day's hours to count. That would give used time
+back, and could undo a miss. Rule 4 forbids it, and the ticket doesn't name that rule. So the request
+then gets 409 `day_has_begun`, as it did before, and changes nothing. On a calendar with a running
+ticket, a manager therefore has only until opening time. To allow it later, the owner could choose:
+- To except today's holiday from rule 4. The morning's time and misses are then wiped out.
+- To close only the rest of the day. That keeps rule 4, but a listed holiday then has hours that
+  count, so a calendar has to store and show when it closed.
 
 ## What must always hold
 1. I never see another customer's tickets, by any filter, and never change them.
@@ -20,6 +27,9 @@ None.
 11. Taking the next ticket never gives me one that somebody has, and never takes me past my limit.
 12. Taking a ticket or going away never changes the time used, a deadline, or how the report counts a
     miss that has happened.
+13. After a holiday change, my ticket, its clock, the queue and the report all go by the same deadline.
+14. A holiday change is made for all of a calendar's tickets or for none, and never touches another
+    calendar's.
 
 Rules 9 and 12 have one stated limit. If a build has newer zone rules for a ticket's hours, the
 ticket's next change saves its deadline by those, whoever makes it. That keeps rule 5, and can move a
@@ -67,8 +77,12 @@ miss that has happened.
   repeat counts twice. Hours that pass midnight are two periods, and a period may end at 24:00.
 - A calendar's zone and weekly hours never change. For other hours, add a calendar and a contract.
   Several customers may share a calendar.
-- A holiday can't be added or removed once its day has begun, even if that happens during the
-  request. A day has also begun if a server whose clock is ahead has saved an event in it or later.
+- A holiday can be added until its day ends in the calendar's zone, or until a ticket on that calendar
+  has used a second of it. Any customer's ticket counts, even one that's now waiting, closed or missed.
+- A holiday can't be removed once its day has begun.
+- Those limits apply even if they're reached during the request, or only by a server whose clock is
+  ahead and that has saved an event on the calendar since.
+- Adding a holiday that's already listed changes nothing. It gets 204, unless the day is over.
 - Zone rules are built into the program. A build with newer ones moves a saved deadline only when
   its ticket next changes, though `/clock` and `seconds_left` go by the new ones at once.
 - A customer's newest contract applies to new tickets. A ticket keeps the one that it was opened
