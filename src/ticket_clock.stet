@@ -143,6 +143,14 @@ pub fn deadline(history: [Event], calendar: Calendar, allowed: Size) -> Second? 
   }
 }
 
+// Returns the first second from `from` up to `to` that counts against the ticket, or `to` if none
+// does. It only looks at the calendar between them, so it's quick however far off they are.
+pub fn first_counted(history: [Event], calendar: Calendar, from: Second, to: Second) -> Second {
+  require from <= to
+
+  calendar.business_time(running_time(history, from, to)).items.first()?.from else to
+}
+
 pub fn is_missed(due: Second?, now: Second) -> Bool { due is some(last) and now > last }
 
 pub fn agent_at(history: [Event], second: Second) -> Int? {
@@ -166,7 +174,7 @@ fn counted_time(history: [Event], calendar: Calendar, until: Second) -> Spans {
     if time <= until { result.total(time) == used(history, calendar, time) }
   }
 
-  counted = calendar.business_time(running_time(history, until))
+  counted = calendar.business_time(running_time(history, spans.first_second, until))
   prove every time: Second {
     if time <= until { counted.total(time) == used(history, calendar, time) }
   } by {
@@ -191,23 +199,23 @@ proof fn totals_agree(counted: Spans, history: [Event], calendar: Calendar, time
   }
 }
 
-fn running_time(history: [Event], until: Second) -> Spans {
+fn running_time(history: [Event], from: Second, until: Second) -> Spans {
   require every i in 1..history.size { history[i - 1].at <= history[i].at }
   claim every second: Second {
-    result.has(second) == (second < until and was_running(history, second))
+    result.has(second) == (from <= second < until and was_running(history, second))
   }
 
   var running = Spans.new()
   for i, event in history {
     invariant every second: Second {
       running.has(second)
-        == (second < until
+        == (from <= second < until
           and (i == history.size or second < history[i].at)
           and was_running(history[..i], second))
     }
 
     end = history.get(i + 1)?.at else until
-    if event.status == :open { running.add(event.at, min(end, until)) }
+    if event.status == :open { running.add(max(event.at, from), min(end, until)) }
   }
 
   running

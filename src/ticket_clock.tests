@@ -45,3 +45,19 @@ test "a deadline may be a year away" {
   history = [event("2027-03-01 10:00", :open)]
   expect deadline(history, office("UTC"), 52 * 40 * hour) == utc("2028-02-28 10:00")
 }
+
+fn first_on_tuesday(history: [Event], holidays: [Str] = []) -> Second {
+  first_counted(history, office("UTC", holidays), utc("2027-03-02 00:00"), utc("2027-03-03 00:00"))
+}
+
+test "a day's first counted second needs both a running clock and business hours" {
+  (opened, midnight) = (event("2027-03-01 10:00", :open), utc("2027-03-03 00:00"))
+  expect first_on_tuesday([opened]) == utc("2027-03-02 09:00")
+  expect first_on_tuesday([opened], ["2027-03-02"]) == midnight
+
+  paused = event("2027-03-02 09:00", :waiting)
+  expect first_on_tuesday([opened, paused]) == midnight
+  expect first_on_tuesday([opened, paused, event("2027-03-02 17:00", :open)]) == midnight
+  expect first_on_tuesday([opened, paused, event("2027-03-02 12:00", :open)])
+    == utc("2027-03-02 12:00")
+}
