@@ -295,6 +295,51 @@ pub Migrations is db.Schema {
     db.step("add_away", "alter table account add away boolean not null default false"),
     db.step("check_tickets_agent", check_tickets_agent),
     db.step("check_away_agent", check_away_agent),
+
+    // A `run` is the time from an event to the next. It's been counted if its first second from the
+    // opening on is within the hours. That's tested by the wall clock, which may skip or repeat.
+    db_rules.on_insert(
+      "holiday_keeps_used_time",
+      "holiday",
+      """
+        not exists (
+          select 1 from calendar join known_zone known on known.name = calendar.time_zone
+          where calendar.id = new.calendar_id
+            and new.day = (clock_timestamp() at time zone known.full_name)::date
+            and exists (
+              select 1
+              from (select new.day + opens::time as opens, new.day + closes::time as closes
+                  from business_hours
+                  where calendar_id = new.calendar_id and day = to_char(new.day, 'FMday')) hours,
+                (select status, at,
+                    lead(at, 1, date_trunc('second', clock_timestamp()))
+                      over (partition by ticket_id order by id) as until
+                  from clock_event where ticket_id in (
+                    select ticket.id from ticket join contract on contract.id = ticket.contract_id
+                    where contract.calendar_id = new.calendar_id
+                      and (ticket.status = 'open' or ticket.id in (
+                        select ticket_id from clock_event where at >= new.day - 1)))) run
+              where run.status = 'open'
+                and greatest(run.at, hours.opens at time zone known.full_name) < run.until
+                and greatest(run.at, hours.opens at time zone known.full_name)
+                  at time zone known.full_name <@ tsrange(hours.opens, hours.closes)))
+        """,
+      message: "A ticket has already used some of that day's hours.",
+    ),
+    db_rules.on_insert(
+      "holiday_is_added_before_it_ends",
+      "holiday",
+      """
+        not exists (select 1 from contract where calendar_id = new.calendar_id)
+        or new.day >= (clock_timestamp() at time zone coalesce(
+          (select known_zone.full_name
+            from calendar join known_zone on known_zone.name = calendar.time_zone
+            where calendar.id = new.calendar_id),
+          'Etc/GMT+12'))::date
+        """,
+      message: "That day is over in the calendar's zone.",
+    ),
+    db_rules.drop("holiday_is_added_in_time"),
   ]
 }
 

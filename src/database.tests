@@ -39,7 +39,7 @@ test "the database keeps a calendar's zone and hours as they are" {
   })
 }
 
-test "the database keeps a day as it is once it has begun in the calendar's zone" {
+test "the database keeps a holiday once it has begun, and adds none that's over, in the calendar's zone" {
   (zone, last_minute) = each(
     ("Pacific/Kiritimati", "2027-03-02 09:59"),
     ("Asia/Tokyo", "2027-03-02 14:59"),
@@ -52,7 +52,8 @@ test "the database keeps a day as it is once it has begun in the calendar's zone
     run_sql("delete from holiday where calendar_id = 2")
 
     move_clock(1m)
-    expect is_refused("already begun", "insert into holiday values (2, '2027-03-03')")
+    expect is_refused("is over", "insert into holiday values (2, '2027-03-02')")
+    run_sql("insert into holiday values (2, '2027-03-03')")
     expect is_refused("already begun", "delete from holiday")
     expect is_refused("holiday_is_final", "update holiday set day = '2027-04-01'")
   })
@@ -62,7 +63,33 @@ test "the database follows summer time in the zone CET" {
   with_server(() => {
     _ = customer_with_contract("ann", "CET")
     set_time("2027-07-01 22:00")
-    expect is_refused("already begun", "insert into holiday values (1, '2027-07-02')")
+    expect is_refused("is over", "insert into holiday values (1, '2027-07-01')")
+  })
+}
+
+test "the database adds no holiday for today once a ticket on that calendar has used a second of it" {
+  (zone, opening) = each(
+    ("Pacific/Kiritimati", "2027-03-02 19:00"),
+    ("CET", "2027-03-03 08:00"),
+    ("America/New_York", "2027-03-03 14:00"),
+  )
+  with_server(() => {
+    people = ["ann", "bo", "cy"].map(name => customer_with_contract(name, zone))
+    tickets = people.map(person => open_ticket(person))
+    set_time(opening)
+    run_sql("insert into holiday values (1, '2027-03-03')")
+    _ = reply(manager(), tickets[1], "question")
+
+    move_clock(1s)
+    expect is_refused("already used", "insert into holiday values (3, '2027-03-03')")
+    _ = reply(manager(), tickets[2], each("question", "answer"))
+    move_clock(8h)
+    expect is_refused("already used", "insert into holiday values (3, '2027-03-03')")
+
+    // Bo's clock stopped at the opening, and only starts again after closing.
+    _ = reply(people[1], tickets[1])
+    move_clock(1h)
+    run_sql("insert into holiday values (2, '2027-03-03'), (3, '2027-03-04')")
   })
 }
 
@@ -99,6 +126,7 @@ test "a zone that the database doesn't know is guarded once the day has begun ev
     run_sql("insert into holiday values (2, '2027-03-03')")
     move_clock(1m)
     expect is_refused("already begun", "delete from holiday")
+    expect is_refused("is over", "insert into holiday values (2, '2027-03-02')")
   })
 }
 
