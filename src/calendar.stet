@@ -76,6 +76,13 @@ pub fn Calendar.start_of(self, date: Date) -> Second {
   start
 }
 
+// Returns the first second in which the customer's clock has passed `date`.
+pub fn Calendar.end_of(self, date: Date) -> Second {
+  @start_of(date.plus_days(1) else return spans.last_second)
+}
+
+pub fn Calendar.is_holiday(self, date: Date) -> Bool { @holidays.has(date.day_number()) }
+
 // `other` is this calendar, except that `date` may have become a holiday or stopped being one.
 pub spec fn Calendar.differs_only_on(self, other: Calendar, date: Date) -> Bool {
   identical(other.zone, @zone) and other.week == @week and every day: Int {

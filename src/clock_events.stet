@@ -82,6 +82,23 @@ pub fn any_since(edit tx: Tx, user: User, calendar_id: Int, time: Second) -> Boo
     > 0
 }
 
+// Returns tickets whose clocks, between them, have run whenever any on that calendar has since
+// `time`. Those that are open and have no event since have all run throughout, so one is enough.
+pub fn running_since(edit tx: Tx, user: User, calendar_id: Int, time: Second) -> List<Int> {
+  on_calendar = access.tickets(user)
+    .read_only()
+    .where(
+      "contract_id in (select contract.id from {access.contracts(user)} where contract.calendar_id = {calendar_id})"
+    )
+  events = access.clock_events(user).where("at >= {timestamp(time)}")
+  tx.all<Int>("""
+    (select id from {on_calendar} where status = 'open'
+      and not exists (select 1 from {events} where clock_event.ticket_id = ticket.id) limit 1)
+    union all
+    select id from {on_calendar} where id in (select clock_event.ticket_id from {events})
+    """)
+}
+
 data Change is Row { ticket_id: Int, at: Moment, status: Status, agent_id: Int? }
 
 pub type History = List<ticket_clock.Event>

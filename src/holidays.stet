@@ -6,12 +6,14 @@ import server/db { Tx }
 import server/http
 import server/row
 import server/verbs { Verbs }
-import ./access { Credential, Manager }
+import ./access { Credential, Manager, User }
+import ./calendar { Calendar }
 import ./calendars { max_holidays }
 import ./clock_events
 import ./contracts
 import ./due { Due }
 import ./spans { Second }
+import ./ticket_clock
 import ./tickets { Ticket }
 import ./turns
 
@@ -31,7 +33,8 @@ fn remove_holiday(manager: Manager, edit tx: Tx, id: Int, day: Date) {
   change(edit tx, manager, id, day, is_holiday: false)
 }
 
-// A day that has begun can't be changed, since that would change time that's been used.
+// Time that's been used stays as it is. So a holiday can't be removed once its day has begun, or
+// added once a ticket has used some of the day.
 fn change(edit tx: Tx, manager: Manager, id: Int, day: Date, is_holiday: Bool) {
   claim before calendars.load(_, _, _) { lock(id: id) returned _ }
   claim after save(_, _, _, _, _) returned _ { move_deadlines(calendar_id: id) called }
@@ -41,7 +44,7 @@ fn change(edit tx: Tx, manager: Manager, id: Int, day: Date, is_holiday: Bool) {
     calendar_id == id and saved_day == day and saved_as == is_holiday
   }
 
-  // Only deadlines and events from before the day are left as they are.
+  // Only deadlines from before the day are left as they are, and no event is from the cutoff on.
   claim before move_deadlines(_, _, _, start) {
     last calendars.load(id: id) returned calendar
       and calendar.is_ahead(day, start)
@@ -57,22 +60,61 @@ fn change(edit tx: Tx, manager: Manager, id: Int, day: Date, is_holiday: Bool) {
   }
 
   lock(edit tx, manager, id)
-  start = calendars.load(edit tx, manager.user, id).start_of(day)
+  calendar = calendars.load(edit tx, manager.user, id)
+  start = calendar.start_of(day)
+
+  // Otherwise a day long past would have all the events since then searched.
+  if clock_events.now() >= calendar.end_of(day) { fail too_late(is_holiday) }
+
+  // From this second on, it's too late.
+  cutoff = if is_holiday { cutoff_to_add(edit tx, manager.user, id, calendar, day) } else { start }
 
   // This machine's clock may be behind one that has saved an event.
-  if clock_events.now() >= start or clock_events.any_since(edit tx, manager.user, id, start) {
-    fail day_has_begun()
+  if clock_events.now() >= cutoff or clock_events.any_since(edit tx, manager.user, id, cutoff) {
+    fail too_late(is_holiday)
   }
 
+  if is_holiday and calendar.is_holiday(day) { return }
   save(edit tx, manager, id, day, is_holiday)
   move_deadlines(edit tx, manager, id, start)
 
   // That may have taken many seconds.
-  if clock_events.now() >= start { fail day_has_begun() }
+  if clock_events.now() >= cutoff { fail too_late(is_holiday) }
 }
 
-fn day_has_begun() -> error.Error {
-  error.conflict("That day has already begun in the calendar's zone.", code: "day_has_begun")
+// Returns when one of the calendar's tickets will have used a second of the day, or else when the
+// day ends. The calendar's lock keeps their events as they are.
+fn cutoff_to_add(
+  edit tx: Tx,
+  user: User,
+  calendar_id: Int,
+  calendar: Calendar,
+  day: Date,
+) -> Second {
+  start = calendar.start_of(day)
+  var cutoff = calendar.end_of(day)
+  for batch in clock_events.running_since(edit tx, user, calendar_id, start).chunks(batch_size) {
+    for _, history in clock_events.histories(edit tx, user, batch) {
+      first = ticket_clock.first_counted(history, calendar, start, cutoff)
+      if first < cutoff { cutoff = first + 1 }
+    }
+
+    // A refusal needn't keep the calendar locked while the rest are read.
+    if clock_events.now() >= cutoff { fail too_late(is_holiday: true) }
+  }
+
+  cutoff
+}
+
+fn too_late(is_holiday: Bool) -> error.Error {
+  error.conflict(
+    if is_holiday {
+      "That day is over in the calendar's zone, or a ticket has already used some of its hours."
+    } else {
+      "That day has already begun in the calendar's zone."
+    },
+    code: "day_has_begun",
+  )
 }
 
 // This keeps out every change to the calendar's tickets (see `calendars.hold`).

@@ -1,11 +1,12 @@
 import json
 import keys
 import tasks
-import server/scenarios { move_clock, set_peer, wait }
+import server/scenarios { Reply, move_clock, set_peer, wait }
 import ./main { with_server }
 import ./scenes {
-  customer_with_contract, manager, minutes_used, open_ticket, reply, set_contract, set_time,
-  try_to_open,
+  add_account, add_customer, ann_gus_and_hal, assign, at, customer_with_contract, gus_id,
+  is_conflict, manager, minutes_used, open_ticket, queue_field, queued, reply, report_for,
+  set_contract, set_time, try_to_open,
 }
 import ./samples
 import ./week { Weekday }
@@ -13,36 +14,49 @@ import ./week { Weekday }
 with scenarios
 with keys.Keys, keys.KeyChecks = scenes.fake_keys()
 
+fn add_always_open_calendar() -> Int {
+  hours = Weekday.all.map(day => samples.hours(day, 0, 24))
+  always = json.object().put("name", "Always").put("time_zone", "UTC").put("hours", hours)
+  manager().post("/calendars", always.finish()).int_at("id")
+}
+
 // With the database this slow, a change takes about ten seconds.
-test "a change that's still under way when its day begins is refused" {
-  (method, seconds_left) = (each("PUT", "DELETE"), each(1, 4, 7, 9, 20))
+test "a change that's still under way when it becomes too late is refused" {
+  (method, cutoff_time, is_running) = each(
+    ("DELETE", "2027-03-02 00:00", true),
+    ("PUT", "2027-03-02 09:00", true),
+    ("PUT", "2027-03-03 00:00", false),
+  )
+  seconds_left = each(1, 4, 7, 9, 20)
   with_server(() => {
     ann = customer_with_contract("ann")
     holiday = "/calendars/1/holidays/2027-03-02"
     if method == "DELETE" { expect manager().put(holiday, "").status() == 204 }
-    set_time("2027-03-01 23:00")
+    set_time(if is_running { "2027-03-01 23:00" } else { "2027-03-02 23:00" })
     ticket = open_ticket(ann, "urgent")
 
-    set_time("2027-03-02 00:00")
-    midnight = Clock.now()
+    // A second isn't used until it's over.
+    set_time(cutoff_time)
+    if method == "PUT" and is_running { move_clock(1s) }
+    cutoff = Clock.now()
     move_clock(-1s * seconds_left)
     set_peer("sql", :slow(500ms))
     changed = manager().call(method, holiday, "")
     set_peer("sql", :ok)
 
-    // One that's saved may have had its commit on the way at midnight.
+    // One that's saved may have had its commit on the way at the cutoff.
     is_saved = changed.status() == 204
     if is_saved {
-      expect Clock.now() < midnight + 1s
+      expect Clock.now() < cutoff + 1s
     } else {
       expect changed.status() == 409 and changed.contains("day_has_begun")
-      expect Clock.now() >= midnight
+      expect Clock.now() >= cutoff
     }
 
     is_holiday = (method == "PUT") == is_saved
     expect ann.get("/calendars/1").int_at("holidays.size") == if is_holiday { 1 } else { 0 }
     expect ann.get(ticket).text_at("deadline")
-      == if is_holiday { "2027-03-03T10:00:00Z" } else { "2027-03-02T10:00:00Z" }
+      == if is_holiday or not is_running { "2027-03-03T10:00:00Z" } else { "2027-03-02T10:00:00Z" }
   })
 }
 
@@ -64,10 +78,8 @@ test "a server whose clock is behind can't change a day that a ticket has alread
 
 test "a holiday moves every deadline, over several batches, even one at its very first second" {
   with_server(() => {
-    hours = Weekday.all.map(day => samples.hours(day, 0, 24))
-    always = json.object().put("name", "Always").put("time_zone", "UTC").put("hours", hours)
     ann = customer_with_contract("ann")
-    _ = set_contract(1, manager().post("/calendars", always.finish()).int_at("id"))
+    _ = set_contract(1, add_always_open_calendar())
     for _ in 0..2 * batch_size + 1 {
       set_time("2027-03-01 23:00")
       expect try_to_open(ann, "urgent").text_at("deadline") == "2027-03-02T00:00:00Z"
@@ -104,4 +116,167 @@ test "a customer who keeps sending requests can't hold up a holiday on a shared 
     expect changed.status() == 204
     expect ann.get(anns).text_at("deadline") == "2027-03-04T09:00:00Z"
   })
+}
+
+// ## A holiday for today
+
+const tuesday: Str = "/calendars/1/holidays/2027-03-02"
+
+fn on_tuesday(time: Str) { set_time("2027-03-02 {time}") }
+
+fn shut_on_tuesday() -> Reply { manager().put(tuesday, "") }
+
+fn listed_holidays() -> Text { manager().get("/calendars/1").json_at("holidays") }
+
+// The ticket and its clock have to agree on it.
+fn deadline_of(ticket: Str) -> Text {
+  deadline = manager().get(ticket).text_at("deadline")
+  expect manager().get("{ticket}/clock").text_at("deadline") == deadline
+  deadline
+}
+
+test "today becomes a holiday like any other, once and for good" {
+  with_server(() => {
+    (ann, gus, _) = ann_gus_and_hal()
+    at("15:00")
+    ticket = open_ticket(ann)
+    expect deadline_of(ticket) == "2027-03-02T15:00:00Z"
+    on_tuesday("07:30")
+    expect shut_on_tuesday().status() == 204 and listed_holidays() == `["2027-03-02"]`
+    expect deadline_of(ticket) == "2027-03-03T15:00:00Z"
+
+    on_tuesday("16:00")
+    expect ann.get(ticket).json_at("is_missed") == "false"
+    expect ann.get("{ticket}/clock").int_at("used_seconds") == 7200
+    expect queue_field("seconds_left") == [21_600]
+
+    expect shut_on_tuesday().status() == 204
+    expect is_conflict(manager().delete(tuesday), "day_has_begun")
+    expect is_conflict(manager().put("/calendars/1/holidays/2027-03-01", ""), "day_has_begun")
+    expect gus.put(tuesday, "").status() == 403 and ann.put(tuesday, "").status() == 403
+    expect listed_holidays() == `["2027-03-02"]` and deadline_of(ticket) == "2027-03-03T15:00:00Z"
+
+    set_time("2027-03-03 00:00")
+    expect is_conflict(shut_on_tuesday(), "day_has_begun")
+  })
+}
+
+test "today's holiday applies to a ticket that's opened later, and leaves an earlier miss alone" {
+  with_server(() => {
+    (ann, gus, _) = ann_gus_and_hal()
+    missed = open_ticket(ann, "urgent")
+    at("09:10")
+    _ = assign(gus, missed, gus_id)
+    at("11:00")
+    _ = reply(gus, missed, "answer")
+    at("16:00")
+    running = open_ticket(ann, "urgent")
+    expect deadline_of(running) == "2027-03-02T09:00:00Z"
+
+    on_tuesday("08:00")
+    expect shut_on_tuesday().status() == 204 and deadline_of(running) == "2027-03-03T09:00:00Z"
+    on_tuesday("10:00")
+    expect deadline_of(open_ticket(ann, "urgent")) == "2027-03-03T10:00:00Z"
+    on_tuesday("12:00")
+    expect report_for("2027-03").json_at("customers.0.breakdown")
+      == `[{"priority":"urgent","agent_id":3,"agent_name":"Gus","missed":1}]`
+    expect deadline_of(missed) == "2027-03-01T10:00:00Z"
+  })
+}
+
+test "today can become a holiday within its hours if no clock has run, and later ones go by it" {
+  (kind, restart) = each(("question", "resume"), ("answer", "reopen"))
+  with_server(() => {
+    (ann, gus, _) = ann_gus_and_hal()
+    ticket = open_ticket(ann, "high")
+    at("10:00")
+    _ = reply(gus, ticket, kind)
+    on_tuesday("11:00")
+    expect shut_on_tuesday().status() == 204
+
+    on_tuesday("12:00")
+    _ = if restart == "resume" { reply(ann, ticket) } else { ann.post("{ticket}/reopen", "") }
+    expect deadline_of(ticket) == "2027-03-03T12:00:00Z"
+    expect ann.get("{ticket}/clock").int_at("used_seconds") == 3600
+  })
+}
+
+test "today's holiday reorders the queue for each customer on its calendar, and for no other" {
+  with_server(() => {
+    ann = customer_with_contract("ann")
+    others = ["bo", "cy"].map(name => add_account(name, "customer", add_customer(name)))
+    _ = [set_contract(2, 1), set_contract(3, add_always_open_calendar())]
+    for (time, person, priority) in [
+      ("16:30", ann, "urgent"),
+      ("16:45", others[0], "high"),
+      ("22:00", others[1], "low"),
+    ] {
+      at(time)
+      _ = open_ticket(person, priority)
+    }
+
+    on_tuesday("06:00")
+    expect queued() == [1, 2, 3]
+    expect queued_deadlines()
+      == ["2027-03-02T09:30:00Z", "2027-03-02T12:45:00Z", "2027-03-02T14:00:00Z"]
+    expect shut_on_tuesday().status() == 204 and queued() == [3, 1, 2]
+    expect queued_deadlines()
+      == ["2027-03-02T14:00:00Z", "2027-03-03T09:30:00Z", "2027-03-03T12:45:00Z"]
+    expect queued().map(id => deadline_of("/tickets/{id}")) == queued_deadlines()
+  })
+}
+
+fn queued_deadlines() -> List<Text> {
+  page = manager().get("/queue")
+  List.filled_by(page.int_at("items.size"), i => page.text_at("items.{i}.deadline"))
+}
+
+test "today is the date in the calendar's zone" {
+  with_server(() => {
+    ann = customer_with_contract("ann", "Pacific/Auckland")
+    at("17:00")
+    ticket = open_ticket(ann, "urgent")
+    expect deadline_of(ticket) == "2027-03-01T21:00:00Z"
+    at("18:00")
+    expect is_conflict(manager().put("/calendars/1/holidays/2027-03-01", ""), "day_has_begun")
+    expect shut_on_tuesday().status() == 204 and deadline_of(ticket) == "2027-03-02T21:00:00Z"
+  })
+}
+
+// Bo's ticket runs from `opened` until `stopped`. Ann's doesn't run in Tuesday's hours.
+test "today can't become a holiday once any ticket has used some of it, and nothing changes" {
+  (opened, stopped) = each(
+    ("2027-03-01 09:00", "never"),  // It was missed on Monday.
+    ("2027-03-01 16:30", "never"),  // It was missed on Tuesday.
+    ("2027-03-01 16:30", "answer"),
+    ("2027-03-02 10:30", "question"),
+    ("2027-03-02 10:30", "answer"),
+  )
+  with_server(() => {
+    (ann, bo) = (customer_with_contract("ann"), customer_with_contract("bo"))
+    _ = set_contract(2, 1)
+    set_time(opened)
+    bos = open_ticket(bo, "urgent")
+    _ = set_contract(2, 2)  // His ticket stays on the calendar that it was opened under.
+    on_tuesday("11:00")
+    if stopped != "never" { _ = reply(manager(), bos, stopped) }
+    on_tuesday("18:00")
+    _ = open_ticket(ann, "urgent")
+
+    before = all_that_shows(bos)
+    expect is_conflict(shut_on_tuesday(), "day_has_begun")
+    expect all_that_shows(bos) == before
+    expect manager().put("/calendars/2/holidays/2027-03-02", "").status() == 204
+  })
+}
+
+fn all_that_shows(ticket: Str) -> List<Text> {
+  on_tuesday("19:00")
+  [
+    "/calendars/1",
+    "/tickets",
+    "{ticket}/clock",
+    "/queue",
+    "/reports/missed-deadlines?month=2027-03",
+  ].map(path => manager().get(path).body)
 }

@@ -415,13 +415,14 @@ test "a holiday moves the running deadlines on its calendar, and no others" {
   })
 }
 
-test "a day that has begun for the customer can't become a holiday, or stop being one" {
+test "a day that's over for the customer can't become a holiday, nor one that has begun stop being one" {
   with_server(() => {
     path = "/calendars/{add_office_calendar("Tokyo", "Asia/Tokyo")}/holidays"
     set_time("2027-03-01 14:59")
-    expect manager().put("{path}/2027-03-01", "").status() == 409
+    expect manager().put("{path}/2027-02-28", "").status() == 409
     expect manager().put("{path}/2027-03-02", "").status() == 204
     set_time("2027-03-01 15:00")
+    expect manager().put("{path}/2027-03-01", "").status() == 409
     expect manager().delete("{path}/2027-03-02").status() == 409
     expect manager().put("/calendars/99/holidays/2027-04-01", "").status() == 404
   })

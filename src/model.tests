@@ -75,6 +75,11 @@ fn Ticket.missed_agent(self) -> Int? {
   first_over.agent
 }
 
+fn Ticket.has_used(self, calendar: Int, date: Str) -> Bool {
+  @contract.calendar == calendar
+    and @counted_quarters.any(quarter => "{time.date(wall_clock(calendar, quarter.start))}" == date)
+}
+
 fn Ticket.pass_quarter(edit self, quarter: Moment, holidays: Set<(Int, Text)>) {
   local = wall_clock(@contract.calendar, quarter)
   date = time.date(local)
@@ -166,14 +171,17 @@ fn change_contract(edit model: Model, edit rng: random.Rng) {
   model.contracts[at] = contract
 }
 
-// Makes a day a holiday, or a workday if it was one. That's refused for the customer's today.
+// Makes a day a holiday, or a workday if it was one. That's refused for the customer's yesterday.
+// Their today can only become a holiday, and only if that gives no ticket any used time back.
 fn change_holiday(edit model: Model, edit rng: random.Rng) {
-  (calendar, days_ahead) = (1 + rng.below(2), [0, 1, 1, 1, 2][rng.below(5)])
+  (calendar, days_ahead) = (1 + rng.below(2), [-1, 0, 0, 0, 1, 1, 1, 2][rng.below(8)])
   day = (calendar, "{time.date(wall_clock(calendar, model.now) + 24h * days_ahead)}")
   method = if model.holidays.has(day) { "DELETE" } else { "PUT" }
+  is_used = model.tickets.any(ticket => ticket.has_used(calendar, day.1))
+  is_refused = days_ahead < 0 or (days_ahead == 0 and (method == "DELETE" or is_used))
   expect manager().call(method, "/calendars/{calendar}/holidays/{day.1}", "").status()
-    == if days_ahead == 0 { 409 } else { 204 }
-  if days_ahead == 0 { return }
+    == if is_refused { 409 } else { 204 }
+  if is_refused { return }
   if method == "PUT" { model.holidays.add(day) } else { model.holidays.swap_remove(day) }
 }
 
