@@ -1,6 +1,7 @@
 import json
 import keys
 import tasks
+import time { Date }
 import server/scenarios { Reply, move_clock, set_peer, wait }
 import ./main { with_server }
 import ./scenes {
@@ -9,15 +10,18 @@ import ./scenes {
   set_contract, set_time, try_to_open,
 }
 import ./samples
-import ./week { Weekday }
+import ./week { Period, WallTime, Weekday }
 
 with scenarios
 with keys.Keys, keys.KeyChecks = scenes.fake_keys()
 
+fn add_calendar(time_zone: Str, hours: [Period], holidays: [Date] = []) -> Int {
+  body = json.object().put("name", "Hours").put("time_zone", time_zone).put("hours", hours)
+  manager().post("/calendars", body.put("holidays", holidays).finish()).int_at("id")
+}
+
 fn add_always_open_calendar() -> Int {
-  hours = Weekday.all.map(day => samples.hours(day, 0, 24))
-  always = json.object().put("name", "Always").put("time_zone", "UTC").put("hours", hours)
-  manager().post("/calendars", always.finish()).int_at("id")
+  add_calendar("UTC", Weekday.all.map(day => samples.hours(day, 0, 24)))
 }
 
 // With the database this slow, a change takes about ten seconds.
@@ -279,4 +283,122 @@ fn all_that_shows(ticket: Str) -> List<Text> {
     "/queue",
     "/reports/missed-deadlines?month=2027-03",
   ].map(path => manager().get(path).body)
+}
+
+test "one used second is found among several batches of tickets that used none" {
+  used = each(0, batch_size, 2 * batch_size)
+  with_server(() => {
+    ann = customer_with_contract("ann")
+    on_tuesday("08:00")
+    tickets = List.filled_by(2 * batch_size + 1, _ => open_ticket(ann))
+    for ticket in tickets { _ = ann.post("{ticket}/close", "") }
+    on_tuesday("16:59")
+    move_clock(59s)
+    _ = ann.post("{tickets[used]}/reopen", "")
+    on_tuesday("17:00")
+    expect is_conflict(shut_on_tuesday(), "day_has_begun")
+  })
+}
+
+test "a server whose clock is behind goes by the latest event on the calendar" {
+  (latest, is_running, status) = each(
+    ("2027-03-02 09:00", true, 204),
+    ("2027-03-02 09:01", true, 409),
+    ("2027-03-02 23:59", false, 204),
+    ("2027-03-03 00:00", false, 409),
+  )
+  with_server(() => {
+    ann = customer_with_contract("ann")
+    if is_running { _ = open_ticket(ann) }
+    set_time(latest)
+    _ = open_ticket(ann)
+
+    set_time(each("2027-03-01 23:00", "2027-03-02 08:00"))
+    shut = shut_on_tuesday()
+    expect shut.status() == status and shut.contains("day_has_begun") == (status == 409)
+  })
+}
+
+// New York skips from 02:00 to 03:00 at 07:00 UTC on March 14. On November 7 it goes back from
+// 02:00 to 01:00, at 06:00 UTC. The hours are Sunday's, in minutes since midnight.
+test "only hours that the wall clock really showed keep today from becoming a holiday" {
+  (day, from, to, opened, status) = each(
+    ("2027-03-14", 120, 180, "06:00", 204),
+    ("2027-03-14", 60, 150, "07:00", 204),
+    ("2027-03-14", 150, 195, "06:00", 409),
+    ("2027-11-07", 0, 90, "05:30", 409),
+    ("2027-11-07", 0, 90, "06:30", 204),
+  )
+  with_server(() => {
+    ann = customer_with_contract("ann")
+    hours = [
+      Period { day: :sunday, from: WallTime(from), to: WallTime(to) },
+      samples.hours(:monday, 9, 17),
+    ]
+    _ = set_contract(1, add_calendar("America/New_York", hours))
+    set_time("{day} {opened}")
+    ticket = open_ticket(ann)
+
+    set_time("{day} 12:00")
+    used = minutes_used(ticket)
+    shut = manager().put("/calendars/2/holidays/{day}", "")
+    expect shut.status() == status and shut.contains("day_has_begun") == (status == 409)
+    expect minutes_used(ticket) == used and (used == 0) == (status == 204)
+  })
+}
+
+test "today counts toward the limit on holidays, and the first and last dates are answered" {
+  with_server(() => {
+    last = Date.of(9999, 12, 31) else panic("not a date")
+    holidays = List.filled_by(max_holidays, i => Date.from_day_number(last.day_number() - i))
+    ann = customer_with_contract("ann")
+    _ = set_contract(1, add_calendar("UTC", [samples.hours(:tuesday, 9, 17)], holidays))
+    ticket = open_ticket(ann, "urgent")
+
+    on_tuesday("08:00")
+    path = "/calendars/2/holidays"
+    expect is_conflict(manager().put("{path}/2027-03-02", ""), "quota")
+    expect deadline_of(ticket) == "2027-03-02T10:00:00Z"
+    expect is_conflict(manager().put("{path}/0000-01-01", ""), "day_has_begun")
+    expect manager().put("{path}/{last}", "").status() == 204
+    expect manager().delete("{path}/{last}").status() == 204
+    expect manager().put("{path}/2027-03-02", "").status() == 204
+    expect deadline_of(ticket) == "2027-03-09T10:00:00Z"
+  })
+}
+
+// Each request takes some seconds, and the reply begins at one of the holiday's calls, or before.
+test "a reply that races today's holiday gets its deadline, or else its time is kept" {
+  lead = each(-24..24)
+  with_server(() => {
+    ann = customer_with_contract("ann")
+    ticket = open_ticket(ann, "high")
+    at("10:00")
+    _ = reply(manager(), ticket, "question")
+
+    on_tuesday("11:00")
+    set_peer("sql", :slow(200ms))
+    (shut, replied, readings) = tasks.all(
+      () => {
+        wait(200ms * max(-lead, 0))
+        shut_on_tuesday()
+      },
+      () => {
+        wait(200ms * max(lead, 0))
+        reply(ann, ticket)
+      },
+      () => List.filled_by(8, _ => ann.get("{ticket}/clock").int_at("used_seconds")),
+    )
+    set_peer("sql", :ok)
+
+    expect replied.status() == 201 and readings.is_sorted()
+    on_tuesday("12:00")
+    if shut.status() == 204 {
+      expect lead > -24 and readings.all(used => used == 3600) and minutes_used(ticket) == 60
+      expect deadline_of(ticket) == "2027-03-03T12:00:00Z"
+    } else {
+      expect lead < 23 and is_conflict(shut, "day_has_begun") and listed_holidays() == "[]"
+      expect minutes_used(ticket) == 119 and deadline_of(ticket).starts_with("2027-03-02T14:00")
+    }
+  })
 }

@@ -179,8 +179,8 @@ fn change_holiday(edit model: Model, edit rng: random.Rng) {
   method = if model.holidays.has(day) { "DELETE" } else { "PUT" }
   is_used = model.tickets.any(ticket => ticket.has_used(calendar, day.1))
   is_refused = days_ahead < 0 or (days_ahead == 0 and (method == "DELETE" or is_used))
-  expect manager().call(method, "/calendars/{calendar}/holidays/{day.1}", "").status()
-    == if is_refused { 409 } else { 204 }
+  changed = manager().call(method, "/calendars/{calendar}/holidays/{day.1}", "")
+  expect if is_refused { is_conflict(changed, "day_has_begun") } else { changed.status() == 204 }
   if is_refused { return }
   if method == "PUT" { model.holidays.add(day) } else { model.holidays.swap_remove(day) }
 }
