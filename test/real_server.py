@@ -38,9 +38,9 @@ def wait_until_ready(copy):
     raise AssertionError("the server didn't start")
 
 
-def add_customer(hours, holidays, minutes):
+def add_customer(hours, holidays, minutes, zone="Europe/Berlin"):
     """Returns the token of a customer who has a contract, and their calendar's path."""
-    new = {"name": "Hours", "time_zone": "Europe/Berlin", "hours": hours, "holidays": holidays}
+    new = {"name": "Hours", "time_zone": zone, "hours": hours, "holidays": holidays}
     calendar = call(MANAGER, "POST", "/calendars", new, 201)["id"]
     customer = call(MANAGER, "POST", "/customers", {"name": "😀" * 200}, 201)["id"]
     terms = {"calendar_id": calendar, "response_minutes": dict(zip(PRIORITIES, minutes))}
@@ -76,14 +76,19 @@ def check_saved_deadline(ticket):
     return saved
 
 
+def single_minutes(day, hour, count):
+    """Returns periods of a minute each, from that hour on."""
+    def wall(minutes):
+        return f"{minutes // 60 + hour:02}:{minutes % 60:02}"
+
+    return [{"day": day, "from": wall(2 * i), "to": wall(2 * i + 1)} for i in range(count)]
+
+
 def furthest_deadline():
     """The most periods, all on one weekday, with the most holidays, all on that weekday."""
-    def wall(minutes):
-        return f"{minutes // 60 + 9:02}:{minutes % 60:02}"
-
     first = TODAY + datetime.timedelta(days=3)
     day = DAYS[first.weekday()]
-    hours = [{"day": day, "from": wall(2 * i), "to": wall(2 * i + 1)} for i in range(70)]
+    hours = single_minutes(day, 9, 70)
     holidays = [str(first + datetime.timedelta(weeks=i)) for i in range(2000)]
     token, calendar = add_customer(hours, holidays, [52 * 70] * 4)
     tickets = [open_ticket(token) for _ in range(120)]
@@ -138,6 +143,34 @@ def holidays_race_with_tickets():
     with ThreadPoolExecutor(12) as pool:
         tickets = list(pool.map(work, range(240)))
     assert all(check_saved_deadline(ticket) for ticket in tickets)
+
+
+def holiday_for_today():
+    """The largest calendar, in a zone where it's about noon. Half of today's hours are still ahead."""
+    now = datetime.datetime.now(datetime.timezone.utc)
+    today, zone = now.date(), f"Etc/GMT{now.hour - 12:+}"
+    day = DAYS[today.weekday()]
+    hours = single_minutes(day, 6, 35) + single_minutes(day, 18, 35)
+    holidays = [str(today + datetime.timedelta(weeks=i)) for i in range(1, 2000)]
+    token, calendar = add_customer(hours, holidays, [52 * 70] * 4, zone)
+    before = check_saved_deadline(open_ticket(token))
+
+    def work(n):
+        if n == 100:
+            call(MANAGER, "PUT", f"{calendar}/holidays/{today}", status=204, copy=n)
+        return open_ticket(token, n)
+
+    with ThreadPoolExecutor(12) as pool:
+        tickets = list(pool.map(work, range(150)))
+    (after,) = set(map(check_saved_deadline, tickets))
+    assert after > before
+
+    token, calendar = add_customer([{"day": day, "from": "00:00", "to": "24:00"}], [], [60] * 4, zone)
+    ticket = open_ticket(token)
+    before = check_saved_deadline(ticket)
+    time.sleep(1)
+    assert call(MANAGER, "PUT", f"{calendar}/holidays/{today}", status=409)["code"] == "day_has_begun"
+    assert check_saved_deadline(ticket) == before
 
 
 def agents_race_for_tickets():
@@ -214,6 +247,7 @@ try:
         furthest_deadline,
         longest_texts_and_history,
         holidays_race_with_tickets,
+        holiday_for_today,
         agents_race_for_tickets,
         longest_queue,
     ):
