@@ -295,37 +295,7 @@ pub Migrations is db.Schema {
     db.step("add_away", "alter table account add away boolean not null default false"),
     db.step("check_tickets_agent", check_tickets_agent),
     db.step("check_away_agent", check_away_agent),
-
-    // A `run` is the time from an event to the next. It's been counted if its first second from the
-    // opening on is within the hours. That's tested by the wall clock, which may skip or repeat.
-    db_rules.on_insert(
-      "holiday_keeps_used_time",
-      "holiday",
-      """
-        not exists (
-          select 1 from calendar join known_zone known on known.name = calendar.time_zone
-          where calendar.id = new.calendar_id
-            and new.day = (clock_timestamp() at time zone known.full_name)::date
-            and exists (
-              select 1
-              from (select new.day + opens::time as opens, new.day + closes::time as closes
-                  from business_hours
-                  where calendar_id = new.calendar_id and day = to_char(new.day, 'FMday')) hours,
-                (select status, at,
-                    lead(at, 1, date_trunc('second', clock_timestamp()))
-                      over (partition by ticket_id order by id) as until
-                  from clock_event where ticket_id in (
-                    select ticket.id from ticket join contract on contract.id = ticket.contract_id
-                    where contract.calendar_id = new.calendar_id
-                      and (ticket.status = 'open' or ticket.id in (
-                        select ticket_id from clock_event where at >= new.day - 1)))) run
-              where run.status = 'open'
-                and greatest(run.at, hours.opens at time zone known.full_name) < run.until
-                and greatest(run.at, hours.opens at time zone known.full_name)
-                  at time zone known.full_name <@ tsrange(hours.opens, hours.closes)))
-        """,
-      message: "A ticket has already used some of that day's hours.",
-    ),
+    db.step("check_added_holiday", check_added_holiday),
     db_rules.on_insert(
       "holiday_is_added_before_it_ends",
       "holiday",
@@ -452,4 +422,46 @@ const check_away_agent: sql.Sql = """
 
   create constraint trigger check_away_agent after update of away on account
     deferrable initially deferred for each row when (new.away) execute function check_away_agent()
+  """
+
+// A holiday for today gives no used time back. As one of db_rules, this would have all changes to
+// tickets take turns. Here the calendar's lock keeps its own out, and a route already holds it.
+//
+// A `run` is the time from an event to the next. It has counted if its first second from a period's
+// opening on is within that period. That's tested by the wall clock, which may skip or repeat.
+const check_added_holiday: sql.Sql = """
+  create function check_added_holiday() returns trigger language plpgsql as $$
+  declare
+    local_zone text := (select full_name from calendar join known_zone on known_zone.name = time_zone
+      where calendar.id = new.calendar_id for no key update of calendar);
+    present timestamptz := date_trunc('second', clock_timestamp());
+  begin
+    if new.day is distinct from (present at time zone local_zone)::date then
+      return null;
+    end if;
+
+    if exists (
+      with hours as (
+          select new.day + opens::time as opens, new.day + closes::time as closes
+          from business_hours
+          where calendar_id = new.calendar_id and day = to_char(new.day, 'FMday')),
+        recent as (
+          select ticket.id from ticket join contract on contract.id = contract_id
+          where calendar_id = new.calendar_id and (status = 'open'
+            or ticket.id in (select ticket_id from clock_event where at >= new.day - 1))),
+        run as (
+          select status, at, lead(at, 1, present) over (partition by ticket_id order by id) as until
+          from clock_event where ticket_id in (select id from recent))
+      select 1 from hours, run, greatest(run.at, opens at time zone local_zone) as earliest
+      where status = 'open' and earliest < until
+        and earliest at time zone local_zone <@ tsrange(opens, closes))
+    then
+      raise 'A ticket has already used some of that day''s hours.' using errcode = 'P0USE';
+    end if;
+
+    return null;
+  end $$;
+
+  create constraint trigger check_added_holiday after insert on holiday
+    deferrable initially deferred for each row execute function check_added_holiday()
   """

@@ -81,10 +81,10 @@ test "the database adds no holiday for today once a ticket on that calendar has 
     _ = reply(manager(), tickets[1], "question")
 
     move_clock(1s)
-    expect is_refused("already used", "insert into holiday values (3, '2027-03-03')")
+    expect is_refused("P0USE", "insert into holiday values (3, '2027-03-03')")
     _ = reply(manager(), tickets[2], each("question", "answer"))
     move_clock(8h)
-    expect is_refused("already used", "insert into holiday values (3, '2027-03-03')")
+    expect is_refused("P0USE", "insert into holiday values (3, '2027-03-03')")
 
     // Bo's clock stopped at the opening, and only starts again after closing.
     _ = reply(people[1], tickets[1])

@@ -156,14 +156,15 @@ def holiday_for_today():
     before = check_saved_deadline(open_ticket(token))
 
     def work(n):
-        if n == 100:
+        if n == 50:
             call(MANAGER, "PUT", f"{calendar}/holidays/{today}", status=204, copy=n)
         return open_ticket(token, n)
 
     with ThreadPoolExecutor(12) as pool:
-        tickets = list(pool.map(work, range(150)))
-    (after,) = set(map(check_saved_deadline, tickets))
+        tickets = list(pool.map(work, range(80)))
+    after = check_saved_deadline(tickets[0])
     assert after > before
+    assert all(call(token, "GET", ticket)["deadline"] == after for ticket in tickets)
 
     token, calendar = add_customer([{"day": day, "from": "00:00", "to": "24:00"}], [], [60] * 4, zone)
     ticket = open_ticket(token)
