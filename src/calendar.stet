@@ -76,8 +76,20 @@ pub fn Calendar.start_of(self, date: Date) -> Second {
   start
 }
 
+// The customer's clock doesn't get beyond that date before `time`, or it's the last date there is.
+pub spec fn Calendar.has_not_passed(self, date: Date, time: Second) -> Bool {
+  every second: Second {
+    if second < time {
+      @day_at(second) <= date.day_number() or date.day_number() == 2_932_896
+    }
+  }
+}
+
 // Returns the first second in which the customer's clock has passed `date`.
 pub fn Calendar.end_of(self, date: Date) -> Second {
+  claim @has_not_passed(date, result)
+  claim @day_at(result) > date.day_number() or result == spans.last_second
+
   @start_of(date.plus_days(1) else return spans.last_second)
 }
 
@@ -88,6 +100,11 @@ pub spec fn Calendar.differs_only_on(self, other: Calendar, date: Date) -> Bool 
   identical(other.zone, @zone) and other.week == @week and every day: Int {
     day == date.day_number() or other.holidays.has(day) == @holidays.has(day)
   }
+}
+
+// `other` is this calendar, with `date` as a holiday.
+pub spec fn Calendar.gains_holiday(self, other: Calendar, date: Date) -> Bool {
+  @differs_only_on(other, date) and other.holidays.has(date.day_number())
 }
 
 // Returns those of the seconds in `spans` that are business time.

@@ -86,6 +86,49 @@ pub proof fn a_miss_outlasts_later_events(
   }
 }
 
+// Making today a holiday at `time` neither undoes a miss nor adds one, if the ticket has used none
+// of the day. Nor need it be applied to a ticket that's missed by then, or whose clock has stopped.
+pub proof fn a_holiday_for_today_keeps_it_true(
+  due: Due,
+  history: [Event],
+  calendar: Calendar,
+  changed: Calendar,
+  allowed: Size,
+  holiday: Date,
+  start: Second,
+  time: Second,
+) {
+  require due.is_true_of(history, calendar, allowed)
+  require calendar.gains_holiday(changed, holiday), calendar.is_ahead(holiday, start)
+  require ticket_clock.is_idle(history, calendar, start, time)
+  claim due.has_passed(time) == (used(history, changed, time) > allowed)
+  claim if due.has_passed(time)
+      or (history.last() is some(last) and last.status != :open and last.at <= time) {
+    due.is_true_of(history, changed, allowed)
+  }
+
+  ticket_clock.an_unused_day_gives_nothing_back(history, calendar, changed, holiday, start, time)
+  if due.has_passed(time)
+      or (history.last() is some(last) and last.status != :open and last.at <= time) {
+    prove every now: Second {
+      due.has_passed(now) == (used(history, changed, now) > allowed)
+    } by {
+      if now <= time {
+        ticket_clock.an_unused_day_gives_nothing_back(
+          history, calendar, changed, holiday, start, now,
+        )
+      } else if due.has_passed(time) {
+        ticket_clock.used_time_only_grows(history, changed, time, now)
+      } else {
+        ticket_clock.a_stopped_clock_stands_still(history, calendar, time)
+        ticket_clock.a_stopped_clock_stands_still(history, calendar, now)
+        ticket_clock.a_stopped_clock_stands_still(history, changed, time)
+        ticket_clock.a_stopped_clock_stands_still(history, changed, now)
+      }
+    }
+  }
+}
+
 // A holiday needn't be applied to a ticket whose deadline is before that day starts, or whose clock
 // had stopped by then. So a miss that has happened stays as it is.
 pub proof fn a_later_holiday_keeps_it_true(

@@ -9,7 +9,7 @@ import server/verbs { Verbs }
 import ./access { Credential, Manager, User }
 import ./calendar { Calendar }
 import ./calendars { max_holidays }
-import ./clock_events
+import ./clock_events { History }
 import ./contracts
 import ./due { Due }
 import ./spans { Second }
@@ -44,19 +44,41 @@ fn change(edit tx: Tx, manager: Manager, id: Int, day: Date, is_holiday: Bool) {
     calendar_id == id and saved_day == day and saved_as == is_holiday
   }
 
-  // Only deadlines from before the day are left as they are, and no event is from the cutoff on.
+  // Only deadlines from before the day are left as they are.
   claim before move_deadlines(_, _, _, start) {
-    last calendars.load(id: id) returned calendar
-      and calendar.is_ahead(day, start)
-      and clock_events.any_since(calendar_id: id, time: start) returned false
+    last calendars.load(id: id) returned calendar and calendar.is_ahead(day, start)
   }
 
-  // The clock is read once all the work is done, and the day is still ahead then.
+  // A holiday that's being added is checked against its own calendar, as it was under the lock.
+  claim before cutoff_to_add(_, _, calendar_id, checked, checked_day) {
+    calendar_id == id
+      and checked_day == day
+      and last calendars.load(id: id) returned calendar
+      and identical(checked, calendar)
+  }
+
+  // No event is from the cutoff on. For a removal, that's when the day begins.
+  claim before move_deadlines(_, _, _, start) {
+    last clock_events.any_since(_, _, calendar_id, cutoff) returned false
+      and calendar_id == id
+      and if is_holiday {
+        last cutoff_to_add returned found and found == cutoff
+      } else {
+        cutoff == start
+      }
+  }
+
+  // The clock is read once all the work is done, and the cutoff is still ahead then.
   claim after move_deadlines(_, _, _, _) returned _ { clock_events.now called }
   claim if succeeds {
-    last move_deadlines(_, _, _, start) returned _
+    last clock_events.any_since(_, _, _, cutoff) returned false
       and last clock_events.now returned now
-      and now < start
+      and now < cutoff
+  }
+
+  // The work is only skipped for a holiday that's already listed.
+  claim if succeeds and not (move_deadlines returned _) {
+    is_holiday and last calendars.load(id: id) returned calendar and calendar.is_holiday(day)
   }
 
   lock(edit tx, manager, id)
@@ -91,19 +113,67 @@ fn cutoff_to_add(
   calendar: Calendar,
   day: Date,
 ) -> Second {
-  start = calendar.start_of(day)
-  var cutoff = calendar.end_of(day)
-  for batch in clock_events.running_since(edit tx, user, calendar_id, start).chunks(batch_size) {
-    for _, history in clock_events.histories(edit tx, user, batch) {
-      first = ticket_clock.first_counted(history, calendar, start, cutoff)
-      if first < cutoff { cutoff = first + 1 }
+  // Before the cutoff, the day isn't over, and no ticket that was read has used any of it.
+  claim if succeeds { calendar.has_not_passed(day, result) }
+  claim if succeeds {
+    every clock_events.histories(_, _, _) returned histories {
+      are_idle(histories, calendar, calendar.start_of(day), result - 1)
     }
+  }
+
+  // It's no sooner than it has to be.
+  claim if succeeds and result != calendar.end_of(day) {
+    any clock_events.histories(_, _, _) returned histories {
+      calendar.start_of(day) < result and any_counts(histories, calendar, result - 1)
+    }
+  }
+
+  (start, end) = (calendar.start_of(day), calendar.end_of(day))
+  var cutoff = end
+  for batch in clock_events.running_since(edit tx, user, calendar_id, start).chunks(batch_size) {
+    invariant cutoff <= end
+    invariant every clock_events.histories(_, _, _) returned histories {
+      are_idle(histories, calendar, start, cutoff - 1)
+    }
+
+    invariant cutoff == end or any clock_events.histories(_, _, _) returned histories {
+      start < cutoff and any_counts(histories, calendar, cutoff - 1)
+    }
+
+    cutoff = first_use(clock_events.histories(edit tx, user, batch), calendar, start, cutoff)
 
     // A refusal needn't keep the calendar locked while the rest are read.
     if clock_events.now() >= cutoff { fail too_late(is_holiday: true) }
   }
 
   cutoff
+}
+
+// Returns when one of them will have used a second since `start`, or `end` if that's sooner.
+fn first_use(
+  histories: Map<Int, History>,
+  calendar: Calendar,
+  start: Second,
+  end: Second,
+) -> Second {
+  claim result <= end and are_idle(histories, calendar, start, result - 1)
+  claim result == end or (start < result and any_counts(histories, calendar, result - 1))
+
+  var cutoff = end
+  for _, history in histories {
+    first = ticket_clock.first_counted(history, calendar, start, cutoff)
+    if first < cutoff { cutoff = first + 1 }
+  }
+
+  cutoff
+}
+
+spec fn are_idle(histories: Map<Int, History>, calendar: Calendar, from: Second, to: Int) -> Bool {
+  every _, history in histories { ticket_clock.is_idle(history, calendar, from, to) }
+}
+
+spec fn any_counts(histories: Map<Int, History>, calendar: Calendar, second: Second) -> Bool {
+  any _, history in histories { ticket_clock.counts(history, calendar, second) }
 }
 
 fn too_late(is_holiday: Bool) -> error.Error {
@@ -160,7 +230,8 @@ fn move_deadlines(edit tx: Tx, manager: Manager, calendar_id: Int, start: Second
   calendar = calendars.load(edit tx, user, calendar_id)
   promises = contracts.promises_on(edit tx, user, calendar_id)
 
-  // `due.a_later_holiday_keeps_it_true` proves that no other deadline moves.
+  // `due.a_later_holiday_keeps_it_true` and `due.a_holiday_for_today_keeps_it_true` prove that no
+  // other deadline moves.
   var after = 0
   loop {
     batch = tx.all<Ticket>("""

@@ -26,7 +26,7 @@ pub spec fn holder(history: [Event], second: Int) -> Int? {
   if last.at <= second { last.agent_id } else { holder(history[..history.size - 1], second) }
 }
 
-spec fn counts(history: [Event], calendar: Calendar, second: Second) -> Bool {
+pub spec fn counts(history: [Event], calendar: Calendar, second: Second) -> Bool {
   was_running(history, second) and calendar.is_open(second)
 }
 
@@ -69,6 +69,32 @@ pub proof fn a_holiday_leaves_the_past_alone(
 
   if time > spans.first_second {
     a_holiday_leaves_the_past_alone(history, calendar, changed, holiday, time - 1)
+  }
+}
+
+// No second from `from` up to `to` counts against the ticket.
+pub spec fn is_idle(history: [Event], calendar: Calendar, from: Second, to: Int) -> Bool {
+  every second: Second {
+    if from <= second < to { not counts(history, calendar, second) }
+  }
+}
+
+// A day that has begun can become a holiday without changing the time used, if none of it has been.
+pub proof fn an_unused_day_gives_nothing_back(
+  history: [Event],
+  calendar: Calendar,
+  changed: Calendar,
+  holiday: Date,
+  start: Second,
+  time: Second,
+) {
+  require calendar.gains_holiday(changed, holiday), calendar.is_ahead(holiday, start)
+  require is_idle(history, calendar, start, time)
+  decreases time - spans.first_second
+  claim used(history, changed, time) == used(history, calendar, time)
+
+  if time > spans.first_second {
+    an_unused_day_gives_nothing_back(history, calendar, changed, holiday, start, time - 1)
   }
 }
 
@@ -147,6 +173,8 @@ pub fn deadline(history: [Event], calendar: Calendar, allowed: Size) -> Second? 
 // does. It only looks at the calendar between them, so it's quick however far off they are.
 pub fn first_counted(history: [Event], calendar: Calendar, from: Second, to: Second) -> Second {
   require from <= to
+  claim from <= result <= to and is_idle(history, calendar, from, result)
+  claim result == to or counts(history, calendar, result)
 
   calendar.business_time(running_time(history, from, to)).items.first()?.from else to
 }
