@@ -85,11 +85,9 @@ pub fn any_since(edit tx: Tx, user: User, calendar_id: Int, time: Second) -> Boo
 // Returns tickets whose clocks, between them, have run whenever any on that calendar has since
 // `time`. Those that are open and have no event since have all run throughout, so one is enough.
 pub fn running_since(edit tx: Tx, user: User, calendar_id: Int, time: Second) -> List<Int> {
-  on_calendar = access.tickets(user)
-    .read_only()
-    .where(
-      "contract_id in (select contract.id from {access.contracts(user)} where contract.calendar_id = {calendar_id})"
-    )
+  // Given the ids, Postgres can tell a calendar with few tickets, and doesn't scan the others'.
+  contract_ids = contracts.promises_on(edit tx, user, calendar_id).keys()
+  on_calendar = access.tickets(user).read_only().where("contract_id = any({contract_ids})")
   events = access.clock_events(user).where("at >= {timestamp(time)}")
   tx.all<Int>("""
     (select id from {on_calendar} where status = 'open'
