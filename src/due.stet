@@ -113,6 +113,8 @@ pub proof fn a_holiday_for_today_keeps_it_true(
     prove every now: Second {
       due.has_passed(now) == (used(history, changed, now) > allowed)
     } by {
+      // The totals agree until `time`. From there, one that's over stays over, or else it's
+      // stopped.
       if now <= time {
         ticket_clock.an_unused_day_gives_nothing_back(
           history, calendar, changed, holiday, start, now,
@@ -121,9 +123,6 @@ pub proof fn a_holiday_for_today_keeps_it_true(
         ticket_clock.used_time_only_grows(history, changed, time, now)
       } else {
         ticket_clock.a_stopped_clock_stands_still(history, calendar, time)
-        ticket_clock.a_stopped_clock_stands_still(history, calendar, now)
-        ticket_clock.a_stopped_clock_stands_still(history, changed, time)
-        ticket_clock.a_stopped_clock_stands_still(history, changed, now)
       }
     }
   }

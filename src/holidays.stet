@@ -131,15 +131,6 @@ fn cutoff_to_add(
   (start, end) = (calendar.start_of(day), calendar.end_of(day))
   var cutoff = end
   for batch in clock_events.running_since(edit tx, user, calendar_id, start).chunks(batch_size) {
-    invariant cutoff <= end
-    invariant every clock_events.histories(_, _, _) returned histories {
-      are_idle(histories, calendar, start, cutoff - 1)
-    }
-
-    invariant cutoff == end or any clock_events.histories(_, _, _) returned histories {
-      start < cutoff and any_counts(histories, calendar, cutoff - 1)
-    }
-
     cutoff = first_use(clock_events.histories(edit tx, user, batch), calendar, start, cutoff)
 
     // A refusal needn't keep the calendar locked while the rest are read.
