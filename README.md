@@ -62,6 +62,16 @@ A miss counts against whoever had the ticket at its deadline, even if it's reass
 the ticket's `missed_agent_id`, which is null if it isn't missed or nobody had it. While a ticket is
 missed, only a manager may change its priority, which can undo the miss.
 
+## Holidays
+
+A holiday's hours don't count, and changing one moves the running deadlines on its calendar at once.
+A manager can add one for a later day or for today, which is the date in the calendar's zone.
+
+Time that's been used is never given back. So **today can only become a holiday until a ticket on that
+calendar has used some of its hours,** even one that has since been answered. With a running ticket,
+that's until opening time. After that the request gets 409 `day_has_begun`, and changes nothing. So
+does adding an earlier day, or removing today or an earlier day.
+
 ## The queue
 
 `GET /queue` lists the open tickets, earliest deadline first. Ties go to the higher priority, and
@@ -96,7 +106,7 @@ calendars, and get 404 for any other's.
 | `PUT /accounts/:id/away` | That agent, or managers | `away`, true or false |
 | `POST /customers` | Managers | `name` |
 | `POST /calendars` | Managers | `name`, an IANA `time_zone`, weekly `hours`, and `holidays` |
-| `PUT`, `DELETE /calendars/:id/holidays/:day` | Managers | The day can't have begun |
+| `PUT`, `DELETE /calendars/:id/holidays/:day` | Managers | `PUT` takes a later day, or today if no ticket has used any of it. `DELETE` takes a later day |
 | `POST /customers/:id/contracts` | Managers | `calendar_id`, and `response_minutes` for each priority |
 | `GET /customers`, `/customers/:id/contracts`, `/calendars`, `/calendars/:id` | Anyone signed in | |
 | `POST /tickets` | Customers | `subject`, `body`, and `priority` (`low`, `normal`, `high` or `urgent`) |
@@ -127,6 +137,8 @@ to make a write safe to retry. NOTES.md has the smaller rules and the limits.
   assignment does, doesn't change the total at any time.
 - Adding or removing a holiday doesn't change the time used before that day starts. Nor does it move
   an earlier deadline, or that of a clock that had stopped by then.
+- If a ticket has used none of a day so far, making that day a holiday changes neither its time used
+  nor whether it's missed. Nor does it move a deadline that has passed, or a stopped clock's.
 - In the table of actions, staff can stop a running clock only by a question or an answer, the
   customer's reply ends a pause, and a closed ticket can only be reopened.
 
@@ -138,8 +150,9 @@ there.
 - An event after the first has the status that the table of actions gives. So staff can stop a
   running clock only in a request that saves their reply.
 - An event is dated by the server's clock, or by the ticket's last event if that's later.
-- A holiday is changed only if, by the server's clock, its day is still ahead once the deadlines
-  have been moved.
+- A holiday is removed only if, by the server's clock, its day is still ahead once the deadlines
+  have been moved. One is added only if its day isn't over by then, and no ticket whose events the
+  request read has used any of it. Its cutoff is no sooner than that.
 - `/clock` shows the true total so far and the true deadline, for the events that it has read. It
   shows a miss exactly when that total is over the allowance.
 - A ticket shows a miss exactly when its saved deadline has passed. It shows the agent that's saved
@@ -176,9 +189,12 @@ may see what.
 - No event or reply comes from another customer's account.
 - No open ticket is with an agent who's away.
 - A calendar's zone and hours never change, and no hours are added once a contract uses it.
-- A holiday isn't removed once its day has begun, or added then if a contract uses the calendar.
-  That goes by the database's clock at the commit. For a zone that Postgres doesn't know, it only
-  applies once the day has begun everywhere.
+- A holiday isn't removed once its day has begun, or added once it's over if a contract uses the
+  calendar. That goes by the database's clock at the commit. For a zone that Postgres doesn't know,
+  it only applies once the day has begun or ended everywhere.
+- Today isn't made a holiday once a ticket has used some of it. A request gets 500 if only this check
+  stops it, as when that second passes while its commit is on the way. The check skips a zone that
+  Postgres doesn't know, and can miss a period that begins in an hour that's skipped or repeated.
 
 **Only tested:**
 - That customers are kept apart, and roles kept to their routes. Scenes are also played with and
@@ -186,6 +202,8 @@ may see what.
 - That nothing is saved with a token once it has been revoked or replaced.
 - That the proved code is given the right events, hours and holidays, that its answers are stored as
   they are, and that a holiday change finds all the deadlines that it moves.
+- That a holiday for today reads enough tickets to find any use of the day, and that it's accepted
+  when there's none.
 - The report, the lists and the queue. Random histories of several customers, tickets, agents,
   contracts and holidays are compared with a plain model, over two months' reports.
 - That the ticket that's taken is the queue's first, that an agent's open tickets are counted rightly,
@@ -197,7 +215,7 @@ may see what.
   overlapped at each call to the database, and have to end as if they had taken turns. None of
   them may be held up by a stream of later ones. Priorities and assignments also race the deadline.
   Taking the next ticket, going away and revoking a token are overlapped with the requests that
-  could clash with them, at every third call.
+  could clash with them, at every third call. Today's holiday races a reply, the opening and midnight.
 - The largest inputs, on two copies of the built server (test/real_server.py, which needs `psql`).
 
 **What a customer can still learn.** Tickets, replies, events, contracts, calendars and accounts are
@@ -210,6 +228,9 @@ that moved 20,000 running deadlines took 3 to 10 s, and one that takes over 30 s
 back. Changes to that calendar's tickets wait for it, and each holds a database connection. Once
 about a dozen are waiting on a server, its other requests wait too, for every customer. So make such
 a change at a quiet time.
+
+A holiday for today also reads the events of the tickets that have changed that day. With 20,000 of
+those and 70 periods it took 4 s, and with 100,000 open tickets that were already missed, 0.5 s.
 
 With 176,000 open tickets, a page of the queue took 3 to 40 ms, and taking the next took 5 ms. A page
 of 100 ten-year-old tickets, each with 1,000 events and a largest calendar of its own, took 0.35 s.
