@@ -151,8 +151,8 @@ there.
   running clock only in a request that saves their reply.
 - An event is dated by the server's clock, or by the ticket's last event if that's later.
 - A holiday is removed only if, by the server's clock, its day is still ahead once the deadlines
-  have been moved. One is added only if its day isn't over by then, and no ticket whose events the
-  request read has used any of it. Its cutoff is no sooner than that.
+  have been moved. One is added only if its day isn't over by then, and none of the tickets that were
+  checked has used any of it. Choosing those tickets is only tested.
 - `/clock` shows the true total so far and the true deadline, for the events that it has read. It
   shows a miss exactly when that total is over the allowance.
 - A ticket shows a miss exactly when its saved deadline has passed. It shows the agent that's saved
