@@ -137,47 +137,46 @@ to make a write safe to retry. NOTES.md has the smaller rules and the limits.
   assignment does, doesn't change the total at any time.
 - Adding or removing a holiday doesn't change the time used before that day starts. Nor does it move
   an earlier deadline, or that of a clock that had stopped by then.
-- If a ticket has used none of a day so far, making that day a holiday changes neither its time used
-  nor whether it's missed. Nor does it move a deadline that has passed, or a stopped clock's.
-- In the table of actions, staff can stop a running clock only by a question or an answer, the
-  customer's reply ends a pause, and a closed ticket can only be reopened.
+- If a ticket has used none of a day, making that day a holiday changes neither its time used so far
+  nor whether it's missed by then. Nor does it move a deadline that has passed, or a stopped clock's.
+- Staff can stop a running clock only by a question or an answer. A question pauses it, the
+  customer's reply ends the pause, and a closed ticket can only be reopened. The rest of the table
+  under "The clock" is only tested, such as that an answer stops the clock and reopening starts it.
 
 **Proved of the routes.** src/main.stet lists what may write, so a new way to write has to be added
-there.
-- Each deadline that's saved is the true one for the events, calendar and contract that the request
-  has read. After an event, the ticket's row is saved too.
-- A change to a ticket takes its calendar's lock and then its own, before it reads the events.
-- An event after the first has the status that the table of actions gives. So staff can stop a
+there. A "true" total or deadline is the one that the rules above give.
+- Each deadline that's saved is the true one. After an event, the ticket is saved too.
+- An action locks its ticket before it reads the events. The order of a request's other locks isn't
+  all proved.
+- An action gives a ticket the status that the table in src/workflow.stet says. So staff can stop a
   running clock only in a request that saves their reply.
 - An event is dated by the server's clock, or by the ticket's last event if that's later.
 - A holiday is removed only if, by the server's clock, its day is still ahead once the deadlines
   have been moved. One is added only if its day isn't over by then, and none of the tickets that were
   checked has used any of it. Choosing those tickets is only tested.
-- `/clock` shows the true total so far and the true deadline, for the events that it has read. It
-  shows a miss exactly when that total is over the allowance.
-- A ticket shows a miss exactly when its saved deadline has passed. It shows the agent that's saved
-  with the deadline then, and none before.
-- Only a manager's event changes the priority of a ticket that's over its allowance at that event's
-  time.
-- If an agent's or a customer's event is dated after the saved deadline, the ticket is saved with the
-  same priority, deadline, day and deadline's agent. That takes the saved ones to have been true,
-  which newer zone rules can upset (see NOTES.md).
+- `/clock` shows the true total so far and the true deadline. It shows a miss exactly when that total
+  is over the allowance.
+- A ticket shows a miss exactly when its saved deadline has passed. Its `missed_agent_id` is then the
+  agent that was saved with the deadline, and is null before.
+- Only a manager can change a missed ticket's priority.
+- Once a ticket is missed, nothing that an agent or a customer does changes its priority, its deadline,
+  or the day and agent that the miss counts under.
 - Taking the next ticket and going away change tickets only by assigning them. An assignment keeps
-  the ticket's status, priority and deadline, and a miss's day and agent. That also takes the saved
-  ones to have been true.
-- An event gives an agent an open ticket only if the request has read that they aren't away. An event
-  that isn't an assignment drops an agent only as it opens the ticket, and only if they're away.
+  the ticket's status, priority and deadline, and a miss's day and agent.
+- No action gives an open ticket to an agent who's away.
 - Taking the next ticket assigns the caller one that was open and nobody's once it was locked. It
-  does so only if they aren't away, and the count of their open tickets that it read is under their
-  limit.
-- A queue item's `seconds_left` is the allowance less the true total, for the events, calendar and
-  allowance that it's given. If the saved deadline is true, it's negative exactly when the item shows
-  a miss.
+  does so only if they aren't away, and are under their limit.
+- A queue item's `seconds_left` is the allowance less the true total, and is negative exactly when the
+  item shows a miss. That the queue picks the ticket's own allowance is only tested.
 
-**The proofs stop** at the SQL. They know which functions were called, and with what, but not which
-rows a statement reads, locks or writes. They trust the zone database and the server's clock. They
-don't say that a calculation ends or a request succeeds, who counts as staff or as a manager, or who
-may see what.
+**Where the proofs stop.**
+- They go by what a request has read, such as the events, the contract, who's away and how many
+  tickets an agent has. They don't know which rows an SQL statement reads, locks or writes.
+- The rules that keep a deadline or a miss as it was, and the sign of `seconds_left`, assume that the
+  saved deadline is still true. Newer zone rules can upset that (see NOTES.md).
+- They trust the zone database and the server's clock.
+- They don't say that a calculation ends or a request succeeds, who counts as staff or as a manager,
+  or who may see what.
 
 **Checked by the database on every write:**
 - Contracts, events and replies never change, and events and replies are never deleted. A ticket
@@ -200,8 +199,10 @@ may see what.
 - That customers are kept apart, and roles kept to their routes. Scenes are also played with and
   without one customer's data, and every reply to another has to be the same.
 - That nothing is saved with a token once it has been revoked or replaced.
-- That the proved code is given the right events, hours and holidays, that its answers are stored as
-  they are, and that a holiday change finds all the deadlines that it moves.
+- That the proved code is given the right events, contracts, hours and holidays, that its answers are
+  stored as they are, and that a holiday change finds all the deadlines that it moves.
+- That a ticket keeps its priority until someone changes it, and its agent until it's reassigned or
+  opens while they're away.
 - That a holiday for today reads enough tickets to find any use of the day, and that it's accepted
   when there's none.
 - The report, the lists and the queue. Random histories of several customers, tickets, agents,
