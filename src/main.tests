@@ -7,9 +7,10 @@ import server/request_search
 import server/scenarios { Reply, TestClient, anonymous, as_user, move_clock, set_peer }
 import server/test_db
 import ./scenes {
-  add_account, add_customer, add_office_calendar, assign, contract_body, customer_with_contract,
-  event_kinds, id_of, listed, manager, mark_away, minutes_used, open_ticket, reply, report_for,
-  run_sql, set_contract, set_priority, set_time, try_to_open, with_token,
+  add_account, add_customer, add_office_calendar, ann_gus_and_hal, assign, at, contract_body,
+  customer_with_contract, event_kinds, id_of, is_conflict, listed, manager, mark_away, minutes_used,
+  open_ticket, reply, report_for, run_sql, set_contract, set_priority, set_time, try_to_open,
+  with_token,
 }
 
 with scenarios
@@ -559,6 +560,44 @@ test "a customer can reply to a question even on a full ticket, so staff can't p
     expect reply(manager(), ticket, "question").status() == 201
     expect reply(ann, ticket).status() == 201 and ann.get(ticket).text_at("status") == "open"
     expect reply(ann, ticket).status() == 409
+  })
+}
+
+// Ann comments until her ticket is full. Most of those comments are added by SQL.
+fn open_full_ticket(ann: TestClient) -> Text {
+  ticket = open_ticket(ann, "urgent")
+  run_sql("""
+    insert into reply (ticket_id, author_id, kind, body, created_at)
+    select 1, 2, 'comment', 'Hello?', now() from generate_series(1, 997)
+    """)
+  expect reply(ann, ticket).status() == 201 and is_conflict(reply(ann, ticket), "quota")
+  ticket
+}
+
+test "a customer reopens a full ticket that staff closed last, and its time is kept" {
+  with_server(() => {
+    (ann, gus, _) = ann_gus_and_hal()
+    ticket = open_full_ticket(ann)
+    at("09:20")
+    expect reply(gus, ticket, "question").status() == 201
+    expect gus.post("{ticket}/close", "").status() == 200
+
+    at("11:00")
+    expect ann.post("{ticket}/reopen", "").status() == 200
+    expect ann.get("{ticket}/clock").int_at("used_seconds") == 1200
+    expect ann.get(ticket).text_at("deadline") == "2027-03-01T11:40:00Z"
+    expect is_conflict(reply(ann, ticket), "quota")
+
+    at("11:10")
+    expect reply(gus, ticket, "answer").status() == 201
+    at("12:00")
+    expect ann.post("{ticket}/reopen", "").status() == 200
+    expect ann.get("{ticket}/clock").int_at("used_seconds") == 1800
+    expect ann.get(ticket).text_at("deadline") == "2027-03-01T12:30:00Z"
+
+    expect ann.post("{ticket}/close", "").status() == 200
+    expect is_conflict(ann.post("{ticket}/reopen", ""), "quota")
+    expect gus.post("{ticket}/reopen", "").status() == 200
   })
 }
 
