@@ -1,5 +1,6 @@
 // These tests run the real server beside an empty database, on a simulated network and clock.
 import keys { FakeKeys }
+import random
 import tasks
 import server/access_test { Customer }
 import server/db { Schema }
@@ -8,9 +9,9 @@ import server/scenarios { Reply, TestClient, anonymous, as_user, move_clock, set
 import server/test_db
 import ./scenes {
   add_account, add_customer, add_office_calendar, ann_gus_and_hal, assign, at, contract_body,
-  customer_with_contract, event_kinds, id_of, is_conflict, listed, manager, mark_away, minutes_used,
-  open_ticket, reply, report_for, run_sql, set_contract, set_priority, set_time, try_to_open,
-  with_token,
+  customer_with_contract, event_kinds, gus_id, id_of, is_conflict, listed, manager, mark_away,
+  minutes_used, open_ticket, reply, report_for, run_sql, set_contract, set_priority, set_time,
+  try_to_open, with_token,
 }
 
 with scenarios
@@ -598,6 +599,43 @@ test "a customer reopens a full ticket that staff closed last, and its time is k
     expect ann.post("{ticket}/close", "").status() == 200
     expect is_conflict(ann.post("{ticket}/reopen", ""), "quota")
     expect gus.post("{ticket}/reopen", "").status() == 200
+  })
+}
+
+// Ann has a colleague. Whoever last changed the status is who stopped the clock.
+test "whenever staff have stopped a full ticket's clock, its customer can start it, and only then" {
+  var rng = random.new(each(0..4))
+  with_server(() => {
+    (ann, gus, _) = ann_gus_and_hal()
+    (ticket, colleague) = (open_full_ticket(ann), add_account("Al", "customer", 1))
+    var status = "open", is_staffs_doing = false
+    for _ in 0..150 {
+      is_staff = rng.below(3) > 0
+      person = (if is_staff { [gus, manager()] } else { [ann, colleague] })[rng.below(2)]
+      if not is_staff and rng.below(3) > 0 {
+        started = if status == "closed" {
+          person.post("{ticket}/reopen", "")
+        } else {
+          reply(person, ticket)
+        }
+
+        may_start = status != "open" and is_staffs_doing
+        expect if may_start { started.status() < 300 } else { is_conflict(started, "quota") }
+        expect (ann.get(ticket).text_at("status") == "open") == (may_start or status == "open")
+      } else {
+        _ = match if is_staff { rng.below(8) } else { 0 } {
+          0 => person.post("{ticket}/close", "")
+          1 => person.post("{ticket}/reopen", "")
+          2 => set_priority(person, ticket, ["low", "high"][rng.below(2)])
+          3 => assign(person, ticket, gus_id)
+          4 => mark_away(person, gus_id, rng.below(2) == 0)
+          else => reply(person, ticket, ["comment", "question", "answer"][rng.below(3)])
+        }
+      }
+
+      before = replace(edit status, ann.get(ticket).text_at("status"))
+      if status != before { is_staffs_doing = is_staff }
+    }
   })
 }
 
