@@ -14,7 +14,7 @@ ticket, a manager therefore has only until opening time. To allow it later, the 
 1. I never see another customer's tickets, by any filter, and never change them.
 2. My ticket's clock counts my business hours, all of them and nothing else.
 3. The clock doesn't count while the agent waits for me or the ticket is closed. Staff can't stop it
-   without writing to me, and my reply starts it again.
+   without writing to me. Whenever they have stopped it, I can start it again.
 4. Time that's been used stays used, whoever changes the priority, reopens the ticket, or changes my
    contract or my holidays.
 5. A ticket has missed its deadline exactly when it has used more time than its priority allows.
@@ -99,5 +99,5 @@ miss that has happened.
 - A calendar has up to 70 periods and 2,000 holidays. A response time is from one minute to 52 weeks
   of its calendar's hours.
 - A customer can open 1,000 tickets in 24 hours, or a few more if they arrive together. Once a ticket
-  has 1,000 replies and events, its customer can only close it or reply to a question. Staff have no
-  such limits.
+  has 1,000 replies and events, its customer can only close it, reply to a question, or reopen it if
+  staff closed it last, by closing or by answering. Staff have no such limits.

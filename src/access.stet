@@ -281,6 +281,15 @@ pub fn clock_events(user: User) -> sql.Writable<ClockEvents, sql.Children> {
   ClockEvents.under(tickets(user).as_parents()).writable()
 }
 
+// It's here since a customer's reopening depends on it, and they can't read the actor's account.
+pub fn is_last_event_by_staff(edit tx: Tx, user: User, ticket_id: Int) -> Bool {
+  row.required(tx.one<Bool>("""
+    select customer_id is null from {Accounts.rows()}
+    where id = (select clock_event.actor_id from {clock_events(user)}
+      where clock_event.ticket_id = {ticket_id} order by clock_event.id desc limit 1)
+    """))
+}
+
 pub type Replies {}
 
 Replies is tables.OfParent {

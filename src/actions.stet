@@ -199,8 +199,10 @@ pub fn perform(
     :refused(refusal) => fail error_for(refusal)
   }
 
-  // A customer can always end a pause, which happens no more often than staff ask a question.
-  if user.side() == :customer and action != :close and ticket.state.status != :waiting {
+  // A customer can always restart their clock, which happens no more often than staff stop it.
+  if user.side() == :customer
+      and action != :close
+      and not is_stopped_by_staff(edit tx, user, ticket) {
     quotas.check_new_entry(edit tx, user, id)
   }
 
@@ -256,6 +258,16 @@ pub fn perform(
 
   clock_events.add(edit tx, user, id, now, clock_events.kind_of(action), state)
   (tickets.save(edit tx, user, ticket, state, due), now)
+}
+
+fn is_stopped_by_staff(edit tx: Tx, user: User, ticket: Ticket) -> Bool {
+  match ticket.state.status {
+    :open => false
+    :waiting => true
+
+    // A closed ticket has no events after the one that closed it.
+    :closed => access.is_last_event_by_staff(edit tx, user, ticket.id.value)
+  }
 }
 
 fn error_for(refusal: Refusal) -> error.Error {
