@@ -1,54 +1,15 @@
 #!/usr/bin/env python3
 """Runs two copies of the built server on one database, with the largest inputs and with races."""
 import datetime
-import http.client
-import json
-import os
-import subprocess
 import time
 from concurrent.futures import ThreadPoolExecutor
 
-MANAGER = "the admin's token for this script"
-PORTS = [int(os.environ["PORT"]), int(os.environ["PORT"]) + 1]
-DAYS = "monday tuesday wednesday thursday friday saturday sunday".split()
-PRIORITIES = ["low", "normal", "high", "urgent"]
+from servers import (
+    DAYS, MANAGER, PRIORITIES, add_customer, call, check_saved_deadline, open_ticket, play, psql,
+    serving,
+)
+
 TODAY = datetime.datetime.now(datetime.timezone.utc).date()
-
-
-def call(token, method, path, body=None, status=200, copy=0, refusals=()):
-    """Returns the reply's JSON, or None for a 409 whose code is one of `refusals`."""
-    connection = http.client.HTTPConnection("127.0.0.1", PORTS[copy % 2], timeout=60)
-    headers = {"authorization": f"Bearer {token}", "content-type": "application/json"}
-    connection.request(method, path, None if body is None else json.dumps(body), headers)
-    response = connection.getresponse()
-    text = response.read()
-    connection.close()
-    if response.status == 409 and json.loads(text).get("code") in refusals:
-        return None
-    assert response.status == status, (method, path, response.status, text[:300])
-    return json.loads(text) if text.startswith(b"{") else None
-
-
-def wait_until_ready(copy):
-    for _ in range(600):
-        try:
-            return call(MANAGER, "GET", "/me", copy=copy)
-        except ConnectionError:
-            time.sleep(0.1)
-    raise AssertionError("the server didn't start")
-
-
-def add_customer(hours, holidays, minutes, zone="Europe/Berlin"):
-    """Returns the token of a customer who has a contract, and their calendar's path."""
-    new = {"name": "Hours", "time_zone": zone, "hours": hours, "holidays": holidays}
-    calendar = call(MANAGER, "POST", "/calendars", new, 201)["id"]
-    customer = call(MANAGER, "POST", "/customers", {"name": "😀" * 200}, 201)["id"]
-    terms = {"calendar_id": calendar, "response_minutes": dict(zip(PRIORITIES, minutes))}
-    call(MANAGER, "POST", f"/customers/{customer}/contracts", terms, 201)
-    person = {"name": "Ann", "role": "customer", "customer_id": customer}
-    account = call(MANAGER, "POST", "/accounts", person, 201)["id"]
-    token = call(MANAGER, "POST", f"/accounts/{account}/token", status=201)["token"]
-    return token, f"/calendars/{calendar}"
 
 
 def add_agent():
@@ -63,17 +24,6 @@ def take_and_lower(ticket):
     call(agent, "PUT", ticket + "/agent", {"agent_id": agent_id})
     assert call(agent, "PUT", ticket + "/priority", {"priority": "low"})["missed_agent_id"] is None
     assert call(agent, "GET", f"/tickets?missed_agent_id={agent_id}")["items"] == []
-
-
-def open_ticket(token, copy=0):
-    ticket = call(token, "POST", "/tickets", {"subject": "Help", "body": "Please"}, 201, copy)
-    return f"/tickets/{ticket['id']}"
-
-
-def check_saved_deadline(ticket):
-    saved = call(MANAGER, "GET", ticket)["deadline"]
-    assert saved == call(MANAGER, "GET", ticket + "/clock")["deadline"], ticket
-    return saved
 
 
 def single_minutes(day, hour, count):
@@ -207,7 +157,7 @@ def longest_queue():
     token, _ = add_customer([{"day": "monday", "from": "09:00", "to": "17:00"}], [], [1] * 4)
     original = open_ticket(token).split("/")[-1]
     (gus_id, gus), (hal_id, hal) = add_agent(), add_agent()
-    subprocess.run(["psql", "-Xq", os.environ["DATABASE_URL"], "-c", f"""
+    psql(f"""
         with added as (
           insert into ticket (customer_id, contract_id, subject, opened_at, status, priority,
             agent_id, deadline, deadline_day)
@@ -216,7 +166,7 @@ def longest_queue():
           from ticket, generate_series(1, 100000) n where id = {original} returning *)
         insert into clock_event (ticket_id, at, kind, actor_id, status, priority, agent_id)
         select id, opened_at, 'opened', 1, status, priority, agent_id from added;
-        analyze ticket, clock_event"""], check=True)
+        analyze ticket, clock_event""")
 
     def quickly(*request):
         began = time.monotonic()
@@ -235,27 +185,12 @@ def longest_queue():
     assert quickly(gus, "GET", f"/queue?agent_id={gus_id}")["items"] == []
 
 
-servers = [
-    subprocess.Popen(
-        [os.environ["PROGRAM"]], env={**os.environ, "ADMIN_TOKEN": MANAGER, "PORT": str(port)}
-    )
-    for port in PORTS
-]
-try:
-    wait_until_ready(0)
-    wait_until_ready(1)
-    for scene in (
+with serving(copies=2):
+    play(
         furthest_deadline,
         longest_texts_and_history,
         holidays_race_with_tickets,
         holiday_for_today,
         agents_race_for_tickets,
         longest_queue,
-    ):
-        began = time.monotonic()
-        scene()
-        print(f"{scene.__name__}: {time.monotonic() - began:.1f} s")
-finally:
-    for server in servers:
-        server.terminate()
-        server.wait()
+    )
