@@ -223,17 +223,17 @@ fn move_deadlines(edit tx: Tx, manager: Manager, calendar_id: Int, start: Second
 
   // `due.a_later_holiday_keeps_it_true` and `due.a_holiday_for_today_keeps_it_true` prove that no
   // other deadline moves.
-  var after = 0
-  loop {
-    batch = tx.all<Ticket>("""
-      select * from {access.tickets(user)}
-      where status = 'open' and deadline >= {clock_events.timestamp(start)} and id > {after}
-        and contract_id = any({promises.keys()})
-      order by id limit {batch_size}
-      """)
-    after = batch.last()?.id.value else return
+  moving = tx.all<Int>("""
+    select id from {access.tickets(user)}
+    where status = 'open' and deadline >= {clock_events.timestamp(start)}
+      and contract_id = any({promises.keys()})
+    order by id
+    """)
 
-    histories = clock_events.histories(edit tx, user, batch.map(ticket => ticket.id.value))
+  // The calendar's lock keeps them as they are, so its many contracts needn't be sent again.
+  for ids in moving.chunks(batch_size) {
+    batch = tx.all<Ticket>("select * from {access.tickets(user)} where id = any({ids})")
+    histories = clock_events.histories(edit tx, user, ids)
     for ticket in batch {
       promise = promises.get(ticket.contract_id) else panic("it was found by its contract")
       history = histories.get(ticket.id.value) else panic("a ticket is added with its first event")

@@ -5,9 +5,9 @@ import time { Date }
 import server/scenarios { Reply, move_clock, set_peer, wait }
 import ./main { with_server }
 import ./scenes {
-  add_account, add_customer, ann_gus_and_hal, assign, at, customer_with_contract, gus_id,
-  is_conflict, manager, minutes_used, open_ticket, queue_field, queued, reply, report_for,
-  set_contract, set_time, try_to_open,
+  add_account, add_customer, add_office_calendar, ann_gus_and_hal, assign, at,
+  customer_with_contract, gus_id, is_conflict, manager, minutes_used, open_ticket, queue_field,
+  queued, reply, report_for, set_contract, set_time, try_to_open,
 }
 import ./samples
 import ./week { Period, WallTime, Weekday }
@@ -93,6 +93,25 @@ test "a holiday moves every deadline, over several batches, even one at its very
     tickets = ann.get("/tickets")
     for at in 0..2 * batch_size + 1 {
       expect tickets.text_at("items.{at}.deadline") == "2027-03-03T00:00:00Z"
+    }
+  })
+}
+
+test "a holiday moves the deadlines of all the customers who share its calendar, and back" {
+  with_server(() => {
+    calendar = add_office_calendar("Shared")
+    for n in 0..batch_size + 1 {
+      customer = add_customer("Customer {n}")
+      _ = set_contract(customer, calendar)
+      person = add_account("Person {n}", "customer", customer)
+      at("10:00")
+      _ = [open_ticket(person, "low"), open_ticket(person, "low")]
+    }
+
+    at("11:00")
+    for (method, due) in [("PUT", "2027-03-04T10:00:00Z"), ("DELETE", "2027-03-03T10:00:00Z")] {
+      expect manager().call(method, tuesday, "").status() == 204
+      expect queued_deadlines() == List<Text>.filled(2 * batch_size + 2, due)
     }
   })
 }
