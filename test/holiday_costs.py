@@ -1,9 +1,27 @@
 #!/usr/bin/env python3
 """A holiday change may cost what its own tickets need, and nothing else may add much to that."""
-from large_calendars import TODAY, TOMORROW, Calendar
-from servers import play, serving
+import time
+from concurrent.futures import ThreadPoolExecutor
+
+from large_calendars import FIVE_EVENTS, TODAY, TOMORROW, Calendar, days_after
+from servers import call, check_saved_deadline, open_ticket, play, serving
 
 CHANGES = [("PUT", TOMORROW), ("DELETE", TOMORROW), ("PUT", TODAY)]
+
+
+def today_on_a_busy_service():
+    """Another customer has 280,000 events from yesterday and today."""
+    Calendar("00:00", "24:00").add_tickets(56_000, "now() - (n + 5) * interval '2 s'", FIVE_EVENTS)
+    Calendar().add_tickets(24_000, "now() - interval '30 days'", FIVE_EVENTS)
+    calendar = Calendar()
+    ticket = open_ticket(calendar.token)
+    deadline = check_saved_deadline(ticket)
+    with ThreadPoolExecutor() as pool:
+        seconds = pool.submit(calendar.change, "PUT", TODAY)
+        time.sleep(0.02)
+        call(calendar.token, "POST", ticket + "/replies", {"body": "Hello?"}, 201)
+    assert seconds.result() < 2, seconds.result()
+    assert check_saved_deadline(ticket) == days_after(deadline, 1)
 
 
 def customers_add_little():
@@ -24,4 +42,4 @@ def customers_add_little():
 
 
 with serving():
-    play(customers_add_little)
+    play(today_on_a_busy_service, customers_add_little)

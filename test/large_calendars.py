@@ -9,6 +9,8 @@ NOW = datetime.datetime.now(datetime.timezone.utc)
 TODAY, ZONE = NOW.date(), f"Etc/GMT{NOW.hour - 12:+}"
 TOMORROW = TODAY + datetime.timedelta(days=1)
 
+FIVE_EVENTS = ["open", "waiting", "open", "waiting", "closed"]
+
 
 class Calendar:
     """It has the same hours every day."""
