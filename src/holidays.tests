@@ -421,3 +421,50 @@ test "a reply that races today's holiday gets its deadline, or else its time is 
     }
   })
 }
+
+// ## The database's own zone rules
+
+// The rules 2025b have Casablanca an hour ahead of the service's, and Edmonton an hour behind.
+const april_holidays: Str = "/calendars/1/holidays/2027-04"
+
+test "in Casablanca, today becomes a holiday half an hour before opening" {
+  with_server(() => {
+    ann = customer_with_contract("ann", "Africa/Casablanca")
+    set_time("2027-04-05 16:30")
+    ticket = open_ticket(ann, "urgent")
+    expect deadline_of(ticket) == "2027-04-06T09:30:00Z"
+    set_time("2027-04-06 08:30")
+    expect ann.get("{ticket}/clock").int_at("used_seconds") == 1800
+    expect manager().put("{april_holidays}-06", "").status() == 204
+    expect deadline_of(ticket) == "2027-04-07T09:30:00Z"
+  })
+}
+
+test "in Casablanca, today isn't over half an hour before midnight, and tomorrow hasn't begun" {
+  with_server(() => {
+    ann = customer_with_contract("ann", "Africa/Casablanca")
+    set_time("2027-04-05 12:00")
+    expect manager().put("{april_holidays}-06", "").status() == 204
+    set_time("2027-04-05 23:30")
+    ticket = open_ticket(ann, "urgent")
+    expect deadline_of(ticket) == "2027-04-07T10:00:00Z"
+    expect manager().delete("{april_holidays}-06").status() == 204
+    expect deadline_of(ticket) == "2027-04-06T10:00:00Z"
+    expect manager().put("{april_holidays}-05", "").status() == 204
+    expect deadline_of(ticket) == "2027-04-06T10:00:00Z"
+  })
+}
+
+test "in Edmonton, a ticket uses none of the day after closing, and some of it after opening" {
+  with_server(() => {
+    ann = customer_with_contract("ann", "America/Edmonton")
+    at("23:10")
+    ticket = open_ticket(ann, "urgent")
+    expect deadline_of(ticket) == "2027-03-02T16:00:00Z"
+    at("23:20")
+    expect manager().put("/calendars/1/holidays/2027-03-01", "").status() == 204
+    on_tuesday("15:30")
+    expect ann.get("{ticket}/clock").int_at("used_seconds") == 1800
+    expect is_conflict(shut_on_tuesday(), "day_has_begun")
+  })
+}
