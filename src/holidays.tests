@@ -7,7 +7,7 @@ import ./main { with_server }
 import ./scenes {
   add_account, add_customer, add_office_calendar, ann_gus_and_hal, assign, at,
   customer_with_contract, gus_id, is_conflict, manager, minutes_used, open_ticket, queue_field,
-  queued, reply, report_for, set_contract, set_time, try_to_open,
+  queued, reply, report_for, run_sql, set_contract, set_time, try_to_open,
 }
 import ./samples
 import ./week { Period, WallTime, Weekday }
@@ -466,5 +466,33 @@ test "in Edmonton, a ticket uses none of the day after closing, and some of it a
     on_tuesday("15:30")
     expect ann.get("{ticket}/clock").int_at("used_seconds") == 1800
     expect is_conflict(shut_on_tuesday(), "day_has_begun")
+  })
+}
+
+// The calendars are in UTC, which the database is told to take for another zone, or for one that it
+// no longer has. Each time of day gets a calendar, and a ticket that was opened ten minutes before.
+test "every limit on a holiday goes by the service's local time, whatever the database's is" {
+  taken_for = each("Etc/GMT-1", "Etc/GMT+1", "Etc/GMT-14", "Etc/GMT+12", "Mars/Olympus")
+  with_server(() => {
+    run_sql("update known_zone set full_name = {taken_for} where name = 'UTC'")
+    for i, time in ["00:00", "00:30", "08:30", "09:00", "09:30", "17:00", "17:30", "23:59"] {
+      on_tuesday(time)
+      move_clock(-10m)
+      _ = open_ticket(customer_with_contract("Customer {i}"))
+
+      is_used = "09:00" < time <= "17:00"
+      for (method, day, is_allowed) in [
+        ("PUT", 1, false),
+        ("PUT", 2, not is_used),
+        ("DELETE", 2, false),
+        ("PUT", 3, true),
+        ("DELETE", 3, true),
+      ] {
+        on_tuesday(time)
+        changed = manager().call(method, "/calendars/{i + 1}/holidays/2027-03-0{day}", "")
+        expect changed.status() == (if is_allowed { 204 } else { 409 })
+        expect is_allowed or changed.contains("day_has_begun")
+      }
+    }
   })
 }
