@@ -422,6 +422,93 @@ test "a reply that races today's holiday gets its deadline, or else its time is 
   })
 }
 
+// ## The last moment
+
+const call_time = 100ms
+
+// Each of these shows ticket 1's miss, if it has one.
+const views: List<(Text, Text)> = [
+  ("/tickets/1", `"is_missed":true`),
+  ("/tickets/1/clock", `"is_missed":true`),
+  ("/tickets?customer_id=1", `"is_missed":true`),
+  ("/queue?customer_id=1", `"is_missed":true`),
+  ("/reports/missed-deadlines?month=2027-03", `"name":"ann"`),
+]
+
+// Keeps two requests for each of `views` under way. Returns the paths that showed the miss.
+fn misses_shown_until(end: Moment) -> List<Text> {
+  shown = tasks.map_index(2 * views.size, i => {
+    (path, miss) = views[i / 2]
+    wait(call_time * (i % 2) / 2)
+    var has_shown = false
+    while Clock.now() < end {
+      if manager().get(path).body.contains(miss) { has_shown = true }
+    }
+
+    if has_shown { some(path) } else { none }
+  })
+
+  shown.filter_map(path => path)
+}
+
+// Ann's and Bo's tickets are due at Tuesday's opening, unless they've been closed. Bo's calendar
+// shows how long the change takes. Ann's is timed to end at about its cutoff, by quarters of a
+// call.
+test "a change at the last moment is saved in time or refused, and takes back nothing that was shown" {
+  (method, cutoff_time, is_running) = each(
+    ("PUT", "2027-03-02 09:00", true),
+    ("PUT", "2027-03-03 00:00", false),
+    ("DELETE", "2027-03-02 00:00", true),
+  )
+  late_by = call_time * each(-6..10) / 4
+  with_server(() => {
+    for i, name in ["ann", "bo"] {
+      person = customer_with_contract(name)
+      at("16:00")
+      ticket = open_ticket(person, "urgent")
+      if not is_running { _ = person.post("{ticket}/close", "") }
+      if method == "DELETE" {
+        _ = manager().put("/calendars/{i + 1}/holidays/2027-03-02", "")
+      }
+    }
+
+    // A second isn't used until it's over.
+    set_time(cutoff_time)
+    if method == "PUT" and is_running { move_clock(1s) }
+    cutoff = Clock.now()
+
+    // This opens all the connections that the requests will need.
+    move_clock(-1m)
+    set_peer("sql", :slow(call_time))
+    _ = tasks.all(() => manager().get("/me"), () => misses_shown_until(Clock.now() + 3s))
+    began = Clock.now()
+    expect manager().call(method, "/calendars/2/holidays/2027-03-02", "").status() == 204
+    move_clock(cutoff + late_by - (Clock.now() - began) - Clock.now())
+
+    ((changed, ended), shown, listed_at_cutoff) = tasks.all(
+      () => (manager().call(method, tuesday, ""), Clock.now()),
+      () => {
+        wait(cutoff - 1s - Clock.now())
+        misses_shown_until(cutoff + 1s)
+      },
+      () => {
+        wait(cutoff - Clock.now())
+        listed_holidays()
+      },
+    )
+
+    is_saved = changed.status() == 204
+    expect is_saved or (is_conflict(changed, "day_has_begun") and ended >= cutoff)
+    is_holiday = (method == "PUT") == is_saved
+    expect listed_at_cutoff == if is_holiday { `["2027-03-02"]` } else { "[]" }
+    expect listed_holidays() == listed_at_cutoff
+    if method == "PUT" and is_running {
+      expect shown.size == if is_saved { 0 } else { 2 * views.size }
+      expect deadline_of("/tickets/1") == "2027-03-0{if is_saved { 3 } else { 2 }}T09:00:00Z"
+    }
+  })
+}
+
 // ## The database's own zone rules
 
 // The rules 2025b have Casablanca an hour ahead of the service's, and Edmonton an hour behind.
