@@ -80,8 +80,9 @@ miss that has happened.
 - A holiday can be added until its day ends in the calendar's zone, or until a ticket on that calendar
   has used a second of it. Any customer's ticket counts, even one that's now waiting, closed or missed.
 - A holiday can't be removed once its day has begun.
-- Those limits apply even if they're reached during the request, or only by a server whose clock is
-  ahead and that has saved an event on the calendar since.
+- Those limits go by the same local time as the deadlines, whatever zone rules the database has.
+- They apply even if they're reached during the request, or only by the database's clock, or by a
+  server whose clock is ahead and that has saved an event on the calendar since.
 - Adding a holiday that's already listed changes nothing. It gets 204, unless the day is over.
 - Zone rules are built into the program. A build with newer ones moves a saved deadline only when
   its ticket next changes, though `/clock` and `seconds_left` go by the new ones at once.

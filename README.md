@@ -12,15 +12,14 @@ It needs Postgres 14 or later. Build it with `stet build`, and then give it an e
     DATABASE_URL=postgres://… tmp/main &
 
 Or use `kit/bin/with-database tmp/main &`, which starts a database for development. It listens on
-127.0.0.1:8080, unless you set `HOST` or `PORT`. Several copies can share a database. If an upgrade of
-Postgres drops a time zone's name, delete that row from `known_zone`, or holiday changes in that
-zone will fail.
+127.0.0.1:8080, unless you set `HOST` or `PORT`. Several copies can share a database.
 
 A new build migrates the database as it starts, and an older one can keep serving meanwhile. Filling
 in whose miss each of 300,000 saved tickets was took 15 s. Builds from before `missed_agent_id` still
 let an agent change a missed ticket's priority, so stop them once the new one is up. Do the same with
 builds from before the queue. Revoking a token there doesn't make an agent away, and a request that
-would leave an open ticket with an away agent gets 500.
+would leave an open ticket with an away agent gets 500. Builds from before the migration
+`check_holiday_cutoff` get 409 for today's holiday.
 
 `ADMIN_TOKEN` signs in the first manager. On a new database:
 
@@ -188,12 +187,11 @@ there. A "true" total or deadline is the one that the rules above give.
 - No event or reply comes from another customer's account.
 - No open ticket is with an agent who's away.
 - A calendar's zone and hours never change, and no hours are added once a contract uses it.
-- A holiday isn't removed once its day has begun, or added once it's over if a contract uses the
-  calendar. That goes by the database's clock at the commit. For a zone that Postgres doesn't know,
-  it only applies once the day has begun or ended everywhere.
-- Today isn't made a holiday once a ticket has used some of it. A request gets 500 if only this check
-  stops it, as when that second passes while its commit is on the way. The check skips a zone that
-  Postgres doesn't know, and can miss a period that begins in an hour that's skipped or repeated.
+- A holiday change is committed before the cutoff that the service gave with it, by the database's
+  clock. The database doesn't work that cutoff out again.
+- A change that gives no cutoff, as by hand or from an older build, is only for a later day, unless it
+  adds to a calendar that no contract uses. That goes by Postgres's zone rules. For a zone that
+  Postgres doesn't know, it only applies once the day has begun everywhere.
 
 **Only tested:**
 - That customers are kept apart, and roles kept to their routes. Scenes are also played with and

@@ -310,6 +310,9 @@ pub Migrations is db.Schema {
       message: "That day is over in the calendar's zone.",
     ),
     db_rules.drop("holiday_is_added_in_time"),
+    db.step("check_holiday_cutoff", check_holiday_cutoff),
+    db_rules.drop("holiday_is_added_before_it_ends"),
+    db_rules.drop("holiday_is_removed_in_time"),
   ]
 }
 
@@ -424,11 +427,7 @@ const check_away_agent: sql.Sql = """
     deferrable initially deferred for each row when (new.away) execute function check_away_agent()
   """
 
-// A holiday for today gives no used time back. As one of db_rules, this would have all changes to
-// tickets take turns. Here the calendar's lock keeps its own out, and a route already holds it.
-//
-// A `run` is the time from an event to the next. It has counted if its first second from a period's
-// opening on is within that period. That's tested by the wall clock, which may skip or repeat.
+// `check_holiday_cutoff` replaces this.
 const check_added_holiday: sql.Sql = """
   create function check_added_holiday() returns trigger language plpgsql as $$
   declare
@@ -464,4 +463,40 @@ const check_added_holiday: sql.Sql = """
 
   create constraint trigger check_added_holiday after insert on holiday
     deferrable initially deferred for each row execute function check_added_holiday()
+  """
+
+// A holiday change is refused if it's too late at its commit. Postgres's zone rules may not be the
+// service's, so `holidays.give_cutoff` says when that is. A change that doesn't say, as from an
+// older build, can only be for a later day. A new calendar may list any.
+//
+// Tickets go on using time from this check until the commit ends, so it mustn't read them. An
+// honest request can be refused, so the `errcode` is one that the library answers with 409.
+const check_holiday_cutoff: sql.Sql = """
+  create function check_holiday_cutoff() returns trigger language plpgsql as $$
+  declare
+    cutoff bigint := nullif(current_setting('holidays.cutoff', true), '');
+    changed holiday := case tg_op when 'INSERT' then new else old end;
+    is_late boolean := false;
+  begin
+    if cutoff is not null then
+      is_late := extract(epoch from clock_timestamp()) >= cutoff;
+    elsif tg_op = 'DELETE' or exists (select 1 from contract where calendar_id = changed.calendar_id) then
+      is_late := changed.day <= (clock_timestamp() at time zone coalesce(
+        (select full_name from calendar join known_zone on known_zone.name = time_zone
+          where calendar.id = changed.calendar_id),
+        'Etc/GMT+12'))::date;
+    end if;
+
+    if is_late then
+      raise 'It''s too late to change that day.'
+        using errcode = 'exclusion_violation', constraint = 'holiday_cutoff';
+    end if;
+
+    return null;
+  end $$;
+
+  create constraint trigger check_holiday_cutoff after insert or delete on holiday
+    deferrable initially deferred for each row execute function check_holiday_cutoff();
+  drop trigger check_added_holiday on holiday;
+  drop function check_added_holiday
   """

@@ -1,4 +1,5 @@
 // The database's own rules. No route should be able to break one, so these send it plain SQL.
+import error
 import keys
 import sql
 import tasks
@@ -17,13 +18,20 @@ import ./scenes {
 with scenarios
 with keys.Keys, keys.KeyChecks = scenes.fake_keys()
 
-// `reason` is a rule's name, its message if it has one, or a trigger's `errcode`.
+// `reason` is a rule's name, or a trigger's `errcode`.
 fn is_refused(reason: Str, statement: sql.Statement) -> Bool {
   run_sql(statement) catch e { return "{e}".contains(reason) or "{e.code}" == reason }
   false
 }
 
 // ## Calendars
+
+const too_late: error.Cause = :duplicate("holiday_cutoff")
+
+fn is_too_late(statement: sql.Statement) -> Bool {
+  run_sql(statement) catch e { return e.cause == too_late }
+  false
+}
 
 test "the database keeps a calendar's zone and hours as they are" {
   with_server(() => {
@@ -39,7 +47,7 @@ test "the database keeps a calendar's zone and hours as they are" {
   })
 }
 
-test "the database keeps a holiday once it has begun, and adds none that's over, in the calendar's zone" {
+test "with no cutoff given, the database only lets a later day change, in the calendar's zone" {
   (zone, last_minute) = each(
     ("Pacific/Kiritimati", "2027-03-02 09:59"),
     ("Asia/Tokyo", "2027-03-02 14:59"),
@@ -52,9 +60,10 @@ test "the database keeps a holiday once it has begun, and adds none that's over,
     run_sql("delete from holiday where calendar_id = 2")
 
     move_clock(1m)
-    expect is_refused("is over", "insert into holiday values (2, '2027-03-02')")
-    run_sql("insert into holiday values (2, '2027-03-03')")
-    expect is_refused("already begun", "delete from holiday")
+    expect is_too_late("insert into holiday values (2, '2027-03-02')")
+    expect is_too_late("insert into holiday values (2, '2027-03-03')")
+    run_sql("insert into holiday values (2, '2027-03-04')")
+    expect is_too_late("delete from holiday")
     expect is_refused("holiday_is_final", "update holiday set day = '2027-04-01'")
   })
 }
@@ -63,33 +72,44 @@ test "the database follows summer time in the zone CET" {
   with_server(() => {
     _ = customer_with_contract("ann", "CET")
     set_time("2027-07-01 22:00")
-    expect is_refused("is over", "insert into holiday values (1, '2027-07-01')")
+    expect is_too_late("insert into holiday values (1, '2027-07-02')")
   })
 }
 
-test "the database adds no holiday for today once a ticket on that calendar has used a second of it" {
-  (zone, opening) = each(
-    ("Pacific/Kiritimati", "2027-03-02 19:00"),
-    ("CET", "2027-03-03 08:00"),
-    ("America/New_York", "2027-03-03 14:00"),
-  )
+test "the database saves a holiday change only if it commits before the cutoff that it gave" {
+  (is_added, is_slow) = (each(true, false), each(true, false))
   with_server(() => {
-    people = ["ann", "bo", "cy"].map(name => customer_with_contract(name, zone))
-    tickets = people.map(person => open_ticket(person))
-    set_time(opening)
-    run_sql("insert into holiday values (1, '2027-03-03')")
-    _ = reply(manager(), tickets[1], "question")
+    _ = customer_with_contract("ann")
+    if not is_added { run_sql("insert into holiday values (1, '2027-03-02')") }
+    set_time("2027-03-02 09:00")
+    cutoff = samples.utc("2027-03-02 09:00") + 1
+    set_peer("sql", :slow(20ms))
+    var outcome = "saved"
+    with db.Pool = db.new_pool(), Db = test_db.of_scene() {
+      db.transaction(tx => {
+        _ = tx.one<Text>("select set_config('holidays.cutoff', {cutoff}::text, true)")
+        _ = tx.execute_and_count(
+          if is_added {
+            "insert into holiday values (1, '2027-03-02')"
+          } else {
+            "delete from holiday"
+          }
+        )
+        if is_slow {
+          for _ in 0..50 { _ = tx.one<Int>("select 1") }
+        }
+      }) catch e {
+        outcome = if e.cause == too_late { "too late" } else { "{e}" }
+      }
 
-    move_clock(1s)
-    expect is_refused("P0USE", "insert into holiday values (3, '2027-03-03')")
-    _ = reply(manager(), tickets[2], each("question", "answer"))
-    move_clock(8h)
-    expect is_refused("P0USE", "insert into holiday values (3, '2027-03-03')")
+      // The next transaction on that connection has no cutoff.
+      set_time("2027-03-02 09:00")
+      expect db.transaction(
+        tx => tx.execute("insert into holiday values (1, '2027-03-01')")
+      ) fails _
+    }
 
-    // Bo's clock stopped at the opening, and only starts again after closing.
-    _ = reply(people[1], tickets[1])
-    move_clock(1h)
-    run_sql("insert into holiday values (2, '2027-03-03'), (3, '2027-03-04')")
+    expect outcome == if is_slow { "too late" } else { "saved" }
   })
 }
 
@@ -112,7 +132,7 @@ test "the database agrees with the program on when a day begins, if a zone's nam
       run_sql("insert into holiday values ({calendar}, {day})")
 
       move_clock(1m)
-      expect is_refused("already begun", "delete from holiday where calendar_id = {calendar}")
+      expect is_too_late("delete from holiday where calendar_id = {calendar}")
     }
   })
 }
@@ -125,8 +145,8 @@ test "a zone that the database doesn't know is guarded once the day has begun ev
     set_time("2027-03-03 11:59")
     run_sql("insert into holiday values (2, '2027-03-03')")
     move_clock(1m)
-    expect is_refused("already begun", "delete from holiday")
-    expect is_refused("is over", "insert into holiday values (2, '2027-03-02')")
+    expect is_too_late("delete from holiday")
+    expect is_too_late("insert into holiday values (2, '2027-03-02')")
   })
 }
 

@@ -19,10 +19,10 @@ import ./turns
 
 pub fn add_routes(edit router: http.Router<Credential>) {
   // One batch of the furthest deadlines that a calendar allows takes about 200 ms.
-  router.with(http.Options { cpu: 3s }, group => {
+  router.with(http.Options { cpu: 3s }, limited => limited.with_errors(explain_refusal, group => {
     group.change("PUT /calendars/:id/holidays/:day", add_holiday)
     group.change("DELETE /calendars/:id/holidays/:day", remove_holiday)
-  })
+  }))
 }
 
 fn add_holiday(manager: Manager, edit tx: Tx, id: Int, day: Date) {
@@ -97,6 +97,7 @@ fn change(edit tx: Tx, manager: Manager, id: Int, day: Date, is_holiday: Bool) {
   }
 
   if is_holiday and calendar.is_holiday(day) { return }
+  give_cutoff(edit tx, cutoff)
   save(edit tx, manager, id, day, is_holiday)
   move_deadlines(edit tx, manager, id, start)
 
@@ -186,6 +187,17 @@ fn lock(edit tx: Tx, manager: Manager, id: Int) {
       "select id from {access.calendars_to_manage(manager)} where id = {id} for no key update"
     )
   )
+}
+
+// The database refuses the commit if its own clock has reached the cutoff by then.
+fn give_cutoff(edit tx: Tx, cutoff: Second) {
+  _ = tx.one<Text>("select set_config('holidays.cutoff', {cutoff}::text, true)")
+}
+
+// The commit comes after the handler, so the database's refusal is reworded here.
+fn explain_refusal(request: http.Request, e: error.Error) -> http.Response {
+  if e.cause != :duplicate("holiday_cutoff") { fail e }
+  http.json_errors(request, too_late(is_holiday: request.method == "PUT"))
 }
 
 fn save(edit tx: Tx, manager: Manager, id: Int, day: Date, is_holiday: Bool) {
