@@ -71,8 +71,8 @@ miss that has happened.
   dated when its turn comes, so an answer that was sent just in time can then be a miss.
 - The gaps in ticket, reply and event numbers may show a customer how busy the others are.
 - Time is kept in whole seconds, and shown in UTC.
-- A ticket, a list and the report show a miss by the clock of the server that answers. `/clock` goes
-  by the ticket's last event, if that's later.
+- A ticket, a list and the report show a miss by the clock of the server that answers, as it begins
+  to read them. `/clock` goes by the ticket's last event, if that's later.
 - Business hours follow the wall clock. An hour that the clocks skip isn't counted, and one that they
   repeat counts twice. Hours that pass midnight are two periods, and a period may end at 24:00.
 - A calendar's zone and weekly hours never change. For other hours, add a calendar and a contract.

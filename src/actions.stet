@@ -221,7 +221,7 @@ pub fn perform(
   }
 
   var history = clock_events.history(edit tx, user, id)
-  now = clock_events.now_after(history)
+  now = clock_events.now_after(history, clock_events.now())
   if state == ticket.state { return (ticket, now) }
 
   // A new priority would change how the report counts a miss, or undo it.

@@ -41,14 +41,15 @@ pub data State is Row { status: Status, priority: Priority, agent_id: Int? }
 // `state` is what the ticket had afterward.
 data ClockEvent is Row { at: Timestamp, kind: Kind, actor_id: Int, state: State }
 
-// The service keeps time in whole seconds.
+// The service keeps time in whole seconds. A route that only reads calls this before it reads any
+// rows. With a later time than theirs, it could show a miss that a holiday had just prevented.
 pub fn now() -> Second { Clock.now().seconds() }
 
 // A ticket's time never goes back, even if this machine's clock is behind the one that last wrote.
-pub fn now_after(events: [ticket_clock.Event]) -> Second {
-  claim last now returned present and is_now_after(result, events, present)
+pub fn now_after(events: [ticket_clock.Event], present: Second) -> Second {
+  claim is_now_after(result, events, present)
 
-  max(now(), events[events.size - 1].at)
+  max(present, events[events.size - 1].at)
 }
 
 // `time` is the present, unless the last event is later, and then it's that event's.

@@ -62,12 +62,13 @@ fn show_clock(user: User, edit tx: Tx, id: Int) -> Reading {
       and result.allowed_seconds == contract.response_minutes.seconds_for(ticket.state.priority)
   }
 
+  present = clock_events.now()
   contract = contracts.of_ticket(edit tx, user, id)
   calendar = calendars.load(edit tx, user, contract.calendar_id)
   history = clock_events.history(edit tx, user, id)
   allowed = contract.response_minutes.seconds_for(tickets.find(edit tx, user, id).state.priority)
   deadline = ticket_clock.deadline(history, calendar, allowed)
-  now = clock_events.now_after(history)
+  now = clock_events.now_after(history, present)
   Reading {
     as_of: clock_events.timestamp(now),
     allowed_seconds: allowed,

@@ -3,6 +3,8 @@ import keys
 import tasks
 import time { Date }
 import server/scenarios { Reply, move_clock, set_peer, wait }
+import server/test_db
+import ./database
 import ./main { with_server }
 import ./scenes {
   add_account, add_customer, add_office_calendar, ann_gus_and_hal, assign, at,
@@ -435,13 +437,15 @@ const views: List<(Text, Text)> = [
   ("/reports/missed-deadlines?month=2027-03", `"name":"ann"`),
 ]
 
-// Keeps two requests for each of `views` under way. Returns the paths that showed the miss.
+// Keeps two requests for each of `views` under way, until one has begun after `end`. Returns the
+// paths that showed the miss.
 fn misses_shown_until(end: Moment) -> List<Text> {
   shown = tasks.map_index(2 * views.size, i => {
     (path, miss) = views[i / 2]
     wait(call_time * (i % 2) / 2)
-    var has_shown = false
-    while Clock.now() < end {
+    var has_shown = false, is_last = false
+    while not is_last {
+      is_last = Clock.now() >= end
       if manager().get(path).body.contains(miss) { has_shown = true }
     }
 
@@ -451,18 +455,18 @@ fn misses_shown_until(end: Moment) -> List<Text> {
   shown.filter_map(path => path)
 }
 
-// Ann's and Bo's tickets are due at Tuesday's opening, unless they've been closed. Bo's calendar
-// shows how long the change takes. Ann's is timed to end at about its cutoff, by quarters of a
-// call.
+// The tickets are due at Tuesday's opening, unless they've been closed. Ann's change is timed to
+// end around its cutoff, by halves of a call. Bo's prepares the statements on the one core's
+// connection, and Cy's then shows about how long it takes.
 test "a change at the last moment is saved in time or refused, and takes back nothing that was shown" {
   (method, cutoff_time, is_running) = each(
     ("PUT", "2027-03-02 09:00", true),
     ("PUT", "2027-03-03 00:00", false),
     ("DELETE", "2027-03-02 00:00", true),
   )
-  late_by = call_time * each(-6..10) / 4
-  with_server(() => {
-    for i, name in ["ann", "bo"] {
+  late_by = call_time * each(-12..=4) / 2
+  test_db.run(main.main, database.Migrations.steps, settings: ["STET_CORES=1"], () => {
+    for i, name in ["ann", "bo", "cy"] {
       person = customer_with_contract(name)
       at("16:00")
       ticket = open_ticket(person, "urgent")
@@ -477,19 +481,18 @@ test "a change at the last moment is saved in time or refused, and takes back no
     if method == "PUT" and is_running { move_clock(1s) }
     cutoff = Clock.now()
 
-    // This opens all the connections that the requests will need.
     move_clock(-1m)
-    set_peer("sql", :slow(call_time))
-    _ = tasks.all(() => manager().get("/me"), () => misses_shown_until(Clock.now() + 3s))
-    began = Clock.now()
     expect manager().call(method, "/calendars/2/holidays/2027-03-02", "").status() == 204
+    set_peer("sql", :slow(call_time))
+    began = Clock.now()
+    expect manager().call(method, "/calendars/3/holidays/2027-03-02", "").status() == 204
     move_clock(cutoff + late_by - (Clock.now() - began) - Clock.now())
 
     ((changed, ended), shown, listed_at_cutoff) = tasks.all(
       () => (manager().call(method, tuesday, ""), Clock.now()),
       () => {
-        wait(cutoff - 1s - Clock.now())
-        misses_shown_until(cutoff + 1s)
+        wait(cutoff - 2s - Clock.now())
+        misses_shown_until(cutoff)
       },
       () => {
         wait(cutoff - Clock.now())
@@ -499,6 +502,9 @@ test "a change at the last moment is saved in time or refused, and takes back no
 
     is_saved = changed.status() == 204
     expect is_saved or (is_conflict(changed, "day_has_begun") and ended >= cutoff)
+
+    // Both ends are tried.
+    expect if is_saved { late_by < call_time * 2 } else { late_by > call_time * -6 }
     is_holiday = (method == "PUT") == is_saved
     expect listed_at_cutoff == if is_holiday { `["2027-03-02"]` } else { "[]" }
     expect listed_holidays() == listed_at_cutoff

@@ -30,8 +30,7 @@ pub fn add_routes(edit router: http.Router<Credential>) {
 
 data Item is Json { ticket: Flat<TicketView>, seconds_left: Int }
 
-// All of the items are for the same second.
-fn items_of(edit tx: Tx, user: User, listed: [Ticket]) -> List<Item> {
+fn items_of(edit tx: Tx, user: User, listed: [Ticket], now: Second) -> List<Item> {
   histories = clock_events.histories(edit tx, user, listed.map(ticket => ticket.id.value))
   terms = contracts.by_id(edit tx, user, listed.map(ticket => ticket.contract_id))
   var hours = Map<Int, Calendar>()
@@ -39,7 +38,6 @@ fn items_of(edit tx: Tx, user: User, listed: [Ticket]) -> List<Item> {
     hours[id] = calendars.load(edit tx, user, id)
   }
 
-  now = clock_events.now()
   listed.map(ticket => {
     history = histories.get(ticket.id.value) else panic("a ticket is added with its first event")
     contract = terms.get(ticket.contract_id) else panic("a ticket keeps its contract")
@@ -98,6 +96,7 @@ data Filter is http.Query {
 }
 
 fn list_queue(staff: Staff, edit tx: Tx, filter: Filter, paging: Paging) -> Page<Item> {
+  now = clock_events.now()
   var rows = access.tickets(staff.user).read_only()
   if filter.agent_id is some(id) { rows = rows.where("agent_id = {id}") }
   if filter.unassigned == "true" { rows = rows.where("agent_id is null") }
@@ -107,7 +106,7 @@ fn list_queue(staff: Staff, edit tx: Tx, filter: Filter, paging: Paging) -> Page
   if filter.due_by is some(last) { rows = rows.where("deadline <= {last.moment()}") }
 
   page = in_order(edit tx, rows, paging.page())
-  Page { items: items_of(edit tx, staff.user, page.items), next: page.next }
+  Page { items: items_of(edit tx, staff.user, page.items, now), next: page.next }
 }
 
 // ## Taking the next ticket
@@ -139,7 +138,7 @@ fn take_next(agent: Agent, edit tx: Tx) -> Item {
     first = page.items.first()
       else fail error.conflict("No open ticket is unassigned.", code: "queue_empty")
     taken = tx.savepoint(attempt => try_to_take(edit attempt, user, first)) else continue
-    return items_of(edit tx, user, [taken])[0]
+    return items_of(edit tx, user, [taken], clock_events.now())[0]
   }
 }
 

@@ -6,6 +6,7 @@ import server/db { Tx }
 import server/http
 import server/verbs { Verbs }
 import ./access { Credential, Manager }
+import ./clock_events
 import ./contracts { Priority }
 import ./tickets { Month }
 
@@ -27,11 +28,11 @@ data Wanted is http.Query { month: Month }
 data Line is Row { customer_id: Int, customer_name: Text, group: Group }
 
 fn missed_deadlines(manager: Manager, edit tx: Tx, wanted: Wanted) -> Report {
-  user = manager.user
+  (user, now) = (manager.user, clock_events.now())
   lines = tx.all<Line>("""
     select ticket.customer_id, customer.name as customer_name, ticket.priority,
       ticket.deadline_agent_id as agent_id, account.name as agent_name, count(*) as missed
-    from {tickets.missed_in(user, wanted.month)}
+    from {tickets.missed_in(user, wanted.month, now)}
       join {access.customers(user)} on customer.id = ticket.customer_id
       left join {access.accounts(user)} on account.id = ticket.deadline_agent_id
     group by ticket.customer_id, customer.name, ticket.priority, ticket.deadline_agent_id,

@@ -52,15 +52,17 @@ pub data TicketView {
 
 pub TicketView is Json { writes_null = true }
 
+// For the reply to a change, which holds the calendar's lock.
 pub fn Ticket.view(self) -> TicketView {
-  claim result.deadline == @due.deadline
-  claim last clock_events.now returned now and result.is_missed == @due.is_missed(now)
-  claim result.missed_agent_id == if result.is_missed { @due.deadline_agent_id } else { none }
+  claim last clock_events.now returned now and result == @view_at(now)
 
   @view_at(clock_events.now())
 }
 
 pub fn Ticket.view_at(self, now: Second) -> TicketView {
+  claim result.deadline == @due.deadline and result.is_missed == @due.is_missed(now)
+  claim result.missed_agent_id == if result.is_missed { @due.deadline_agent_id } else { none }
+
   is_missed = @due.is_missed(now)
   TicketView {
     id: @id,
@@ -150,12 +152,12 @@ pub fn save(edit tx: Tx, user: User, ticket: Ticket, state: State, due: Due) -> 
 }
 
 // This is `Due.is_missed` in SQL.
-fn missed(user: User) -> sql.Rows<Tickets> {
-  access.tickets(user).read_only().where("deadline < {timestamp(clock_events.now())}")
+fn missed(user: User, now: Second) -> sql.Rows<Tickets> {
+  access.tickets(user).read_only().where("deadline < {timestamp(now)}")
 }
 
-pub fn missed_in(user: User, month: YearMonth) -> sql.Rows<Tickets> {
-  missed(user).where("deadline_day between {month.first_day()} and {month.last_day()}")
+pub fn missed_in(user: User, month: YearMonth, now: Second) -> sql.Rows<Tickets> {
+  missed(user, now).where("deadline_day between {month.first_day()} and {month.last_day()}")
 }
 
 // Postgres has no year 0.
@@ -171,9 +173,10 @@ data Filter is http.Query {
 }
 
 fn list_tickets(user: User, edit tx: Tx, filter: Filter, paging: Paging) -> Page<TicketView> {
+  now = clock_events.now()
   var rows = match filter.missed_in {
-    some(month) => missed_in(user, month)
-    none if filter.missed_agent_id is not none => missed(user)
+    some(month) => missed_in(user, month, now)
+    none if filter.missed_agent_id is not none => missed(user, now)
     none => access.tickets(user).read_only()
   }
 
@@ -183,7 +186,7 @@ fn list_tickets(user: User, edit tx: Tx, filter: Filter, paging: Paging) -> Page
   if filter.agent_id is some(id) { rows = rows.where("agent_id = {id}") }
   if filter.missed_agent_id is some(id) { rows = rows.where("deadline_agent_id = {id}") }
   page = tx.page<Ticket>(rows, "id", paging.page())
-  Page { items: page.items.map(ticket => ticket.view()), next: page.next }
+  Page { items: page.items.map(ticket => ticket.view_at(now)), next: page.next }
 }
 
 // Another customer's ticket gets 404, as if it didn't exist.
@@ -191,4 +194,7 @@ pub fn find(edit tx: Tx, user: User, id: Int) -> Ticket {
   error.found(tx.find<Ticket>(access.tickets(user), id))
 }
 
-fn show_ticket(user: User, edit tx: Tx, id: Int) -> TicketView { find(edit tx, user, id).view() }
+fn show_ticket(user: User, edit tx: Tx, id: Int) -> TicketView {
+  now = clock_events.now()
+  find(edit tx, user, id).view_at(now)
+}
