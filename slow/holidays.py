@@ -10,7 +10,7 @@ import time
 from concurrent.futures import ThreadPoolExecutor
 
 sys.path.insert(0, os.path.join(os.path.dirname(__file__), "..", "test"))
-from large_calendars import NOW, TODAY, TOMORROW, ZONE, Calendar, days_after
+from large_calendars import NOW, TODAY, TOMORROW, ZONE, Calendar, analyze, days_after
 from servers import MANAGER, call, check_saved_deadline, play, psql, serving
 
 # The time that's allowed for the instant of saving, which README.md describes.
@@ -51,6 +51,7 @@ def sent_at_opening():
     calendar, ticket = due_at_opening(opening)
     statuses = ["open", "waiting", "open", "waiting", "open"]
     calendar.add_tickets(100_000, "now() - interval '90 days'", statuses, "now() - interval '88 days'")
+    analyze()
     assert time.time() < opening
 
     with ThreadPoolExecutor() as pool:
@@ -80,6 +81,7 @@ def many_customers():
     for customers in 1, 10_000:
         calendar = Calendar(customers=customers)
         deadline = check_saved_deadline(calendar.open_tickets(20_000))
+        analyze()
         for method, days in ("PUT", 1), ("DELETE", 0):
             seconds[method, customers] = calendar.change(method, TOMORROW)
             print(f"{method} with {customers} customers: {seconds[method, customers]:.1f} s")

@@ -313,6 +313,10 @@ pub Migrations is db.Schema {
     db.step("check_holiday_cutoff", check_holiday_cutoff),
     db_rules.drop("holiday_is_added_before_it_ends"),
     db_rules.drop("holiday_is_removed_in_time"),
+    db.step(
+      "index_tickets_by_contract",
+      "create index concurrently if not exists ticket_by_contract on ticket (contract_id)",
+    ),
   ]
 }
 

@@ -321,6 +321,27 @@ test "one used second is found among several batches of tickets that used none" 
   })
 }
 
+// Bo's calendar has the day's first events. With Ann's two, the service has just few, or too many.
+test "a closed ticket's use of today is found, however busy another calendar has been" {
+  bos_events = clock_events.few_events - each(3, 0)
+  with_server(() => {
+    (ann, bo) = (customer_with_contract("ann"), customer_with_contract("bo"))
+    _ = open_ticket(bo)
+    on_tuesday("01:00")
+    run_sql("""
+      insert into clock_event (ticket_id, at, kind, actor_id, status, priority)
+      select 1, now(), 'assigned', 1, 'open', 'normal' from generate_series(1, {bos_events})
+      """)
+    on_tuesday("10:00")
+    ticket = open_ticket(ann)
+    is_used = each(true, false)
+    if is_used { move_clock(1s) }
+    _ = ann.post("{ticket}/close", "")
+    on_tuesday("11:00")
+    expect shut_on_tuesday().status() == if is_used { 409 } else { 204 }
+  })
+}
+
 test "a server whose clock is behind goes by the latest event on the calendar" {
   (latest, is_running, status) = each(
     ("2027-03-02 09:00", true, 204),

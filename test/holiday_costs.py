@@ -3,7 +3,7 @@
 import time
 from concurrent.futures import ThreadPoolExecutor
 
-from large_calendars import FIVE_EVENTS, TODAY, TOMORROW, Calendar, days_after
+from large_calendars import FIVE_EVENTS, TODAY, TOMORROW, Calendar, analyze, days_after
 from servers import call, check_saved_deadline, open_ticket, play, psql, serving
 
 CHANGES = [("PUT", TOMORROW), ("DELETE", TOMORROW), ("PUT", TODAY)]
@@ -12,8 +12,17 @@ CHANGES = [("PUT", TOMORROW), ("DELETE", TOMORROW), ("PUT", TODAY)]
 @serving()
 def today_on_a_busy_service():
     """Another customer has 280,000 events from yesterday and today."""
+    Calendar().add_tickets(24_000, "now() - interval '30 days' - n * interval '1 min'", FIVE_EVENTS)
+    analyze()
     Calendar("00:00", "24:00").add_tickets(56_000, "now() - (n + 5) * interval '2 s'", FIVE_EVENTS)
-    Calendar().add_tickets(24_000, "now() - interval '30 days'", FIVE_EVENTS)
+
+    # At first, Postgres's statistics know nothing of those, or of this calendar's tickets.
+    larger = Calendar()
+    larger.open_tickets(2000)
+    later, today = larger.change("PUT", TOMORROW), larger.change("PUT", TODAY)
+    assert today < 3 * later + 1, (later, today)
+
+    analyze()
     calendar = Calendar()
     ticket = open_ticket(calendar.token)
     deadline = check_saved_deadline(ticket)
@@ -46,6 +55,7 @@ def other_calendars_arent_read():
         calendars["open"].open_tickets(3)
         calendars["closed"].add_tickets(3, "now() - interval '1 hour'", FIVE_EVENTS)
         Calendar().open_tickets(20_000)
+        analyze()
 
     for own, calendar in calendars.items():
         before = rows_read()
@@ -53,7 +63,9 @@ def other_calendars_arent_read():
             for change in CHANGES * 10:
                 calendar.change(*change)
         rows = rows_read() - before
-        assert rows < 5000, (own, rows)
+
+        # Each holiday for today may read 10,000 events, to see whether the service has been quiet.
+        assert rows < 10 * 15_000, (own, rows)
 
 
 @serving()
@@ -64,6 +76,7 @@ def customers_add_little():
         calendars = {customers: Calendar(customers=customers) for customers in (1, 10_000)}
         for calendar in calendars.values():
             calendar.open_tickets(3000)
+        analyze()
         for change in CHANGES:
             for customers, calendar in calendars.items():
                 seconds = calendar.change(*change)

@@ -49,8 +49,7 @@ class Calendar:
             from added, unnest(array{statuses}) with ordinality event (status, step)
             order by id, step;
             alter table ticket enable trigger user;
-            alter table clock_event enable trigger user;
-            analyze contract, ticket, clock_event""")
+            alter table clock_event enable trigger user""")
 
     def open_tickets(self, count):
         """Returns the first, which the others copy."""
@@ -68,6 +67,10 @@ class Calendar:
         return int(psql(f"""
             select count(*) from ticket join contract on contract.id = contract_id
             where calendar_id = {self.id} and deadline = '{deadline}'"""))
+
+
+def analyze():
+    psql("analyze contract, ticket, clock_event")
 
 
 def days_after(deadline, days):
