@@ -68,6 +68,13 @@ fn change(edit tx: Tx, manager: Manager, id: Int, day: Date, is_holiday: Bool) {
       }
   }
 
+  // The database is given that same cutoff, to check at the commit.
+  claim before save(_, _, _, _, _) {
+    last clock_events.any_since(_, _, _, cutoff) returned false
+      and last give_cutoff(_, given) returned _
+      and given == cutoff
+  }
+
   // The clock is read once all the work is done, and the cutoff is still ahead then.
   claim after move_deadlines(_, _, _, _) returned _ { clock_events.now called }
   claim if succeeds {

@@ -3,7 +3,7 @@ import error
 import json { Json }
 import sql { Row }
 import time { Timestamp, YearMonth }
-import server/db { Page, Tx }
+import server/db { Db, Page, Tx }
 import server/http { Created }
 import server/row
 import server/row_ids { Id }
@@ -173,6 +173,9 @@ data Filter is http.Query {
 }
 
 fn list_tickets(user: User, edit tx: Tx, filter: Filter, paging: Paging) -> Page<TicketView> {
+  // The clock is read before the rows are (see `clock_events.now`).
+  claim before clock_events.now() { Db.snapshot_query never called }
+
   now = clock_events.now()
   var rows = match filter.missed_in {
     some(month) => missed_in(user, month, now)
@@ -195,6 +198,8 @@ pub fn find(edit tx: Tx, user: User, id: Int) -> Ticket {
 }
 
 fn show_ticket(user: User, edit tx: Tx, id: Int) -> TicketView {
+  claim before clock_events.now() { Db.snapshot_query never called }
+
   now = clock_events.now()
   find(edit tx, user, id).view_at(now)
 }
