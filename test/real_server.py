@@ -72,6 +72,8 @@ def longest_texts_and_history():
         call(token, "POST", ticket + "/close")
         call(token, "POST", ticket + "/reopen")
     call(token, "POST", ticket + "/replies", {"body": "One too many"}, 409)
+    call(MANAGER, "POST", ticket + "/replies", {"kind": "answer", "body": "Done."}, 201)
+    call(token, "POST", ticket + "/reopen")
     take_and_lower(ticket)
     check_saved_deadline(ticket)
 
