@@ -1,14 +1,7 @@
 # Notes
 
 ## Open questions about the spec
-**What should making today a holiday do once a ticket has used some of today's hours?** The ticket "A
-holiday for today" asks for 204, and for none of the day's hours to count. That would give used time
-back, and could undo a miss. Rule 4 forbids it, and the ticket doesn't name that rule. So the request
-then gets 409 `day_has_begun`, as it did before, and changes nothing. On a calendar with a running
-ticket, a manager therefore has only until opening time. To allow it later, the owner could choose:
-- To except today's holiday from rule 4. The morning's time and misses are then wiped out.
-- To close only the rest of the day. That keeps rule 4, but a listed holiday then has hours that
-  count, so a calendar has to store and show when it closed.
+None.
 
 ## What must always hold
 1. I never see another customer's tickets, by any filter, and never change them.
@@ -16,7 +9,8 @@ ticket, a manager therefore has only until opening time. To allow it later, the 
 3. The clock doesn't count while the agent waits for me or the ticket is closed. Staff can't stop it
    without writing to me. Whenever they have stopped it, I can start it again.
 4. Time that's been used stays used, whoever changes the priority, reopens the ticket, or changes my
-   contract or my holidays.
+   contract or my holidays. A holiday never undoes a miss. So once a ticket has used some of today,
+   making today a holiday gets 409 `day_has_begun`, and changes nothing.
 5. A ticket has missed its deadline exactly when it has used more time than its priority allows.
 6. A month's report counts each ticket that missed its deadline in that month, once.
 7. Only a manager sets contracts and calendars, hands out tokens or reads the report.
@@ -30,6 +24,11 @@ ticket, a manager therefore has only until opening time. To allow it later, the 
 13. After a holiday change, my ticket, its clock, the queue and the report all go by the same deadline.
 14. A holiday change is made for all of a calendar's tickets or for none, and never touches another
     calendar's.
+15. While today is unused and not over, a manager can make it a holiday, in any zone and however busy
+    other calendars are.
+
+Rule 4 has one stated limit, the instant in which a holiday is saved. README.md gives it under
+"Holidays".
 
 Rules 9 and 12 have one stated limit. If a build has newer zone rules for a ticket's hours, the
 ticket's next change saves its deadline by those, whoever makes it. That keeps rule 5, and can move a
@@ -87,7 +86,8 @@ miss that has happened.
 - Zone rules are built into the program. A build with newer ones moves a saved deadline only when
   its ticket next changes, though `/clock` and `seconds_left` go by the new ones at once.
 - A customer's newest contract applies to new tickets. A ticket keeps the one that it was opened
-  under, even when it's reopened. A customer with no contract can't open a ticket.
+  under, even when it's reopened, so a holiday on a newer contract's calendar doesn't reach it. A
+  customer with no contract can't open a ticket.
 - A ticket's priority is `normal` and a reply is a `comment`, unless the request says otherwise. The
   text that opens a ticket is its first reply.
 - A closed ticket takes no reply, priority or agent until it's reopened.

@@ -69,7 +69,16 @@ A manager can add one for a later day or for today, which is the date in the cal
 Time that's been used is never given back. So **today can only become a holiday until a ticket on that
 calendar has used some of its hours,** even one that has since been answered. With a running ticket,
 that's until opening time. After that the request gets 409 `day_has_begun`, and changes nothing. So
-does adding an earlier day, or removing today or an earlier day.
+does adding an earlier day, or removing today or an earlier day. All of those go by the same local
+time as the deadlines, whichever zone rules Postgres has.
+
+The second from which a change is too late is its *cutoff*. The database checks that as the last step
+of the commit, so a change that's still under way then gets 409 too. **One instant can't be ruled
+out:** the time that Postgres then takes to write the commit, and send it to any synchronous standby.
+That took 2 to 6 ms, with from 1 to 100,000 tickets changed. A reading can add the two short statements
+that check its token, and however far its server's clock is ahead of the database's. If the cutoff
+falls within that instant, a reading may show a second, or a miss, that the holiday then takes back.
+The instant doesn't grow with the number of tickets or events.
 
 ## The queue
 
@@ -152,7 +161,8 @@ there. A "true" total or deadline is the one that the rules above give.
 - An event is dated by the server's clock, or by the ticket's last event if that's later.
 - A holiday is removed only if, by the server's clock, its day is still ahead once the deadlines
   have been moved. One is added only if its day isn't over by then, and none of the tickets that were
-  checked has used any of it. Choosing those tickets is only tested.
+  checked has used any of it. Choosing those tickets is only tested. The database is given the same
+  cutoff that the route checked.
 - `/clock` shows the true total so far and the true deadline. It shows a miss exactly when that total
   is over the allowance.
 - A ticket shows a miss exactly when its saved deadline has passed. Its `missed_agent_id` is then the
@@ -202,7 +212,10 @@ there. A "true" total or deadline is the one that the rules above give.
 - That a ticket keeps its priority until someone changes it, and its agent until it's reassigned or
   opens while they're away.
 - That a holiday for today reads enough tickets to find any use of the day, and that it's accepted
-  when there's none.
+  when there's none, whichever zone rules the database has.
+- That a holiday change at its last moment is saved in time or gets 409, and that no reading shows a
+  miss that it then takes back.
+- That a customer can start a clock that staff have stopped, however full the ticket is.
 - The report, the lists and the queue. Random histories of several customers, tickets, agents,
   contracts and holidays are compared with a plain model, over two months' reports.
 - That the ticket that's taken is the queue's first, that an agent's open tickets are counted rightly,
@@ -216,6 +229,8 @@ there. A "true" total or deadline is the one that the rules above give.
   Taking the next ticket, going away and revoking a token are overlapped with the requests that
   could clash with them, at every third call. Today's holiday races a reply, the opening and midnight.
 - The largest inputs, on two copies of the built server (test/real_server.py, which needs `psql`).
+- That other calendars, and a calendar's many customers, add little to a holiday change
+  (test/holiday_costs.py). slow/holidays.py, which the gate doesn't run, has the largest cases.
 
 **What a customer can still learn.** Tickets, replies, events, contracts, calendars and accounts are
 each numbered from one counter for all customers. So the gaps in a customer's own numbers show how
@@ -223,13 +238,17 @@ many the others have added, and roughly when, though not whose they are or what 
 above leave that out, and don't compare how long a reply takes.
 
 **At large sizes.** With 300,000 tickets, a report of 100,000 misses took 0.3 s. A holiday change
-that moved 20,000 running deadlines took 3 to 10 s, and one that takes over 30 s fails and is rolled
+that moved 20,000 running deadlines took 5 to 6 s, whether they were one customer's or 10,000
+customers'. Far-off deadlines take longer, and a change that takes over 30 s fails and is rolled
 back. Changes to that calendar's tickets wait for it, and each holds a database connection. Once
 about a dozen are waiting on a server, its other requests wait too, for every customer. So make such
 a change at a quiet time.
 
-A holiday for today also reads the events of the tickets that have changed that day. With 20,000 of
-those and 70 periods it took 4 s, and with 100,000 open tickets that were already missed, 0.5 s.
+A holiday for today also reads the events of its calendar's tickets that have changed that day. With
+20,000 of those it took 5 s in all. On a calendar with one ticket it took under 0.1 s, even beside
+2,300,000 recent events on others. Once the service has had 10,000 events that day, it looks at the
+last event of each ticket that its own calendar has ever had. With 100,000 that took 0.9 s, and
+before then 0.1 s.
 
 With 176,000 open tickets, a page of the queue took 3 to 40 ms, and taking the next took 5 ms. A page
 of 100 ten-year-old tickets, each with 1,000 events and a largest calendar of its own, took 0.35 s.
