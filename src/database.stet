@@ -476,6 +476,9 @@ const check_added_holiday: sql.Sql = """
 // Tickets go on using time from this check until the commit ends, so it mustn't read them. An
 // honest request can be refused, so the `errcode` is one that the library answers with 409.
 const check_holiday_cutoff: sql.Sql = """
+  drop trigger check_added_holiday on holiday;
+  drop function check_added_holiday;
+
   create function check_holiday_cutoff() returns trigger language plpgsql as $$
   declare
     cutoff bigint := nullif(current_setting('holidays.cutoff', true), '');
@@ -500,7 +503,5 @@ const check_holiday_cutoff: sql.Sql = """
   end $$;
 
   create constraint trigger check_holiday_cutoff after insert or delete on holiday
-    deferrable initially deferred for each row execute function check_holiday_cutoff();
-  drop trigger check_added_holiday on holiday;
-  drop function check_added_holiday
+    deferrable initially deferred for each row execute function check_holiday_cutoff()
   """
