@@ -35,66 +35,59 @@ ticket's next change saves its deadline by those, whoever makes it. That keeps r
 miss that has happened.
 
 ## Other rules
-- The queue has the open tickets, by deadline, then higher priority, then lower id. A ticket that
-  doesn't change or move is neither skipped nor repeated between its pages.
-- A queue item's `seconds_left` is its allowance less the time used. It goes by the same clock as its
-  `is_missed`. `due_by` is an RFC 3339 time, and one with an offset means that same moment.
-- Taking the next ticket is an ordinary assignment, of the queue's first unassigned ticket. If that
-  ticket is being changed, the request waits to see whether it's still to be had.
-- An agent with `max_open` open tickets or more can't take the next. Nothing else heeds the limit, and
-  lowering it takes nothing away.
-- Going away unassigns all the agent's open tickets, each by an event of the caller's, or fails and
-  changes nothing. Coming back returns none.
-- An away agent keeps their waiting and closed tickets, and the event that opens one unassigns it.
-  They can still do all but be given a ticket.
-- Assigning a ticket to an away agent gets 409 `agent_away`, even a waiting one that's already theirs.
-  A closed one gets `is_closed`, as for any agent.
-- Revoking an agent's token makes them away, even if they had none, and both happen or neither does.
-  Replacing a token changes nothing else. Agents whose tokens an older build revoked aren't away.
-- A miss counts against the agent who had the ticket at its deadline, or under null if nobody did. An
-  assignment in the deadline's own second counts. If a new priority moves the deadline, even into the
-  past, it's whoever had the ticket at the new one. That goes for tickets that older builds saved too.
-- A ticket's `missed_agent_id` is that agent, or null if it isn't missed, and lists can be filtered by
-  it. `agent_id` is whoever has it now, and a missed ticket can still be reassigned.
-- Only a manager may change a missed ticket's priority, up or down. An agent gets 403 `manager_only`,
-  unless the ticket is closed (409 `is_closed`) or already has that priority (200, and no event).
-- Whether it's missed is judged at the second with which the change would be dated. Until then an
-  agent may change its priority, even if that makes it missed. So a change that's dated in time,
-  because it was still being saved or its server's clock is behind, can alter a miss that was shown.
-- A ticket is judged by the priority that it has now. So a manager can undo a miss, and a higher
-  priority can add one to an earlier month's report.
-- A miss belongs to the month of its deadline, in the time zone of the customer's calendar.
-- Staff may close a ticket as soon as they've asked a question. The customer can reopen it, and the
-  time used is kept.
-- A holiday change moves all its deadlines at once, even if other requests have to wait. A reply is
-  dated when its turn comes, so an answer that was sent just in time can then be a miss.
-- The gaps in ticket, reply and event numbers may show a customer how busy the others are.
+
+### Tickets and time
 - Time is kept in whole seconds, and shown in UTC.
-- A ticket, a list and the report show a miss by the clock of the server that answers, as it begins
+- A ticket, a list, the queue and the report go by the clock of the server that answers, as it begins
   to read them. `/clock` goes by the ticket's last event, if that's later.
-- Business hours follow the wall clock. An hour that the clocks skip isn't counted, and one that they
-  repeat counts twice. Hours that pass midnight are two periods, and a period may end at 24:00.
-- A calendar's zone and weekly hours never change. For other hours, add a calendar and a contract.
-  Several customers may share a calendar.
-- A holiday can be added until its day ends in the calendar's zone, or until a ticket on that calendar
-  has used a second of it. Any customer's ticket counts, even one that's now waiting, closed or missed.
-- A holiday can't be removed once its day has begun.
-- Those limits go by the same local time as the deadlines, whatever zone rules the database has.
-- They apply even if they're reached during the request, or only by the database's clock, or by a
-  server whose clock is ahead and that has saved an event on the calendar since.
-- Adding a holiday that's already listed changes nothing. It gets 204, unless the day is over.
-- Zone rules are built into the program. A build with newer ones moves a saved deadline only when
-  its ticket next changes, though `/clock` and `seconds_left` go by the new ones at once.
+- A ticket's priority is `normal` and a reply is a `comment`, unless the request says otherwise. The
+  text that opens a ticket is its first reply.
+- Any agent or manager may work any ticket, but only an agent can be assigned one.
+- A request that leaves a ticket's status, priority and agent as they were adds no event.
+- A closed ticket's `is_closed` comes before `manager_only` and `agent_away`.
 - A customer's newest contract applies to new tickets. A ticket keeps the one that it was opened
   under, even when it's reopened, so a holiday on a newer contract's calendar doesn't reach it. A
   customer with no contract can't open a ticket.
-- A ticket's priority is `normal` and a reply is a `comment`, unless the request says otherwise. The
-  text that opens a ticket is its first reply.
-- A closed ticket takes no reply, priority or agent until it's reopened.
-- Any agent or manager may work any ticket, but only an agent can be assigned one.
-- A missed ticket is in the report whatever its status. A deadline that's still ahead isn't.
+
+### Misses
+- A miss belongs to the month of its deadline, in the time zone of the customer's calendar, whatever
+  the ticket's status is now.
+- An assignment in the deadline's own second decides whose miss it is. If a new priority moves the
+  deadline, even into the past or an earlier month, the miss goes to whoever had the ticket then.
+- An agent's change of priority is judged at the second with which it would be dated. Until the ticket
+  is missed it's allowed, even if it makes the ticket missed. So a change that's dated in time, because
+  it was still being saved or its server's clock is behind, can alter a miss that was shown. Asking for
+  the priority that a missed ticket already has gets 200.
+
+### Calendars and holidays
+- Business hours follow the wall clock. An hour that the clocks skip isn't counted, and one that they
+  repeat counts twice. Hours that pass midnight are two periods, and a period may end at 24:00.
+- Several customers may share a calendar. For other hours or another zone, add a calendar and a contract.
+- Zone rules are built into the program. A build with newer ones moves a saved deadline only when
+  its ticket next changes, though `/clock` and `seconds_left` go by the new ones at once.
+- A holiday change is also too late if a server whose clock is ahead has saved an event on that
+  calendar, dated at the cutoff or later.
+- Adding a holiday that's already listed changes nothing. It gets 204, unless the day is over.
+- A reply that waits for a holiday change is dated when its turn comes, so an answer that was sent just
+  in time can then be a miss.
+
+### The queue and agents
+- A ticket that doesn't change or move is neither skipped nor repeated between the queue's pages.
+- `due_by` is an RFC 3339 time, and one with an offset means that same moment.
+- If the first unassigned ticket is being changed, taking the next waits to see whether it's still to
+  be had.
+- Lowering `max_open` takes no ticket away, and coming back from being away returns none.
+- Taking a ticket and going away are recorded as `assigned` events of the caller's. If a ticket opens
+  while its agent is away, the event that opens it unassigns it.
+- An away agent can do all but be given a ticket, even a waiting one that's already theirs.
+
+### Tokens
 - Revoking or replacing a token waits for the requests that it has already let in.
+- Revoking an agent's token makes them away even if they had none. Replacing it doesn't change whether
+  they are.
 - `ADMIN_TOKEN` can't be revoked by a request. Change the setting.
+
+### Limits
 - `/healthz` says that the server is up, and doesn't ask the database.
 - A name or a subject has up to 200 characters, and a message up to 20,000. Neither may be blank.
 - A calendar has up to 70 periods and 2,000 holidays. A response time is from one minute to 52 weeks
