@@ -5,148 +5,18 @@ import tasks
 import server/access_test { Customer }
 import server/db { Schema }
 import server/request_search
-import server/scenarios { Reply, TestClient, anonymous, as_user, move_clock, set_peer }
+import server/scenarios { TestClient, move_clock }
 import server/test_db
 import ./scenes {
-  add_account, add_customer, add_office_calendar, ann_gus_and_hal, assign, at, contract_body,
-  customer_with_contract, event_kinds, gus_id, id_of, is_conflict, listed, manager, mark_away,
-  minutes_used, open_ticket, reply, report_for, run_sql, set_contract, set_priority, set_time,
-  try_to_open, with_token,
+  add_account, add_customer, add_office_calendar, ann_gus_and_hal, assign, at,
+  customer_with_contract, event_kinds, gus_id, id_of, is_conflict, manager, mark_away, minutes_used,
+  open_ticket, reply, report_for, run_sql, set_contract, set_priority, set_time, try_to_open,
 }
 
 with scenarios
 with Keys, KeyChecks = scenes.fake_keys()
 
 pub fn with_server(scene: fn()) { test_db.run(main, database.Migrations.steps, scene) }
-
-// ## Accounts
-
-test "the admin's token signs in a manager, and an unknown one signs in nobody" {
-  with_server(() => {
-    expect manager().get("/me").text_at("role") == "manager"
-    expect with_token("stranger", "a guess").get("/me").status() == 401
-    expect anonymous().get("/me").status() == 401
-  })
-}
-
-test "only a manager hands out tokens, and one that's replaced or revoked stops working" {
-  with_server(() => {
-    agent = add_account("al", "agent")
-    path = "/accounts/{id_of(agent)}/token"
-    for person in [agent, add_account("ann", "customer", add_customer("Acme"))] {
-      expect person.post(path, "").status() == 403 and person.delete(path).status() == 403
-    }
-
-    expect anonymous().post(path, "").status() == 401 and anonymous().delete(path).status() == 401
-
-    renewed = with_token("al", manager().post(path, "").text_at("token"))
-    expect agent.get("/me").status() == 401 and renewed.get("/me").status() == 200
-    expect manager().delete(path).status() == 204
-    expect renewed.get("/me").status() == 401
-    expect manager().post("/accounts/99/token", "").status() == 404
-  })
-}
-
-test "a manager can't outlast a revocation by replacing their own token at the same time" {
-  with_server(() => {
-    set_peer("sql", :slow(100ms))
-
-    // In the first rounds, one of the two may have to wait for a new connection.
-    for round in 0..8 {
-      var boss = add_account("boss {round}", "manager")
-      path = "/accounts/{id_of(boss)}/token"
-      (replaced, revoked) = tasks.all(() => boss.post(path, ""), () => manager().delete(path))
-      expect revoked.status() == 204
-      if replaced.status() == 201 { boss = with_token("boss", replaced.text_at("token")) }
-      expect boss.get("/me").status() == 401
-    }
-  })
-}
-
-test "a customer's account belongs to one customer, and sees no other" {
-  with_server(() => {
-    ann = add_account("ann", "customer", add_customer("Acme"))
-    _ = add_customer("Bolt")
-    expect ann.get("/customers").json_at("items") == `[{"id":1,"name":"Acme"}]`
-    expect ann.get("/accounts").status() == 403
-    expect manager().get("/customers").int_at("items.size") == 2
-    for body in [
-      `{"name":"x","role":"customer"}`,
-      `{"name":"x","role":"customer","customer_id":99}`,
-      `{"name":"x","role":"agent","customer_id":1}`,
-      `{"name":" ","role":"agent"}`,
-    ] {
-      expect manager().post("/accounts", body).status() == 400
-    }
-  })
-}
-
-// ## Calendars
-
-test "a calendar is kept with its hours and holidays in order" {
-  with_server(() => {
-    monday = `{"day":"monday","from":"09:00","to":"12:30"}`
-    friday = `{"day":"friday","from":"22:00","to":"24:00"}`
-    body = `{"name":"Berlin","time_zone":"Europe/Berlin","hours":[`
-      + "{friday},{monday}"
-      + `],"holidays":["2027-12-25","2027-01-01","2027-12-25"]}`
-    agent = add_account("al", "agent")
-    expect agent.post("/calendars", body).status() == 403
-
-    shown = agent.get("/calendars/{manager().post("/calendars", body).int_at("id")}")
-    expect shown.json_at("hours") == "[{monday},{friday}]"
-    expect shown.json_at("holidays") == `["2027-01-01","2027-12-25"]`
-    expect agent.get("/calendars").text_at("items.0.time_zone") == "Europe/Berlin"
-  })
-}
-
-test "a calendar needs a real zone, real dates and some hours" {
-  with_server(() => {
-    good = `{"name":"x","time_zone":"UTC","hours":[{"day":"monday","from":"09:00","to":"17:00"}]}`
-    for body in [
-      good.replace("UTC", "Mars/Olympus"),
-      good.replace("17:00", "09:00"),
-      good.replace("17:00", "25:00"),
-      good.replace("]", `],"holidays":["2027-02-30"]`),
-      `{"name":"x","time_zone":"UTC","hours":[]}`,
-    ] {
-      expect manager().post("/calendars", body).status() == 400
-    }
-
-    expect add_office_calendar("Office") == 1
-  })
-}
-
-// ## Contracts
-
-test "only a manager sets a contract, and a customer sees only their own, with its calendar" {
-  with_server(() => {
-    (ann, bo) = (customer_with_contract("ann"), customer_with_contract("bo"))
-    for person in [ann, add_account("al", "agent")] {
-      expect person.post("/customers/1/contracts", contract_body(1)).status() == 403
-    }
-
-    expect set_contract(1, 1, normal: 90).status() == 201
-    contracts = ann.get("/customers/1/contracts")
-    expect contracts.int_at("items.size") == 2
-    expect contracts.json_at("items.0.response_minutes")
-      == `{"low":960,"normal":90,"high":240,"urgent":60}`
-    expect ann.get("/calendars/1").status() == 200
-    expect bo.get("/customers/1/contracts").status() == 404
-    expect bo.get("/calendars/1").status() == 404
-  })
-}
-
-test "a contract needs a customer, a calendar, and times that the calendar can reach" {
-  with_server(() => {
-    (customer, calendar) = (add_customer("Acme"), add_office_calendar("Office"))
-    expect set_contract(99, calendar).status() == 404
-    expect set_contract(customer, 99).status() == 400
-    expect set_contract(customer, calendar, normal: 0).status() == 400
-    expect set_contract(customer, calendar, normal: 52 * 40 * 60 + 1).status() == 400
-    expect set_contract(customer, calendar, normal: 52 * 40 * 60).status() == 201
-  })
-}
 
 // ## Tickets
 
@@ -449,72 +319,6 @@ test "a ticket that's opened or resumed while a holiday is added gets the later 
   })
 }
 
-// ## The report, and lists
-
-test "the report breaks each customer's misses down by priority and agent" {
-  with_server(() => {
-    (ann, bo) = (customer_with_contract("ann"), customer_with_contract("bo"))
-    (cy, al) = (customer_with_contract("cy"), add_account("al", "agent"))
-    for priority in ["high", "urgent", "urgent", "low"] {
-      _ = assign(al, open_ticket(ann, priority), id_of(al))
-    }
-
-    _ = [open_ticket(ann, "urgent"), open_ticket(bo, "high")]
-    _ = reply(al, open_ticket(cy, "urgent"), "answer")
-    _ = reply(al, open_ticket(cy, "urgent"), "question")
-    set_time("2027-03-01 10:00")
-    expect report_for("2027-03").body == `{"month":"2027-03","missed":0,"customers":[]}`
-
-    set_time("2027-03-01 14:00")
-    _ = reply(al, "/tickets/2", "answer")
-    _ = reply(al, "/tickets/3", "question")
-    expect report_for("2027-03").body
-      == `{"month":"2027-03","missed":5,"customers":[{"id":1,"name":"ann","missed":4,"breakdown":[`
-        + `{"priority":"urgent","agent_id":5,"agent_name":"al","missed":2},`
-        + `{"priority":"urgent","agent_id":null,"agent_name":null,"missed":1},`
-        + `{"priority":"high","agent_id":5,"agent_name":"al","missed":1}]},`
-        + `{"id":2,"name":"bo","missed":1,"breakdown":[`
-        + `{"priority":"high","agent_id":null,"agent_name":null,"missed":1}]}]}`
-
-    expect listed(al, "missed_in=2027-03") == [1, 2, 3, 5, 6]
-    expect listed(al, "missed_in=2027-03&priority=urgent&agent_id=5") == [2, 3]
-    expect listed(al, "status=open&customer_id=1") == [1, 4, 5]
-    expect listed(bo, "missed_in=2027-03") == [6] and listed(bo, "customer_id=1") == []
-  })
-}
-
-test "a miss is counted once, in the month of its deadline in the customer's zone" {
-  with_server(() => {
-    (ann, kiri) =
-      (customer_with_contract("ann"), customer_with_contract("kiri", "Pacific/Auckland"))
-    set_time("2027-03-31 15:30")
-    ticket = open_ticket(ann, "urgent")
-    expect try_to_open(kiri, "urgent").text_at("deadline") == "2027-03-31T21:00:00Z"
-
-    set_time("2027-04-02 10:00")
-    _ = reply(manager(), ticket, "answer")
-    _ = ann.post("{ticket}/reopen", "")
-    set_time("2027-05-20 10:00")
-    expect ["02", "03", "04", "05"].map(month => report_for("2027-{month}").int_at("missed"))
-      == [0, 1, 1, 0]
-    expect report_for("2027-04").text_at("customers.0.name") == "kiri"
-  })
-}
-
-test "the report is for managers, and needs a month" {
-  with_server(() => {
-    for person in [customer_with_contract("ann"), add_account("al", "agent")] {
-      expect person.get("/reports/missed-deadlines?month=2027-03").status() == 403
-    }
-
-    for month in ["", "2027-13", "2027-03-01", "0000-01"] {
-      expect report_for(month).status() == 400
-    }
-
-    expect report_for("9999-12").status() == 200
-  })
-}
-
 // ## Quotas
 
 test "a customer opens at most 1000 tickets in a day" {
@@ -710,7 +514,7 @@ fn set_up_customer(name: Str) -> Customer {
 test "each route keeps customers apart, and keeps each role to its own work" {
   set_time_limit(10m)
 
-  // Trying these would sign the test's own people out. A scene under Accounts covers them.
+  // Trying these would sign the test's own people out. src/accounts.tests covers them.
   access_test.run(
     with_server,
     set_up_customer,
