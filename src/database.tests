@@ -196,6 +196,23 @@ fn try_to_add(events: [Event], replies: [Reply] = []) -> Text {
   "saved"
 }
 
+test "the database refuses to rewrite a clock's events or a contract, or to skip an event" {
+  with_server(() => {
+    ticket = open_ticket(customer_with_contract("ann"))
+    with db.Pool = db.new_pool(), Db = test_db.of_scene() {
+      expect db.transaction(
+        tx => tx.execute("update clock_event set at = at + interval '1 hour'")
+      ) fails _
+      expect db.transaction(tx => tx.execute("delete from clock_event")) fails _
+      expect db.transaction(tx => tx.execute("update contract set normal_minutes = 1")) fails _
+      expect db.transaction(tx => tx.execute("update ticket set status = 'closed'")) fails _
+      db.transaction(tx => tx.execute("update ticket set subject = 'Allowed'"))
+    }
+
+    expect manager().get(ticket).text_at("subject") == "Allowed"
+  })
+}
+
 test "the database keeps a ticket's row as its last event left it, under its own contract" {
   with_ticket(() => {
     expect is_refused("ticket_is_as_its_last_event", "update ticket set status = 'waiting'")

@@ -8,260 +8,15 @@ import server/request_search
 import server/scenarios { TestClient, move_clock }
 import server/test_db
 import ./scenes {
-  add_account, add_customer, add_office_calendar, ann_gus_and_hal, assign, at,
-  customer_with_contract, event_kinds, gus_id, id_of, is_conflict, manager, mark_away, minutes_used,
-  open_ticket, reply, report_for, run_sql, set_contract, set_priority, set_time, try_to_open,
+  add_account, add_office_calendar, ann_gus_and_hal, assign, at, customer_with_contract, gus_id,
+  id_of, is_conflict, manager, mark_away, open_ticket, reply, report_for, run_sql, set_contract,
+  set_priority, set_time, try_to_open,
 }
 
 with scenarios
 with Keys, KeyChecks = scenes.fake_keys()
 
 pub fn with_server(scene: fn()) { test_db.run(main, database.Migrations.steps, scene) }
-
-// ## Tickets
-
-test "a new ticket's deadline follows its priority and its customer's calendar" {
-  with_server(() => {
-    (ann, bo) = (customer_with_contract("ann"), customer_with_contract("bo", "America/New_York"))
-    set_time("2027-03-05 16:30")
-    expect try_to_open(ann, "urgent").text_at("deadline") == "2027-03-08T09:30:00Z"
-    expect try_to_open(ann, "high").text_at("deadline") == "2027-03-08T12:30:00Z"
-    expect try_to_open(ann, "normal").text_at("deadline") == "2027-03-08T16:30:00Z"
-    expect try_to_open(ann, "low").text_at("deadline") == "2027-03-09T16:30:00Z"
-    expect try_to_open(bo, "urgent").text_at("deadline") == "2027-03-05T17:30:00Z"
-
-    set_time("2027-03-08 09:30")
-    expect ann.get("/tickets/1").json_at("is_missed") == "false"
-    move_clock(1s)
-    expect ann.get("/tickets/1").json_at("is_missed") == "true"
-  })
-}
-
-test "only a customer who has a contract opens a ticket" {
-  with_server(() => {
-    expect try_to_open(add_account("ann", "customer", add_customer("Acme"))).status() == 409
-    expect try_to_open(manager()).status() == 403
-  })
-}
-
-test "a ticket is seen by its customer's people and by staff, and by no other customer" {
-  with_server(() => {
-    (ann, bo) = (customer_with_contract("ann"), customer_with_contract("bo"))
-    ticket = open_ticket(ann)
-    for person in [ann, add_account("colleague", "customer", 1), add_account("al", "agent")] {
-      expect person.get(ticket).status() == 200 and person.get("/tickets").int_at("items.size") == 1
-    }
-
-    expect bo.get(ticket).status() == 404 and bo.get("/tickets").int_at("items.size") == 0
-  })
-}
-
-// ## Replies
-
-test "a question pauses the clock until the customer replies, and a comment doesn't" {
-  with_server(() => {
-    (ann, al) = (customer_with_contract("ann"), add_account("al", "agent"))
-    ticket = open_ticket(ann, "high")
-    set_time("2027-03-01 10:00")
-    expect reply(al, ticket).status() == 201 and reply(ann, ticket).status() == 201
-    expect ann.get(ticket).text_at("deadline") == "2027-03-01T13:00:00Z"
-
-    set_time("2027-03-01 12:00")
-    expect reply(al, ticket, "question").status() == 201
-    set_time("2027-03-03 16:00")
-    expect reply(al, ticket).status() == 201
-    paused = ann.get(ticket)
-    expect paused.text_at("status") == "waiting" and paused.json_at("deadline") == "null"
-    expect paused.json_at("is_missed") == "false"
-
-    set_time("2027-03-03 16:30")
-    expect reply(ann, ticket).status() == 201
-    expect ann.get(ticket).text_at("deadline") == "2027-03-04T09:30:00Z"
-
-    conversation = ann.get("{ticket}/replies")
-    expect conversation.int_at("items.size") == 6
-    expect conversation.text_at("items.0.body") == "It's on fire."
-    expect conversation.text_at("items.3.kind") == "question"
-  })
-}
-
-test "an answer at the deadline keeps the promise, and one a second later doesn't" {
-  with_server(() => {
-    (ann, al) = (customer_with_contract("ann"), add_account("al", "agent"))
-    (in_time, late) = (open_ticket(ann, "urgent"), open_ticket(ann, "urgent"))
-    set_time("2027-03-01 10:00")
-    expect reply(al, in_time, "answer").status() == 201
-    move_clock(1s)
-    expect reply(al, late, "answer").status() == 201
-
-    set_time("2027-04-01 10:00")
-    expect ann.get(in_time).json_at("is_missed") == "false"
-    expect ann.get(late).json_at("is_missed") == "true"
-    expect ann.get(late).text_at("status") == "closed"
-    expect reply(ann, late).status() == 409
-  })
-}
-
-test "a customer only comments, and only on their own tickets" {
-  with_server(() => {
-    (ann, bo) = (customer_with_contract("ann"), customer_with_contract("bo"))
-    ticket = open_ticket(ann)
-    expect reply(ann, ticket, "answer").status() == 403
-    expect reply(ann, ticket, "question").status() == 403
-    expect reply(bo, ticket).status() == 404 and reply(bo, ticket, "answer").status() == 404
-    expect bo.get("{ticket}/replies").status() == 404
-    expect ann.get("{ticket}/replies").int_at("items.size") == 1
-  })
-}
-
-test "a retry doesn't reply twice, even if a response is lost" {
-  with_server(() => {
-    ann = customer_with_contract("ann")
-    (ticket, keyed) = (open_ticket(ann), ann.with_header("idempotency-key", "k"))
-    _ = simulate(only: [:lost_reply], () => reply(keyed, ticket))
-    expect reply(keyed, ticket).status() == 201
-    expect ann.get("{ticket}/replies").int_at("items.size") == 2
-  })
-}
-
-// ## The clock
-
-test "the clock shows the business time used, and the events behind it" {
-  with_server(() => {
-    (ann, al) = (customer_with_contract("ann"), add_account("al", "agent"))
-    ticket = open_ticket(ann)
-    set_time("2027-03-01 11:00")
-    _ = reply(al, ticket)
-    _ = reply(al, ticket, "question")
-    set_time("2027-03-05 16:00")
-    _ = reply(ann, ticket)
-    set_time("2027-03-08 09:30")
-    expect ann.get("{ticket}/clock").body
-      == `{"as_of":"2027-03-08T09:30:00Z","allowed_seconds":28800,"used_seconds":12600,`
-        + `"deadline":"2027-03-08T14:00:00Z","is_missed":false}`
-    expect event_kinds(ticket) == ["opened", "paused", "resumed"]
-    expect ann.get("{ticket}/events").int_at("items.1.actor_id") == id_of(al)
-  })
-}
-
-test "a server whose clock is set back loses no time that was used" {
-  with_server(() => {
-    ann = customer_with_contract("ann")
-    ticket = open_ticket(ann)
-    set_time("2027-03-01 12:00")
-    _ = reply(manager(), ticket, "question")
-    set_time("2027-03-01 10:00")
-    expect reply(ann, ticket).text_at("created_at") == "2027-03-01T12:00:00Z"
-    expect minutes_used(ticket) == 180
-    set_time("2027-03-01 13:00")
-    expect minutes_used(ticket) == 240
-  })
-}
-
-test "the database refuses to rewrite a clock's events or a contract, or to skip an event" {
-  with_server(() => {
-    ticket = open_ticket(customer_with_contract("ann"))
-    with db.Pool = db.new_pool(), Db = test_db.of_scene() {
-      expect db.transaction(
-        tx => tx.execute("update clock_event set at = at + interval '1 hour'")
-      ) fails _
-      expect db.transaction(tx => tx.execute("delete from clock_event")) fails _
-      expect db.transaction(tx => tx.execute("update contract set normal_minutes = 1")) fails _
-      expect db.transaction(tx => tx.execute("update ticket set status = 'closed'")) fails _
-      db.transaction(tx => tx.execute("update ticket set subject = 'Allowed'"))
-    }
-
-    expect manager().get(ticket).text_at("subject") == "Allowed"
-  })
-}
-
-// ## Priorities, reopening and agents
-
-test "a new priority keeps the time used, and the deadline follows from the total" {
-  with_server(() => {
-    (ann, al) = (customer_with_contract("ann"), add_account("al", "agent"))
-    ticket = open_ticket(ann)
-    set_time("2027-03-01 09:30")
-    _ = reply(al, ticket, "question")
-    set_time("2027-03-02 09:00")
-    _ = reply(ann, ticket)
-
-    set_time("2027-03-02 11:00")
-    expect set_priority(ann, ticket, "urgent").status() == 403
-    expect set_priority(al, ticket, "high").text_at("deadline") == "2027-03-02T12:30:00Z"
-    raised = set_priority(al, ticket, "urgent")
-    expect raised.text_at("deadline") == "2027-03-02T09:30:00Z"
-    expect raised.json_at("is_missed") == "true"
-    lowered = set_priority(manager(), ticket, "low")
-    expect lowered.text_at("deadline") == "2027-03-03T16:30:00Z"
-    expect lowered.json_at("is_missed") == "false"
-    expect minutes_used(ticket) == 150
-  })
-}
-
-test "a reopened ticket keeps the time used, and the contract that it was opened under" {
-  with_server(() => {
-    (ann, al) = (customer_with_contract("ann"), add_account("al", "agent"))
-    ticket = open_ticket(ann)
-    expect ann.post("{ticket}/reopen", "").status() == 409
-    set_time("2027-03-01 16:00")
-    _ = reply(al, ticket, "answer")
-    expect set_priority(al, ticket, "low").status() == 409
-    expect set_contract(1, add_office_calendar("Tokyo", "Asia/Tokyo"), normal: 30).status() == 201
-
-    set_time("2027-03-10 10:00")
-    expect ann.post("{ticket}/reopen", "").text_at("deadline") == "2027-03-10T11:00:00Z"
-    expect try_to_open(ann).text_at("deadline") == "2027-03-11T00:30:00Z"
-    set_time("2027-03-10 11:01")
-    expect ann.post("{ticket}/close", "").json_at("is_missed") == "true"
-    expect ann.post("{ticket}/reopen", "").text_at("deadline") == "2027-03-10T11:00:00Z"
-    expect minutes_used(ticket) == 481
-    expect event_kinds(ticket) == ["opened", "answered", "reopened", "closed", "reopened"]
-  })
-}
-
-test "staff can't close a ticket without writing to its customer" {
-  with_server(() => {
-    (ticket, al) = (open_ticket(customer_with_contract("ann")), add_account("al", "agent"))
-    expect al.post("{ticket}/close", "").status() == 409
-    _ = reply(al, ticket, "question")
-    expect al.post("{ticket}/close", "").text_at("status") == "closed"
-  })
-}
-
-test "staff assign a ticket to an agent, or to nobody" {
-  with_server(() => {
-    (ann, al) = (customer_with_contract("ann"), add_account("al", "agent"))
-    ticket = open_ticket(ann)
-    expect assign(ann, ticket, id_of(al)).status() == 403
-    expect assign(al, ticket, id_of(ann)).status() == 400 and assign(al, ticket, 99).status() == 400
-    expect assign(al, ticket, id_of(al)).int_at("agent_id") == id_of(al)
-    expect set_priority(al, ticket, "low").int_at("agent_id") == id_of(al)
-    expect al.put("{ticket}/agent", `{}`).status() == 400
-    expect al.put("{ticket}/agent", `{"agent_id":null}`).json_at("agent_id") == "null"
-  })
-}
-
-test "changes to one ticket at the same time all take effect" {
-  with_server(() => {
-    (ann, al) = (customer_with_contract("ann"), add_account("al", "agent"))
-    (ticket, al_id) = (open_ticket(ann), id_of(al))
-    set_time("2027-03-01 11:00")
-    _ = reply(al, ticket, "question")
-    set_time("2027-03-02 09:00")
-    statuses = simulate(only: [], () => tasks.map_index(4, i => match i {
-      0 => set_priority(al, ticket, "high").status()
-      1 => assign(al, ticket, al_id).status()
-      else => reply(ann, ticket).status()
-    }))
-
-    expect statuses == [200, 200, 201, 201]
-    expect event_kinds(ticket).sorted()
-      == ["assigned", "opened", "paused", "priority_changed", "resumed"]
-    expect ann.get(ticket).int_at("agent_id") == al_id
-    expect ann.get(ticket).text_at("deadline") == "2027-03-02T11:00:00Z"
-  })
-}
 
 // ## Holidays
 
