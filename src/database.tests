@@ -68,7 +68,7 @@ test "with no cutoff given, the database only lets a later day change, in the ca
   })
 }
 
-test "the database follows summer time in the zone CET" {
+test "with no cutoff given, the database follows summer time in the zone CET" {
   with_server(() => {
     _ = customer_with_contract("ann", "CET")
     set_time("2027-07-01 22:00")

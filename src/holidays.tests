@@ -26,6 +26,60 @@ fn add_always_open_calendar() -> Int {
   add_calendar("UTC", Weekday.all.map(day => samples.hours(day, 0, 24)))
 }
 
+test "a holiday moves the running deadlines on its calendar, and no others" {
+  with_server(() => {
+    (ann, bo) = (customer_with_contract("ann"), customer_with_contract("bo"))
+    (low, high, paused) =
+      (open_ticket(ann, "low"), open_ticket(ann, "high"), open_ticket(ann, "low"))
+    elsewhere = open_ticket(bo, "low")
+    _ = reply(manager(), paused, "question")
+
+    holiday = "/calendars/1/holidays/2027-03-03"
+    expect add_account("al", "agent").put(holiday, "").status() == 403
+    expect manager().put(holiday, "").status() == 204 and manager().put(holiday, "").status() == 204
+    expect ann.get(low).text_at("deadline") == "2027-03-04T09:00:00Z"
+    expect ann.get(high).text_at("deadline") == "2027-03-01T13:00:00Z"
+    expect ann.get(paused).json_at("deadline") == "null"
+    expect bo.get(elsewhere).text_at("deadline") == "2027-03-03T09:00:00Z"
+
+    expect manager().delete("/calendars/2/holidays/2027-03-03").status() == 404
+    expect manager().delete(holiday).status() == 204 and manager().delete(holiday).status() == 404
+    expect ann.get(low).text_at("deadline") == "2027-03-03T09:00:00Z"
+  })
+}
+
+test "a day that's over for the customer can't become a holiday, nor one that has begun stop being one" {
+  with_server(() => {
+    path = "/calendars/{add_office_calendar("Tokyo", "Asia/Tokyo")}/holidays"
+    set_time("2027-03-01 14:59")
+    expect manager().put("{path}/2027-02-28", "").status() == 409
+    expect manager().put("{path}/2027-03-02", "").status() == 204
+    set_time("2027-03-01 15:00")
+    expect manager().put("{path}/2027-03-01", "").status() == 409
+    expect manager().delete("{path}/2027-03-02").status() == 409
+    expect manager().put("/calendars/99/holidays/2027-04-01", "").status() == 404
+  })
+}
+
+test "a ticket that's opened or resumed while a holiday is added gets the later deadline" {
+  with_server(() => {
+    ann = customer_with_contract("ann")
+    set_time("2027-03-01 20:00")
+    paused = open_ticket(ann, "urgent")
+    _ = reply(manager(), paused, "question")
+    statuses = simulate(only: [], () => tasks.map_index(3, i => match i {
+      0 => try_to_open(ann, "urgent").status()
+      1 => manager().put("/calendars/1/holidays/2027-03-02", "").status()
+      else => reply(ann, paused).status()
+    }))
+
+    expect statuses == [201, 204, 201]
+    for ticket in [paused, "/tickets/2"] {
+      expect ann.get(ticket).text_at("deadline") == "2027-03-03T10:00:00Z"
+    }
+  })
+}
+
 // With the database this slow, a change takes about ten seconds.
 test "a change that's still under way when it becomes too late is refused" {
   (method, cutoff_time, is_running) = each(
@@ -66,7 +120,7 @@ test "a change that's still under way when it becomes too late is refused" {
   })
 }
 
-test "a server whose clock is behind can't change a day that a ticket has already reached" {
+test "a server whose clock is behind can't make a holiday of a day that a ticket has already used" {
   with_server(() => {
     (ann, _) = (customer_with_contract("ann"), customer_with_contract("bo"))
     set_time("2027-03-02 09:00")

@@ -50,7 +50,7 @@ test "an answer at the deadline keeps the promise, and one a second later doesn'
   })
 }
 
-test "a customer only comments, and only on their own tickets" {
+test "a customer's replies are only comments, and only on their own tickets" {
   with_server(() => {
     (ann, bo) = (customer_with_contract("ann"), customer_with_contract("bo"))
     ticket = open_ticket(ann)
