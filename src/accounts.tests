@@ -15,6 +15,13 @@ test "the admin's token signs in a manager, and an unknown one signs in nobody" 
   })
 }
 
+test "no request revokes the admin's token" {
+  with_server(() => {
+    expect manager().delete("/accounts/1/token").status() == 204
+    expect manager().get("/me").status() == 200
+  })
+}
+
 test "only a manager hands out tokens, and one that's replaced or revoked stops working" {
   with_server(() => {
     agent = scenes.add_account("al", "agent")

@@ -3,8 +3,9 @@ import tasks
 import server/scenarios
 import ./main { with_server }
 import ./scenes {
-  add_account, add_office_calendar, customer_with_contract, event_kinds, id_of, manager,
-  minutes_used, open_ticket, reply, set_contract, set_priority, set_time, try_to_open,
+  add_account, add_office_calendar, ann_gus_and_hal, at, customer_with_contract, event_kinds,
+  gus_id, id_of, manager, minutes_used, open_ticket, reply, set_contract, set_priority, set_time,
+  try_to_open,
 }
 
 with scenarios
@@ -69,6 +70,7 @@ test "staff assign a ticket to an agent, or to nobody" {
     expect scenes.assign(ann, ticket, id_of(al)).status() == 403
     expect scenes.assign(al, ticket, id_of(ann)).status() == 400
       and scenes.assign(al, ticket, 99).status() == 400
+    expect scenes.assign(al, ticket, id_of(manager())).status() == 400
     expect scenes.assign(al, ticket, id_of(al)).int_at("agent_id") == id_of(al)
     expect set_priority(al, ticket, "low").int_at("agent_id") == id_of(al)
     expect al.put("{ticket}/agent", `{}`).status() == 400
@@ -94,5 +96,25 @@ test "changes to one ticket at the same time all take effect" {
       == ["assigned", "opened", "paused", "priority_changed", "resumed"]
     expect ann.get(ticket).int_at("agent_id") == al_id
     expect ann.get(ticket).text_at("deadline") == "2027-03-02T11:00:00Z"
+  })
+}
+
+test "an assignment or a question that changes nothing adds no event, and uses no time" {
+  with_server(() => {
+    (ann, gus, _) = ann_gus_and_hal()
+    ticket = open_ticket(ann, "urgent")
+    at("09:10")
+    for _ in 0..2 { expect scenes.assign(gus, ticket, gus_id).status() == 200 }
+    for (time, kind) in [("09:20", "question"), ("09:40", "question"), ("10:30", "answer")] {
+      at(time)
+      expect reply(gus, ticket, kind).status() == 201
+    }
+
+    expect ann.get("{ticket}/replies").int_at("items.size") == 4
+    expect event_kinds(ticket) == ["opened", "assigned", "paused", "answered"]
+    expect ann.get("{ticket}/clock").int_at("used_seconds") == 1200
+    for shown in [ann.get(ticket), ann.get("{ticket}/clock")] {
+      expect shown.json_at("deadline") == "null" and shown.json_at("is_missed") == "false"
+    }
   })
 }

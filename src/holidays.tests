@@ -322,6 +322,38 @@ test "today is the date in the calendar's zone" {
   })
 }
 
+test "in hours that pass midnight, tomorrow can become a holiday when today no longer can" {
+  with_server(() => {
+    ann = customer_with_contract("ann")
+    night = [samples.hours(:monday, 22, 24), samples.hours(:tuesday, 0, 6)]
+    holidays = "/calendars/2/holidays"
+    _ = set_contract(1, add_calendar("UTC", night))
+    at("23:30")
+    ticket = open_ticket(ann, "urgent")
+    expect deadline_of(ticket) == "2027-03-02T00:30:00Z"
+
+    at("23:45")
+    expect manager().put("{holidays}/2027-03-02", "").status() == 204
+    expect deadline_of(ticket) == "2027-03-08T22:30:00Z"
+    expect is_conflict(manager().put("{holidays}/2027-03-01", ""), "day_has_begun")
+  })
+}
+
+test "a holiday on a month's last day moves a miss to the next month's report" {
+  with_server(() => {
+    ann = customer_with_contract("ann")
+    set_time("2027-03-30 16:30")
+    ticket = open_ticket(ann, "urgent")
+    expect deadline_of(ticket) == "2027-03-31T09:30:00Z"
+    set_time("2027-03-31 08:00")
+    expect manager().put("/calendars/1/holidays/2027-03-31", "").status() == 204
+    expect deadline_of(ticket) == "2027-04-01T09:30:00Z"
+
+    set_time("2027-04-01 10:00")
+    expect ["2027-03", "2027-04"].map(month => report_for(month).int_at("missed")) == [0, 1]
+  })
+}
+
 // Bo's ticket runs from `opened` until `stopped`. Ann's doesn't run in Tuesday's hours.
 test "today can't become a holiday once any ticket has used some of it, and nothing changes" {
   (opened, stopped) = each(
@@ -577,6 +609,15 @@ test "a change at the last moment is saved in time or refused, and takes back no
 
     is_saved = changed.status() == 204
     expect is_saved or (is_conflict(changed, "day_has_begun") and ended >= cutoff)
+
+    // The words are the same whether the route or the commit found that it was too late.
+    expect is_saved
+      or changed.text_at("error")
+        == if method == "PUT" {
+          "That day is over in the calendar's zone, or a ticket has already used some of its hours."
+        } else {
+          "That day has already begun in the calendar's zone."
+        }
 
     // Both ends are tried.
     expect if is_saved { late_by < call_time * 2 } else { late_by > call_time * -6 }

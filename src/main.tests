@@ -3,7 +3,7 @@ import keys { FakeKeys }
 import server/access_test { Customer }
 import server/db { Schema }
 import server/request_search
-import server/scenarios
+import server/scenarios { anonymous }
 import server/test_db
 import ./scenes {
   add_account, add_office_calendar, assign, customer_with_contract, id_of, manager, mark_away,
@@ -15,6 +15,10 @@ with Keys, KeyChecks = scenes.fake_keys()
 
 // Runs the real server beside an empty database, on a simulated network and clock.
 pub fn with_server(scene: fn()) { test_db.run(main, database.Migrations.steps, scene) }
+
+test "anyone may ask whether the server is up" {
+  with_server(() => { expect anonymous().get("/healthz").status() == 200 })
+}
 
 // ## Every route, as every kind of caller
 

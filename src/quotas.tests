@@ -4,7 +4,7 @@ import server/scenarios { TestClient, move_clock }
 import ./main { with_server }
 import ./scenes {
   add_account, ann_gus_and_hal, assign, at, customer_with_contract, gus_id, is_conflict, manager,
-  mark_away, open_ticket, reply, run_sql, set_priority, try_to_open,
+  mark_away, open_ticket, queue_field, reply, run_sql, set_priority, try_to_open,
 }
 
 with scenarios
@@ -92,6 +92,37 @@ test "a customer reopens a full ticket that staff closed last, and its time is k
     expect ann.post("{ticket}/close", "").status() == 200
     expect is_conflict(ann.post("{ticket}/reopen", ""), "quota")
     expect gus.post("{ticket}/reopen", "").status() == 200
+  })
+}
+
+test "an action that's refused on any ticket gets that refusal on a full one too" {
+  with_server(() => {
+    (ann, gus, _) = ann_gus_and_hal()
+    ticket = open_full_ticket(ann)
+    expect reply(ann, ticket, "question").status() == 403
+    expect is_conflict(ann.post("{ticket}/reopen", ""), "is_not_closed")
+    expect is_conflict(gus.post("{ticket}/close", ""), "answer_owed")
+    expect ann.post("{ticket}/close", "").status() == 200
+    expect is_conflict(reply(ann, ticket), "is_closed")
+    expect is_conflict(ann.post("{ticket}/close", ""), "is_closed")
+  })
+}
+
+test "a full ticket that's reopened while its agent is away is unassigned, and keeps its miss" {
+  with_server(() => {
+    (ann, gus, _) = ann_gus_and_hal()
+    ticket = open_full_ticket(ann)
+    at("09:10")
+    expect assign(gus, ticket, gus_id).status() == 200
+    at("10:30")
+    expect reply(gus, ticket, "answer").status() == 201 and mark_away(gus, gus_id).status() == 200
+
+    at("11:00")
+    reopened = ann.post("{ticket}/reopen", "")
+    expect reopened.status() == 200 and reopened.json_at("agent_id") == "null"
+    expect reopened.int_at("missed_agent_id") == gus_id
+    expect reopened.text_at("deadline") == "2027-03-01T10:00:00Z"
+    expect queue_field("seconds_left") == [-1800]
   })
 }
 

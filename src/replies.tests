@@ -1,7 +1,9 @@
 import keys
 import server/scenarios { move_clock }
 import ./main { with_server }
-import ./scenes { add_account, customer_with_contract, open_ticket, reply, set_time }
+import ./scenes {
+  add_account, ann_gus_and_hal, customer_with_contract, open_ticket, reply, set_time,
+}
 
 with scenarios
 with keys.Keys, keys.KeyChecks = scenes.fake_keys()
@@ -30,6 +32,16 @@ test "a question pauses the clock until the customer replies, and a comment does
     expect conversation.int_at("items.size") == 6
     expect conversation.text_at("items.0.body") == "It's on fire."
     expect conversation.text_at("items.3.kind") == "question"
+  })
+}
+
+test "a reply is a comment unless it says otherwise" {
+  with_server(() => {
+    (ann, gus, _) = ann_gus_and_hal()
+    ticket = open_ticket(ann)
+    sent = gus.post("{ticket}/replies", `{"body":"We're on it."}`)
+    expect sent.status() == 201 and sent.text_at("kind") == "comment"
+    expect ann.get(ticket).text_at("status") == "open"
   })
 }
 

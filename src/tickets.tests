@@ -2,7 +2,8 @@ import keys
 import server/scenarios { move_clock }
 import ./main { with_server }
 import ./scenes {
-  add_account, add_customer, customer_with_contract, manager, set_time, try_to_open,
+  add_account, add_customer, ann_gus_and_hal, customer_with_contract, is_conflict, manager,
+  set_time, try_to_open,
 }
 
 with scenarios
@@ -25,9 +26,24 @@ test "a new ticket's deadline follows its priority and its customer's calendar" 
   })
 }
 
+test "a ticket is normal unless it says otherwise, and its subject has up to 200 characters" {
+  with_server(() => {
+    (ann, _, _) = ann_gus_and_hal()
+    responses = [200, 201].map(size => {
+      new = json.object().put("subject", "é".repeat(size)).put("body", "It's on fire.")
+      ann.post("/tickets", new.finish())
+    })
+
+    expect responses.map(response => response.status()) == [201, 400]
+    expect responses[0].text_at("priority") == "normal"
+    expect responses[0].text_at("deadline") == "2027-03-02T09:00:00Z"
+  })
+}
+
 test "only a customer who has a contract opens a ticket" {
   with_server(() => {
-    expect try_to_open(add_account("ann", "customer", add_customer("Acme"))).status() == 409
+    ann = add_account("ann", "customer", add_customer("Acme"))
+    expect is_conflict(try_to_open(ann), "no_contract")
     expect try_to_open(manager()).status() == 403
   })
 }
