@@ -21,7 +21,7 @@ import ./workflow { Action, Refusal }
 
 pub fn add_routes(edit router: http.Router<Credential>) {
   // Staff can stop a running clock only by a question or an answer, and those come with a reply.
-  claim before perform(_, _, _, action, _, _) { action is not :question | :answer }
+  claim before perform(_, _, _, action) { action is not :question | :answer }
 
   router.change("POST /tickets/:id/close", close)
   router.change("POST /tickets/:id/reopen", reopen)
@@ -40,7 +40,7 @@ fn reopen(user: User, edit tx: Tx, id: Int) -> TicketView {
 data NewPriority is Json { priority: Priority }
 
 fn change_priority(staff: Staff, edit tx: Tx, id: Int, new: NewPriority) -> TicketView {
-  perform(edit tx, staff.user, id, :change_priority, priority: new.priority).0.view()
+  perform(edit tx, staff.user, id, :change_priority(new.priority)).0.view()
 }
 
 data NewAgent is Json { agent_id: Int?? }
@@ -51,19 +51,11 @@ fn assign(staff: Staff, edit tx: Tx, id: Int, new: NewAgent) -> TicketView {
     error.check(accounts.is_agent(edit tx, staff, account_id), "There's no such agent.")
   }
 
-  perform(edit tx, staff.user, id, :assign, agent_id: some(agent_id)).0.view()
+  perform(edit tx, staff.user, id, :assign(agent_id)).0.view()
 }
 
-// Returns the ticket as it now is, and when the action was taken. The ticket stays locked. It
-// keeps its priority and its agent, unless you pass others, or it opens while its agent is away.
-pub fn perform(
-  edit tx: Tx,
-  user: User,
-  id: Int,
-  action: Action,
-  priority: Priority? = none,
-  agent_id: Int?? = none,
-) -> (Ticket, Second) {
+// Returns the ticket as it now is, and when the action was taken. The ticket stays locked.
+pub fn perform(edit tx: Tx, user: User, id: Int, action: Action) -> (Ticket, Second) {
   // A calendar is always locked before its tickets, and a ticket before its events are read.
   claim before tickets.lock(_, _, _) { calendars.hold returned _ }
   claim before clock_events.history(_, _, _) { tickets.lock(id: id) returned _ }
@@ -82,13 +74,14 @@ pub fn perform(
         == :becomes(ticket.state.status)
   }
 
-  // An event keeps the ticket's priority and agent, unless the caller gave others, or it opens the
+  // An event keeps the ticket's priority and agent, unless the action gives others, or it opens the
   // ticket while that agent is away.
   claim before clock_events.add(_, _, _, _, _, state) {
     last tickets.lock returned ticket
-      and state.priority == (priority else ticket.state.priority)
-      and (state.agent_id == (agent_id else ticket.state.agent_id)
-        or (agent_id is none
+      and state.priority
+        == (if action is :change_priority(new) { new } else { ticket.state.priority })
+      and (state.agent_id == (if action is :assign(new) { new } else { ticket.state.agent_id })
+        or (action is not :assign(_)
           and ticket.state.status != :open
           and state.status == :open
           and state.agent_id is none
@@ -112,8 +105,7 @@ pub fn perform(
       and last calendars.hold(id: contract.calendar_id) returned calendar
       and last clock_events.history(ticket_id: id) returned history
       and last clock_events.add(_, _, _, at, _, _) returned _
-      and if action == :assign
-          and priority is none
+      and if action is :assign(_)
           and history.last()?.status == ticket.state.status
           and ticket.due.is_true_of(
             history,
@@ -187,8 +179,12 @@ pub fn perform(
   // own lock, `is_away` locks the new agent out of order. At worst that's a deadlock, which is run
   // again.
   may_open = action == :reopen or (action == :comment and user.side() == :customer)
-  receiver = agent_id
-    else if may_open { tickets.find(edit tx, user, id).state.agent_id } else { none }
+  receiver = match action {
+    :assign(agent_id) => agent_id
+    _ if may_open => tickets.find(edit tx, user, id).state.agent_id
+    else => none
+  }
+
   if receiver is some(account_id) { turns.share(edit tx, :agent, account_id) }
 
   calendar = calendars.hold(edit tx, user, contract.calendar_id)
@@ -208,12 +204,12 @@ pub fn perform(
 
   var state = State {
     status,
-    priority: priority else ticket.state.priority,
-    agent_id: agent_id else ticket.state.agent_id,
+    priority: if action is :change_priority(new) { new } else { ticket.state.priority },
+    agent_id: if action is :assign(new) { new } else { ticket.state.agent_id },
   }
 
   if state.agent_id is some(account_id) {
-    if agent_id is not none {
+    if action is :assign(_) {
       if access.is_away(edit tx, account_id) { fail agents.agent_away() }
     } else if status == :open and ticket.state.status != :open {
       if access.is_away(edit tx, account_id) { state.agent_id = none }

@@ -83,9 +83,7 @@ fn save_away(edit tx: Tx, staff: Staff, id: Int, away: Bool) -> Account {
 // The agent is locked, so they get no more open tickets. But one may be answered or passed on until
 // its own lock is taken, and then the second statement leaves it out.
 fn unassign_open_tickets(edit tx: Tx, user: User, agent_id: Int) {
-  claim before actions.perform(_, actor, _, action, priority, new_agent) {
-    actor == user and action == :assign and priority is none and new_agent == some(none)
-  }
+  claim before actions.perform(_, actor, _, action) { actor == user and action == :assign(none) }
 
   open = access.tickets(user).where("status = 'open' and agent_id = {agent_id}")
   for calendar_id in tx.all<Int>("""
@@ -96,6 +94,6 @@ fn unassign_open_tickets(edit tx: Tx, user: User, agent_id: Int) {
   }
 
   for id in tx.all<Int>("select id from {open} order by id for update") {
-    _ = actions.perform(edit tx, user, id, :assign, agent_id: some(none))
+    _ = actions.perform(edit tx, user, id, :assign(none))
   }
 }

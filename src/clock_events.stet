@@ -26,13 +26,13 @@ pub Kind is Row
 
 // What an action is recorded as, if it changes the ticket.
 pub table kind_of(action: Action) -> Kind {
-  :comment         => :resumed
-  :question        => :paused
-  :answer          => :answered
-  :close           => :closed
-  :reopen          => :reopened
-  :change_priority => :priority_changed
-  :assign          => :assigned
+  :comment            => :resumed
+  :question           => :paused
+  :answer             => :answered
+  :close              => :closed
+  :reopen             => :reopened
+  :change_priority(_) => :priority_changed
+  :assign(_)          => :assigned
 }
 
 // The part of a ticket that can change.

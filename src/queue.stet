@@ -146,11 +146,9 @@ fn take_next(agent: Agent, edit tx: Tx) -> Item {
 // it, this returns none, and rolls its savepoint back so that the next try has none of these locks.
 fn try_to_take(edit tx: Tx, user: User, first: Ticket) -> Ticket? {
   // It's a plain assignment to the caller, of a ticket that's open and nobody's under its lock.
-  claim before actions.perform(_, actor, id, action, priority, agent_id) {
+  claim before actions.perform(_, actor, id, action) {
     actor == user
-      and action == :assign
-      and priority is none
-      and agent_id == some(some(user.id))
+      and action == :assign(user.id)
       and last tickets.lock(id: id) returned locked
       and locked.state.status == :open
       and locked.state.agent_id is none
@@ -167,5 +165,5 @@ fn try_to_take(edit tx: Tx, user: User, first: Ticket) -> Ticket? {
     return none
   }
 
-  actions.perform(edit tx, user, id, :assign, agent_id: some(user.id)).0
+  actions.perform(edit tx, user, id, :assign(user.id)).0
 }

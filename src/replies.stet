@@ -48,7 +48,7 @@ data NewReply is Json { kind: Kind = :comment, body: Message }
 
 fn reply_to_ticket(user: User, edit tx: Tx, id: Int, new: NewReply) -> Created<Reply> {
   // A reply that has had its effect on the clock is saved, as the same kind and at the same time.
-  claim after actions.perform(_, _, _, _, _, _) returned _ { add called }
+  claim after actions.perform(_, _, _, _) returned _ { add called }
   claim before add(_, author, ticket_id, at, kind, _) {
     last actions.perform(user: author, id: ticket_id, action: kind.action) returned (
       _,

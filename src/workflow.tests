@@ -10,6 +10,6 @@ test "staff may close a ticket whose customer never replied, and a customer any 
 }
 
 test "a customer can't do the staff's work" {
-  action = each(Action.question, Action.answer, Action.change_priority, Action.assign)
+  action = each(Action.question, Action.answer, Action.change_priority(:low), Action.assign(3))
   expect outcome(each(Status.all), :customer, action) == :refused(:staff_only)
 }
