@@ -8,16 +8,16 @@ import server/verbs { Verbs }
 import ./access { Credential, Staff, User }
 import ./accounts
 import ./agents
+import ./calendar { Calendar }
 import ./calendars
-import ./clock_events { State }
-import ./contracts { Priority }
-import ./due { Due, a_miss_outlasts_later_events }
+import ./clock_events { History, State }
+import ./contracts { Contract, Priority }
+import ./due { Due }
 import ./quotas
 import ./spans { Second }
 import ./ticket_clock { Event }
 import ./tickets { Ticket, TicketView }
-import ./turns
-import ./workflow { Action, Refusal }
+import ./workflow { Action, Refusal, Side, Status }
 
 pub fn add_routes(edit router: http.Router<Credential>) {
   // Staff can stop a running clock only by a question or an answer, and those come with a reply.
@@ -173,96 +173,63 @@ pub fn perform(edit tx: Tx, user: User, id: Int, action: Action) -> (Ticket, Sec
           }
   }
 
-  contract = contracts.of_ticket(edit tx, user, id)
-
-  // Whoever may get an open ticket by this is locked first. If the ticket is reassigned before its
-  // own lock, `is_away` locks the new agent out of order. At worst that's a deadlock, which is run
-  // again.
-  may_open = action == :reopen or (action == :comment and user.side() == :customer)
-  receiver = match action {
-    :assign(agent_id) => agent_id
-    _ if may_open => tickets.find(edit tx, user, id).state.agent_id
-    else => none
-  }
-
-  if receiver is some(account_id) { turns.share(edit tx, :agent, account_id) }
-
-  calendar = calendars.hold(edit tx, user, contract.calendar_id)
-  ticket = tickets.lock(edit tx, user, id)
-
-  status = match workflow.outcome(ticket.state.status, user.side(), action) {
-    :becomes(next) => next
-    :refused(refusal) => fail error_for(refusal)
-  }
-
-  // A customer can always restart their clock, which happens no more often than staff stop it.
-  if user.side() == :customer
-      and action != :close
-      and not is_stopped_by_staff(edit tx, user, ticket) {
-    quotas.check_new_entry(edit tx, user, id)
-  }
-
-  var state = State {
+  locked = take_locks(edit tx, user, id, action)
+  ticket = locked.ticket
+  status = status_after(ticket.state.status, user.side(), action)
+  quotas.check_room_for(edit tx, user, ticket, action)
+  state = State {
     status,
     priority: if action is :change_priority(new) { new } else { ticket.state.priority },
-    agent_id: if action is :assign(new) { new } else { ticket.state.agent_id },
+    agent_id: agents.assignee_unless_away(edit tx, ticket.state, action, status),
   }
 
-  if state.agent_id is some(account_id) {
-    if action is :assign(_) {
-      if access.is_away(edit tx, account_id) { fail agents.agent_away() }
-    } else if status == :open and ticket.state.status != :open {
-      if access.is_away(edit tx, account_id) { state.agent_id = none }
-    }
-  }
-
-  var history = clock_events.history(edit tx, user, id)
+  history = clock_events.history(edit tx, user, id)
   now = clock_events.now_after(history, clock_events.now())
   if state == ticket.state { return (ticket, now) }
+  if state.priority != ticket.state.priority { locked.check_manager_if_missed(user, history, now) }
 
-  // A new priority would change how the report counts a miss, or undo it.
-  allowed = contract.response_minutes.seconds_for(ticket.state.priority)
-  if state.priority != ticket.state.priority and user.role != :manager {
-    if ticket_clock.seconds_used(history, calendar, now) > allowed {
-      fail error.forbidden(
-        "Only a manager can change a missed ticket's priority.",
-        code: "manager_only",
-      )
-    }
-  }
-
-  spec earlier = history
-  event = Event { at: now, status, agent_id: state.agent_id }
-  history.push(event)
-  due = Due.of(history, calendar, contract.response_minutes.seconds_for(state.priority))
-  prove if state.priority == ticket.state.priority
-      and ticket.due.has_passed(now)
-      and ticket.due.is_true_of(earlier, calendar, allowed) {
-    due.counts_as(ticket.due)
-  } by {
-    a_miss_outlasts_later_events(ticket.due, due, earlier, event, calendar, allowed)
-  }
-
-  prove if earlier.last()?.status == status and earlier[earlier.size - 1].at <= now {
-    every time: Second {
-      ticket_clock.used(earlier + [event], calendar, time)
-        == ticket_clock.used(earlier, calendar, time)
-    }
-  } by {
-    ticket_clock.an_assignment_uses_no_time(earlier, event, calendar)
-  }
-
+  due = locked.due_after(history, now, state)
   clock_events.add(edit tx, user, id, now, clock_events.kind_of(action), state)
   (tickets.save(edit tx, user, ticket, state, due), now)
 }
 
-fn is_stopped_by_staff(edit tx: Tx, user: User, ticket: Ticket) -> Bool {
-  match ticket.state.status {
-    :open => false
-    :waiting => true
+// A ticket and its terms, which nobody else can change until the transaction ends.
+data Locked { ticket: Ticket, contract: Contract, calendar: Calendar }
 
-    // A closed ticket has no events after the one that closed it.
-    :closed => access.is_last_event_by_staff(edit tx, user, ticket.id.value)
+// They're taken in the order that turns.stet gives.
+fn take_locks(edit tx: Tx, user: User, id: Int, action: Action) -> Locked {
+  contract = contracts.of_ticket(edit tx, user, id)
+  agents.lock_receiver(edit tx, user, id, action)
+  calendar = calendars.hold(edit tx, user, contract.calendar_id)
+  Locked { ticket: tickets.lock(edit tx, user, id), contract, calendar }
+}
+
+// A new priority would change how the report counts a miss, or undo it.
+fn Locked.check_manager_if_missed(self, user: User, history: [Event], now: Second) {
+  allowed = @contract.response_minutes.seconds_for(@ticket.state.priority)
+  if user.role != :manager and ticket_clock.seconds_used(history, @calendar, now) > allowed {
+    fail error.forbidden(
+      "Only a manager can change a missed ticket's priority.",
+      code: "manager_only",
+    )
+  }
+}
+
+// Returns the ticket's deadline once an event has given it that state.
+fn Locked.due_after(self, take history: History, at: Second, state: State) -> Due {
+  event = Event { at, status: state.status, agent_id: state.agent_id }
+  @ticket.due.after(
+    history,
+    event,
+    @calendar,
+    @contract.response_minutes.seconds_for(state.priority),
+  )
+}
+
+fn status_after(status: Status, side: Side, action: Action) -> Status {
+  match workflow.outcome(status, side, action) {
+    :becomes(next) => next
+    :refused(refusal) => fail error_for(refusal)
   }
 }
 

@@ -8,7 +8,10 @@ import server/verbs { Verbs }
 import ./access { Credential, Manager, Staff, User }
 import ./accounts { Account }
 import ./actions
+import ./clock_events { State }
+import ./tickets
 import ./turns
+import ./workflow { Action, Status }
 
 pub fn add_routes(edit router: http.Router<Credential>) {
   router.change("PUT /accounts/:id/max-open", set_max_open)
@@ -96,4 +99,33 @@ fn unassign_open_tickets(edit tx: Tx, user: User, agent_id: Int) {
   for id in tx.all<Int>("select id from {open} order by id for update") {
     _ = actions.perform(edit tx, user, id, :assign(none))
   }
+}
+
+// ## No open ticket goes to an agent who's away
+
+// Locks whoever may get an open ticket by the action, since agents are locked ahead of tickets. If
+// the ticket is reassigned before its own lock, `access.is_away` locks the new agent out of order.
+// At worst that's a deadlock, which is run again.
+pub fn lock_receiver(edit tx: Tx, user: User, ticket_id: Int, action: Action) {
+  receiver = match action {
+    :assign(agent_id) => agent_id
+    _ if workflow.can_open(user.side(), action) =>
+      tickets.find(edit tx, user, ticket_id).state.agent_id
+    else => none
+  }
+
+  if receiver is some(id) { turns.share(edit tx, :agent, id) }
+}
+
+// Returns who has a ticket after an action that leaves it with `status`. An agent who's away can't
+// be assigned it, and loses it if it opens.
+pub fn assignee_unless_away(edit tx: Tx, before: State, action: Action, status: Status) -> Int? {
+  if action is :assign(agent_id) {
+    if agent_id is some(id) and access.is_away(edit tx, id) { fail agent_away() }
+    return agent_id
+  }
+
+  opens = before.status != :open and status == :open
+  if opens and before.agent_id is some(id) and access.is_away(edit tx, id) { return none }
+  before.agent_id
 }

@@ -49,6 +49,36 @@ pub fn Due.of(history: [Event], calendar: Calendar, allowed: Size) -> Due {
   }
 }
 
+// Returns the ticket's next deadline, once `event` has been added to its history.
+pub fn Due.after(
+  self,
+  take history: List<Event>,
+  event: Event,
+  calendar: Calendar,
+  allowed: Size,
+) -> Due {
+  claim result.is_true_of(history + [event], calendar, allowed)
+
+  // If this one was true of the same allowance, a miss stays as it is.
+  claim if @is_true_of(history, calendar, allowed) and @has_passed(event.at) {
+    result.counts_as(self)
+  } by {
+    a_miss_outlasts_later_events(self, result, history, event, calendar, allowed)
+  }
+
+  // And an event that keeps the ticket's status doesn't move it.
+  claim if @is_true_of(history, calendar, allowed)
+      and history.last() is some(last)
+      and last.status == event.status
+      and last.at <= event.at {
+    every time: Second { result.has_passed(time) == @has_passed(time) }
+  } by {
+    ticket_clock.an_assignment_uses_no_time(history, event, calendar)
+  }
+
+  Due.of(history + [event], calendar, allowed)
+}
+
 pub fn Due.is_missed(self, now: Second) -> Bool {
   claim result == @has_passed(now)
 

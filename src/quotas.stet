@@ -3,6 +3,8 @@ import error
 import server/db { Tx }
 import server/row
 import ./access { User }
+import ./tickets { Ticket }
+import ./workflow { Action }
 
 const tickets_per_day = 1000
 const entries_per_ticket = 1000
@@ -21,13 +23,32 @@ pub fn check_new_ticket(edit tx: Tx, customer: User) {
   }
 }
 
+// A customer can always close a full ticket. They can also restart a clock that staff have stopped,
+// which happens no more often than staff stop it.
+pub fn check_room_for(edit tx: Tx, user: User, ticket: Ticket, action: Action) {
+  if user.side() == :staff or action == :close or is_stopped_by_staff(edit tx, user, ticket) {
+    return
+  }
+
+  if count_entries(edit tx, user, ticket.id.value) >= entries_per_ticket {
+    fail error.conflict("This ticket is full. Please open another.", code: "quota")
+  }
+}
+
+fn is_stopped_by_staff(edit tx: Tx, customer: User, ticket: Ticket) -> Bool {
+  match ticket.state.status {
+    :open => false
+    :waiting => true
+
+    // A closed ticket has no events after the one that closed it.
+    :closed => access.is_last_event_by_staff(edit tx, customer, ticket.id.value)
+  }
+}
+
 // A ticket's entries are its replies and its events.
-pub fn check_new_entry(edit tx: Tx, customer: User, ticket_id: Int) {
-  entries = row.required(tx.one<Int>("""
+fn count_entries(edit tx: Tx, customer: User, ticket_id: Int) -> Int {
+  row.required(tx.one<Int>("""
     select (select count(*) from {access.replies(customer)} where reply.ticket_id = {ticket_id})
       + (select count(*) from {access.clock_events(customer)} where clock_event.ticket_id = {ticket_id})
     """))
-  if entries >= entries_per_ticket {
-    fail error.conflict("This ticket is full. Please open another.", code: "quota")
-  }
 }

@@ -36,6 +36,11 @@ pub table outcome(status: Status, side: Side, action: Action) -> Outcome {
   _       | _         | :comment or :change_priority(_) or :assign(_) => :becomes(status)
 }
 
+// Returns true if the action opens a ticket that's waiting, or one that's closed.
+pub fn can_open(side: Side, action: Action) -> Bool {
+  [Status.waiting, Status.closed].any(status => outcome(status, side, action) == :becomes(:open))
+}
+
 // Staff can stop a running clock only by writing the customer a question or an answer.
 claim every action: Action {
   if outcome(:open, :staff, action) is :becomes(next) and next != :open {

@@ -13,3 +13,9 @@ test "a customer can't do the staff's work" {
   action = each(Action.question, Action.answer, Action.change_priority(:low), Action.assign(3))
   expect outcome(each(Status.all), :customer, action) == :refused(:staff_only)
 }
+
+test "only reopening and a customer's comment can open a ticket" {
+  side = each(Side.all)
+  expect can_open(side, :reopen) and can_open(side, :comment) == (side == :customer)
+  expect not can_open(side, each(:question, :answer, :close, :change_priority(:low), :assign(3)))
+}
