@@ -7,6 +7,7 @@ import server/http
 import server/verbs { Verbs }
 import ./access { Credential, Staff, User }
 import ./accounts
+import ./action_claims as claims
 import ./agents
 import ./calendar { Calendar }
 import ./calendars
@@ -60,117 +61,34 @@ pub fn perform(edit tx: Tx, user: User, id: Int, action: Action) -> (Ticket, Sec
   claim before tickets.lock(_, _, _) { calendars.hold returned _ }
   claim before clock_events.history(_, _, _) { tickets.lock(id: id) returned _ }
 
-  // An event has the status that the table of actions gives the caller.
+  // An action that changes the ticket is recorded by an event.
+  claim if succeeds and clock_events.add never called { claims.needs_no_event(user, action) }
   claim before clock_events.add(_, actor, ticket_id, _, _, state) {
-    actor == user and ticket_id == id and any tickets.lock(_, _, _) returned ticket {
-      workflow.outcome(ticket.state.status, user.side(), action) == :becomes(state.status)
-    }
+    actor == user and ticket_id == id and claims.follows_the_workflow(user, action, state)
   }
 
-  // An action that should change the status never goes without one.
-  claim if succeeds and clock_events.add never called {
-    last tickets.lock returned ticket
-      and workflow.outcome(ticket.state.status, user.side(), action)
-        == :becomes(ticket.state.status)
-  }
-
-  // An event keeps the ticket's priority and agent, unless the action gives others, or it opens the
-  // ticket while that agent is away.
   claim before clock_events.add(_, _, _, _, _, state) {
-    last tickets.lock returned ticket
-      and state.priority
-        == (if action is :change_priority(new) { new } else { ticket.state.priority })
-      and (state.agent_id == (if action is :assign(new) { new } else { ticket.state.agent_id })
-        or (action is not :assign(_)
-          and ticket.state.status != :open
-          and state.status == :open
-          and state.agent_id is none
-          and ticket.state.agent_id is some(left)
-          and last access.is_away(agent_id: left) returned true))
+    claims.has_the_right_priority(action, state) and claims.has_the_right_agent(action, state)
   }
 
-  // No event gives an open ticket to an agent who's away.
-  claim before clock_events.add(_, _, _, _, _, state) {
-    last tickets.lock returned ticket
-      and if state.status == :open and state.agent_id is some(holder) {
-        (ticket.state.status == :open and ticket.state.agent_id == holder)
-          or last access.is_away(agent_id: holder) returned false
-      }
+  claim before clock_events.add(_, _, _, _, _, state) { claims.spares_an_away_agent(state) }
+  claim before clock_events.add(_, _, _, at, _, _) { claims.is_dated_now(at) }
+  claim before clock_events.add(_, _, _, at, _, state) {
+    claims.leaves_a_missed_priority_to_managers(user, id, at, state)
   }
 
-  // An assignment changes neither the clock nor a true deadline, whoever makes it, nor how the
-  // report counts a miss.
-  claim before tickets.save(_, _, ticket, state, due) {
-    last contracts.of_ticket(ticket_id: id) returned contract
-      and last calendars.hold(id: contract.calendar_id) returned calendar
-      and last clock_events.history(ticket_id: id) returned history
-      and last clock_events.add(_, _, _, at, _, _) returned _
-      and if action is :assign(_)
-          and history.last()?.status == ticket.state.status
-          and ticket.due.is_true_of(
-            history,
-            calendar,
-            contract.response_minutes.seconds_for(ticket.state.priority),
-          ) {
-            state.status == ticket.state.status
-              and state.priority == ticket.state.priority
-              and (every time: Second { due.has_passed(time) == ticket.due.has_passed(time) })
-              and if ticket.due.has_passed(at) { due.counts_as(ticket.due) }
-          }
-  }
-
-  // An event is never dated before the present, so `ticket_clock.used_time_is_kept` covers all of
-  // the past. It's only dated later if the last one was.
-  claim before clock_events.add(_, _, _, at, _, _) {
-    last clock_events.now returned now
-      and last clock_events.history returned history
-      and clock_events.is_now_after(at, history, now)
-  }
-
-  // After an event the row is saved, with the true deadline for the history that now ends with it.
+  // After an event, the row is saved.
   claim after clock_events.add(_, _, _, _, _, _) returned _ { tickets.save called }
   claim before tickets.save(_, _, ticket, state, due) {
-    last tickets.lock(id: id) returned locked
-      and locked == ticket
-      and last contracts.of_ticket(ticket_id: id) returned contract
-      and last calendars.hold(id: contract.calendar_id) returned calendar
-      and last clock_events.history(ticket_id: id) returned history
-      and last clock_events.add(_, _, _, at, _, recorded) returned _
-      and recorded == state
-      and due.is_true_of(
-        history + [Event { at, status: state.status, agent_id: state.agent_id }],
-        calendar,
-        contract.response_minutes.seconds_for(state.priority),
-      )
+    claims.has_the_true_deadline(id, ticket, state, due)
   }
 
-  // Only a manager gives a ticket a new priority once it's over its allowance at the event's time.
-  claim before clock_events.add(_, _, _, at, _, state) {
-    last tickets.lock(id: id) returned ticket
-      and last contracts.of_ticket(ticket_id: id) returned contract
-      and last calendars.hold(id: contract.calendar_id) returned calendar
-      and last clock_events.history(ticket_id: id) returned history
-      and if user.role != :manager and state.priority != ticket.state.priority {
-        ticket_clock.used(history, calendar, at)
-          <= contract.response_minutes.seconds_for(ticket.state.priority)
-      }
-  }
-
-  // Nothing that an agent or a customer does changes how the report counts a true miss.
   claim before tickets.save(_, _, ticket, state, due) {
-    last contracts.of_ticket(ticket_id: id) returned contract
-      and last calendars.hold(id: contract.calendar_id) returned calendar
-      and last clock_events.history(ticket_id: id) returned history
-      and last clock_events.add(_, _, _, at, _, _) returned _
-      and if user.role != :manager
-          and ticket.due.has_passed(at)
-          and ticket.due.is_true_of(
-            history,
-            calendar,
-            contract.response_minutes.seconds_for(ticket.state.priority),
-          ) {
-            state.priority == ticket.state.priority and due.counts_as(ticket.due)
-          }
+    if action is :assign(_) { claims.keeps_the_clock(id, ticket, state, due) }
+  }
+
+  claim before tickets.save(_, _, ticket, state, due) {
+    if user.role != :manager { claims.keeps_a_miss(id, ticket, state, due) }
   }
 
   locked = take_locks(edit tx, user, id, action)
@@ -196,7 +114,7 @@ pub fn perform(edit tx: Tx, user: User, id: Int, action: Action) -> (Ticket, Sec
 // A ticket and its terms, which nobody else can change until the transaction ends.
 data Locked { ticket: Ticket, contract: Contract, calendar: Calendar }
 
-// They're taken in the order that turns.stet gives.
+// The locks are taken in the order that turns.stet gives.
 fn take_locks(edit tx: Tx, user: User, id: Int, action: Action) -> Locked {
   contract = contracts.of_ticket(edit tx, user, id)
   agents.lock_receiver(edit tx, user, id, action)
