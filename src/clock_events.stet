@@ -4,7 +4,6 @@ import json { Json }
 import sql { Row }
 import time { Timestamp }
 import server/db { Tx }
-import server/row
 import ./access { User }
 import ./contracts { Priority }
 import ./spans { Second }
@@ -70,47 +69,6 @@ pub fn add(edit tx: Tx, user: User, ticket_id: Int, at: Second, kind: Kind, stat
     actor_id: user.id,
     state,
   })
-}
-
-// Returns true if a ticket on that calendar has an event at `time` or later.
-pub fn any_since(edit tx: Tx, user: User, calendar_id: Int, time: Second) -> Bool {
-  row.required(tx.one<Int>("""
-    select count(*) from {access.clock_events(user)}
-      join {access.tickets(user)} on ticket.id = clock_event.ticket_id
-      join {access.contracts(user)} on contract.id = ticket.contract_id
-    where clock_event.at >= {timestamp(time)} and contract.calendar_id = {calendar_id}
-    """))
-    > 0
-}
-
-// So many events take a few milliseconds to read.
-pub const few_events = 10_000
-
-// Returns tickets whose clocks, between them, have run whenever any on that calendar has since
-// `time`. Those that are open and have no event since have all run throughout, so one is enough.
-//
-// This doesn't join tickets to events. If a burst of events is news to Postgres, it would compare
-// each of them, on any calendar, with each of this one's tickets.
-pub fn running_since(edit tx: Tx, user: User, calendar_id: Int, time: Second) -> List<Int> {
-  // Given the ids, Postgres can tell a calendar with few tickets, and doesn't scan the others'.
-  contract_ids = contracts.promises_on(edit tx, user, calendar_id).keys()
-  on_calendar = access.tickets(user).read_only().where("contract_id = any({contract_ids})")
-  (events, since) = (access.clock_events(user), timestamp(time))
-
-  // If the whole service has been quiet, the calendar's old tickets needn't be looked at.
-  recent =
-    tx.all<Int>("select ticket_id from {events} where at >= {since} order by at limit {few_events}")
-  var suspects = copy on_calendar
-  if recent.size < few_events { suspects = suspects.where("id = any({recent})") }
-
-  tx.all<Int>("""
-    (select id from {on_calendar} where status = 'open' and {since} > (
-      select at from {events} where clock_event.ticket_id = ticket.id order by clock_event.id desc limit 1)
-      limit 1)
-    union all
-    select id from {suspects} where {since} <= (
-      select at from {events} where clock_event.ticket_id = ticket.id order by clock_event.id desc limit 1)
-    """)
 }
 
 data Change is Row { ticket_id: Int, at: Moment, status: Status, agent_id: Int? }

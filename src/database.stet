@@ -470,7 +470,7 @@ const check_added_holiday: sql.Sql = """
   """
 
 // A holiday change is refused if it's too late at its commit. Postgres's zone rules may not be the
-// service's, so `holidays.give_cutoff` says when that is. A change that doesn't say, as from an
+// service's, so `cutoffs.give_to_database` says when that is. A change that doesn't say, as from an
 // older build, can only be for a later day. A new calendar may list any.
 //
 // Tickets go on using time from this check until the commit ends, so it mustn't read them. An

@@ -409,7 +409,7 @@ test "one used second is found among several batches of tickets that used none" 
 
 // Bo's calendar has the day's first events. With Ann's two, the service has just few, or too many.
 test "a closed ticket's use of today is found, however busy another calendar has been" {
-  bos_events = clock_events.few_events - each(3, 0)
+  bos_events = cutoffs.few_events - each(3, 0)
   with_server(() => {
     (ann, bo) = (customer_with_contract("ann"), customer_with_contract("bo"))
     _ = open_ticket(bo)

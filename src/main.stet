@@ -36,7 +36,8 @@ claim never uses Db.write except [
   clock_events.add,
   contracts.add_contract,
   customers.add_customer,
-  holidays.save,
+  holidays.delete,
+  holidays.insert,
   replies.add,
   tickets.insert,
   tickets.save,
@@ -48,7 +49,8 @@ claim never uses tickets.insert except [tickets.open_ticket]
 claim never uses tickets.save except [actions.perform, holidays.move_deadlines]
 claim never uses agents.save_away except [agents.set_away]
 claim never uses queue.try_to_take except [queue.take_next]
-claim never uses holidays.save except [holidays.change]
+claim never uses holidays.insert except [holidays.add_holiday]
+claim never uses holidays.delete except [holidays.remove_holiday]
 claim never uses replies.add except [tickets.open_ticket, replies.reply_to_ticket]
 
 claim never uses actions.perform except [
