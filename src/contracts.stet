@@ -78,6 +78,10 @@ pub fn by_id(edit tx: Tx, user: User, ids: [Int]) -> Map<Int, Contract> {
   )
 }
 
+pub fn ids_on(edit tx: Tx, user: User, calendar_id: Int) -> List<Int> {
+  tx.all<Int>("select id from {access.contracts(user)} where calendar_id = {calendar_id}")
+}
+
 // Returns the response times of each contract that uses the calendar, by the contract's id.
 pub fn promises_on(edit tx: Tx, user: User, calendar_id: Int) -> Map<Int, ResponseMinutes> {
   Map.of(

@@ -1,16 +1,18 @@
 // When it's too late to change a holiday. Time that's been used stays as it is, so each change has
 // a cutoff, which is the first second in which it would be too late.
 import error
+import sql { Row }
 import time { Date }
 import server/db { Tx }
 import server/row
-import ./access { User }
+import ./access { Tickets, User }
 import ./calendar { Calendar }
 import ./clock_events { History, timestamp }
 import ./contracts
 import ./holidays { batch_size }
 import ./spans { Second }
 import ./ticket_clock
+import ./workflow { Status }
 
 pub type Cutoff { pub readonly at: Second, refusal: error.Error }
 
@@ -105,7 +107,7 @@ pub const few_events = 10_000
 // each of them, on any calendar, with each of this one's tickets.
 fn running_since(edit tx: Tx, user: User, calendar_id: Int, time: Second) -> List<Int> {
   // Given the ids, Postgres can tell a calendar with few tickets, and doesn't scan the others'.
-  contract_ids = contracts.promises_on(edit tx, user, calendar_id).keys()
+  contract_ids = contracts.ids_on(edit tx, user, calendar_id)
   on_calendar = access.tickets(user).read_only().where("contract_id = any({contract_ids})")
   (events, since) = (access.clock_events(user), timestamp(time))
 
@@ -116,13 +118,22 @@ fn running_since(edit tx: Tx, user: User, calendar_id: Int, time: Second) -> Lis
   if recent.size < few_events { suspects = suspects.where("id = any({recent})") }
 
   tx.all<Int>("""
-    (select id from {on_calendar} where status = 'open' and {since} > (
-      select at from {events} where clock_event.ticket_id = ticket.id order by clock_event.id desc limit 1)
-      limit 1)
+    (select id from {with_last_event(user, on_calendar)}
+      where status = 'open' and last_event_at < {since} limit 1)
     union all
-    select id from {suspects} where {since} <= (
-      select at from {events} where clock_event.ticket_id = ticket.id order by clock_event.id desc limit 1)
+    select id from {with_last_event(user, suspects)} where last_event_at >= {since}
     """)
+}
+
+data WithLastEvent is Row { id: Int, status: Status, last_event_at: Moment }
+
+fn with_last_event(user: User, tickets: sql.Rows<Tickets>) -> sql.Rows<WithLastEvent> {
+  """
+    select id, status,
+      (select at from {access.clock_events(user)}
+        where clock_event.ticket_id = ticket.id order by clock_event.id desc limit 1) as last_event_at
+    from {tickets}
+    """
 }
 
 // ## Keeping to a cutoff

@@ -563,8 +563,8 @@ fn misses_shown_until(end: Moment) -> List<Text> {
 }
 
 // The tickets are due at Tuesday's opening, unless they've been closed. Ann's change is timed to
-// end around its cutoff, by halves of a call. Bo's prepares the statements on the one core's
-// connection, and Cy's then shows about how long it takes.
+// end around its cutoff, by halves of a call. The server's first few changes each prepare their
+// statements on another connection, so Bo's only shows how long one takes after those.
 test "a change at the last moment is saved in time or refused, and takes back nothing that was shown" {
   (method, cutoff_time, is_running) = each(
     ("PUT", "2027-03-02 09:00", true),
@@ -573,7 +573,7 @@ test "a change at the last moment is saved in time or refused, and takes back no
   )
   late_by = call_time * each(-12..=4) / 2
   test_db.run(main.main, database.Migrations.steps, settings: ["STET_CORES=1"], () => {
-    for i, name in ["ann", "bo", "cy"] {
+    for i, name in ["ann", "bo", "cy", "di", "ed"] {
       person = customer_with_contract(name)
       at("16:00")
       ticket = open_ticket(person, "urgent")
@@ -589,10 +589,13 @@ test "a change at the last moment is saved in time or refused, and takes back no
     cutoff = Clock.now()
 
     move_clock(-1m)
-    expect manager().call(method, "/calendars/2/holidays/2027-03-02", "").status() == 204
     set_peer("sql", :slow(call_time))
+    for id in 3..=5 {
+      expect manager().call(method, "/calendars/{id}/holidays/2027-03-02", "").status() == 204
+    }
+
     began = Clock.now()
-    expect manager().call(method, "/calendars/3/holidays/2027-03-02", "").status() == 204
+    expect manager().call(method, "/calendars/2/holidays/2027-03-02", "").status() == 204
     move_clock(cutoff + late_by - (Clock.now() - began) - Clock.now())
 
     ((changed, ended), shown, listed_at_cutoff) = tasks.all(
