@@ -1,8 +1,10 @@
-// The tables. The tests check every statement in the program against them.
-import sql
+// The tables, and the order of all the migrations. The tests check every statement in the program
+// against them. database_rules.stet has the rules that the database checks today.
 import server/db
 import server/db_rules
 import server/idempotency_sql
+import ./database_rules as rules
+import ./dropped_rules as dropped
 
 pub type Migrations {}
 
@@ -64,7 +66,7 @@ pub Migrations is db.Schema {
           unique (customer_id, id))
         """,
     ),
-    db_rules.on_update("contract_is_final", "contract", "false"),
+    rules.contract_is_final,
     db.step(
       "create_ticket",
       """
@@ -93,8 +95,8 @@ pub Migrations is db.Schema {
         create index clock_event_by_ticket on clock_event (ticket_id, id)
         """,
     ),
-    db_rules.on_update("clock_event_is_final", "clock_event", "false"),
-    db_rules.on_delete("clock_event_is_kept", "clock_event", "false"),
+    rules.clock_event_is_final,
+    rules.clock_event_is_kept,
     db.step(
       "create_reply",
       """
@@ -108,15 +110,7 @@ pub Migrations is db.Schema {
         create index reply_by_ticket on reply (ticket_id, id)
         """,
     ),
-    db_rules.always(
-      "ticket_follows_its_events",
-      "ticket",
-      """
-        status = (select status from clock_event where ticket_id = ticket.id order by id desc limit 1)
-        and priority
-          = (select priority from clock_event where ticket_id = ticket.id order by id desc limit 1)
-        """,
-    ),
+    dropped.ticket_follows_its_events,
     db.step(
       "index_running_tickets",
       """
@@ -141,17 +135,13 @@ pub Migrations is db.Schema {
       "index_event_times",
       "create index concurrently if not exists clock_event_by_time on clock_event (at)",
     ),
-    db_rules.on_update("calendar_keeps_its_zone", "calendar", "new.time_zone = old.time_zone"),
-    db_rules.on_insert(
-      "hours_come_before_contracts",
-      "business_hours",
-      "not exists (select 1 from contract where calendar_id = new.calendar_id)",
-    ),
-    db_rules.on_update("hours_are_final", "business_hours", "false"),
-    db_rules.on_delete("hours_are_kept", "business_hours", "false"),
+    rules.calendar_keeps_its_zone,
+    rules.hours_come_before_contracts,
+    rules.hours_are_final,
+    rules.hours_are_kept,
 
-    // Postgres has its own list of zones. If that lacks a calendar's, the next two rules go by the
-    // last zone that a day reaches. If an upgrade of Postgres drops a zone, delete its row here.
+    // Postgres has its own list of zones. `rules.check_holiday_cutoff` looks a calendar's up here,
+    // for a change that gives no cutoff. If an upgrade of Postgres drops a zone, delete its row.
     db.step(
       "create_known_zone",
       """
@@ -159,53 +149,15 @@ pub Migrations is db.Schema {
         insert into known_zone select distinct name from pg_timezone_names
         """,
     ),
-
-    // A new calendar may list past holidays. `now()` would be when the transaction began.
-    db_rules.on_insert(
-      "added_holiday_is_ahead",
-      "holiday",
-      """
-        not exists (select 1 from contract where calendar_id = new.calendar_id)
-        or new.day > (clock_timestamp() at time zone coalesce(
-          (select known_zone.name from calendar join known_zone on known_zone.name = calendar.time_zone
-            where calendar.id = new.calendar_id),
-          'Etc/GMT+12'))::date
-        """,
-      message: "That day has already begun in the calendar's zone.",
-    ),
-    db_rules.on_delete(
-      "removed_holiday_is_ahead",
-      "holiday",
-      """
-        old.day > (clock_timestamp() at time zone coalesce(
-          (select known_zone.name from calendar join known_zone on known_zone.name = calendar.time_zone
-            where calendar.id = old.calendar_id),
-          'Etc/GMT+12'))::date
-        """,
-      message: "That day has already begun in the calendar's zone.",
-    ),
-    db_rules.on_update("holiday_is_final", "holiday", "false"),
-    db_rules.always(
-      "ticket_is_as_its_last_event",
-      "ticket",
-      """
-        (select last.status = ticket.status and last.priority = ticket.priority
-            and last.agent_id is not distinct from ticket.agent_id
-          from clock_event last where last.ticket_id = ticket.id order by last.id desc limit 1)
-        """,
-    ),
+    dropped.added_holiday_is_ahead,
+    dropped.removed_holiday_is_ahead,
+    rules.holiday_is_final,
+    rules.ticket_is_as_its_last_event,
     db_rules.drop("ticket_follows_its_events"),
-    db_rules.on_update(
-      "ticket_keeps_its_contract",
-      "ticket",
-      """
-        new.customer_id = old.customer_id and new.contract_id = old.contract_id
-        and new.opened_at = old.opened_at
-        """,
-    ),
-    db_rules.on_update("reply_is_final", "reply", "false"),
-    db_rules.on_delete("reply_is_kept", "reply", "false"),
-    db.step("check_new_events_and_replies", check_new_events_and_replies),
+    rules.ticket_keeps_its_contract,
+    rules.reply_is_final,
+    rules.reply_is_kept,
+    rules.check_new_events_and_replies,
 
     // Postgres would take these four names for abbreviations, which have no summer time. IANA gives
     // each the rules of that city.
@@ -218,34 +170,11 @@ pub Migrations is db.Schema {
           when 'EET' then 'Europe/Athens' when 'WET' then 'Europe/Lisbon' else name end
         """,
     ),
-    db_rules.on_insert(
-      "holiday_is_added_in_time",
-      "holiday",
-      """
-        not exists (select 1 from contract where calendar_id = new.calendar_id)
-        or new.day > (clock_timestamp() at time zone coalesce(
-          (select known_zone.full_name
-            from calendar join known_zone on known_zone.name = calendar.time_zone
-            where calendar.id = new.calendar_id),
-          'Etc/GMT+12'))::date
-        """,
-      message: "That day has already begun in the calendar's zone.",
-    ),
-    db_rules.on_delete(
-      "holiday_is_removed_in_time",
-      "holiday",
-      """
-        old.day > (clock_timestamp() at time zone coalesce(
-          (select known_zone.full_name
-            from calendar join known_zone on known_zone.name = calendar.time_zone
-            where calendar.id = old.calendar_id),
-          'Etc/GMT+12'))::date
-        """,
-      message: "That day has already begun in the calendar's zone.",
-    ),
+    dropped.holiday_is_added_in_time,
+    dropped.holiday_is_removed_in_time,
     db_rules.drop("added_holiday_is_ahead"),
     db_rules.drop("removed_holiday_is_ahead"),
-    db.step("add_deadline_agent", add_deadline_agent),
+    rules.add_deadline_agent,
 
     // Saving a ticket's agent again has the trigger fill in its deadline's.
     db.step("create_filled", "create table filled (last_id bigint); insert into filled values (0)"),
@@ -293,24 +222,12 @@ pub Migrations is db.Schema {
       "alter table account add max_open bigint check (max_open between 1 and 1000)",
     ),
     db.step("add_away", "alter table account add away boolean not null default false"),
-    db.step("check_tickets_agent", check_tickets_agent),
-    db.step("check_away_agent", check_away_agent),
-    db.step("check_added_holiday", check_added_holiday),
-    db_rules.on_insert(
-      "holiday_is_added_before_it_ends",
-      "holiday",
-      """
-        not exists (select 1 from contract where calendar_id = new.calendar_id)
-        or new.day >= (clock_timestamp() at time zone coalesce(
-          (select known_zone.full_name
-            from calendar join known_zone on known_zone.name = calendar.time_zone
-            where calendar.id = new.calendar_id),
-          'Etc/GMT+12'))::date
-        """,
-      message: "That day is over in the calendar's zone.",
-    ),
+    rules.check_tickets_agent,
+    rules.check_away_agent,
+    dropped.check_added_holiday,
+    dropped.holiday_is_added_before_it_ends,
     db_rules.drop("holiday_is_added_in_time"),
-    db.step("check_holiday_cutoff", check_holiday_cutoff),
+    rules.check_holiday_cutoff,  // This also drops `check_added_holiday`.
     db_rules.drop("holiday_is_added_before_it_ends"),
     db_rules.drop("holiday_is_removed_in_time"),
     db.step(
@@ -319,189 +236,3 @@ pub Migrations is db.Schema {
     ),
   ]
 }
-
-// `Due.of` works this column out. But an older build may still be serving, and it doesn't. So a
-// change of state that leaves the column alone gets it from the events. A holiday needs no such
-// help, since it only moves deadlines that are after the last event.
-const add_deadline_agent: sql.Sql = """
-  alter table ticket add deadline_agent_id bigint;
-
-  create function fill_deadline_agent() returns trigger language plpgsql as $$
-  begin
-    new.deadline_agent_id := (select agent_id from clock_event
-      where ticket_id = new.id and at <= new.deadline order by id desc limit 1);
-    return new;
-  end $$;
-
-  create trigger fill_deadline_agent before update of status, priority, agent_id on ticket
-    for each row when (new.deadline_agent_id is not distinct from old.deadline_agent_id)
-    execute function fill_deadline_agent()
-  """
-
-// These run at each commit that adds an event or a reply. As db_rules they cost 40% of the writes
-// per second. Here the ticket's lock makes writers take turns, and a route already holds it. A
-// request that breaks one gets 500, and the log has the `errcode`. Keep that in the class P0, or
-// the library can't tell that the commit failed.
-const check_new_events_and_replies: sql.Sql = """
-  create function check_clock_event() returns trigger language plpgsql as $$
-  declare
-    owner bigint := (select customer_id from ticket where id = new.ticket_id for no key update);
-    employer bigint := (select customer_id from account where id = new.actor_id);
-    previous clock_event;
-  begin
-    select * into previous from clock_event
-    where ticket_id = new.ticket_id and id < new.id order by id desc limit 1;
-
-    if employer <> owner then
-      raise 'The ticket is another customer''s.' using errcode = 'P0WHO';
-    elsif new.at < previous.at then
-      raise 'The event is earlier than the last one.' using errcode = 'P0SEQ';
-    elsif new.kind in ('paused', 'answered') then
-      -- They're counted, so that one question can't stand for two pauses in the same second.
-      if (select count(*) from clock_event
-          where (ticket_id, actor_id, at, kind) = (new.ticket_id, new.actor_id, new.at, new.kind))
-        > (select count(*) from reply
-          where (ticket_id, author_id, created_at) = (new.ticket_id, new.actor_id, new.at)
-            and kind = case new.kind when 'paused' then 'question' else 'answer' end)
-      then
-        raise 'A pause needs a question, and an answer needs its text.' using errcode = 'P0MSG';
-      end if;
-    elsif coalesce(previous.status, 'open') = 'open' and new.status <> 'open'
-      and (employer is null or new.status <> 'closed')
-    then
-      raise 'Only a pause, an answer or its customer stops a clock.' using errcode = 'P0WHY';
-    end if;
-
-    return null;
-  end $$;
-
-  create function check_reply() returns trigger language plpgsql as $$
-  declare
-    employer bigint := (select customer_id from account where id = new.author_id);
-    parent ticket;
-  begin
-    select * into parent from ticket where id = new.ticket_id for no key update;
-
-    if employer <> parent.customer_id then
-      raise 'The ticket is another customer''s.' using errcode = 'P0WHO';
-    elsif (new.kind = 'question' and parent.status <> 'waiting')
-      or (new.kind = 'answer' and parent.status <> 'closed')
-      or (employer is not null and parent.status <> 'open')
-    then
-      raise 'The reply hasn''t had its effect on the clock.' using errcode = 'P0ACT';
-    end if;
-
-    return null;
-  end $$;
-
-  create constraint trigger check_clock_event after insert on clock_event
-    deferrable initially deferred for each row execute function check_clock_event();
-  create constraint trigger check_reply after insert on reply
-    deferrable initially deferred for each row execute function check_reply()
-  """
-
-// These two keep open tickets from an agent who's away, even if an older build is still serving.
-// The lock on the account's row makes them take turns.
-const check_tickets_agent: sql.Sql = """
-  create function check_tickets_agent() returns trigger language plpgsql as $$
-  begin
-    if (select away from account where id = new.agent_id for share) then
-      raise 'An open ticket''s agent is away.' using errcode = 'P0OFF';
-    end if;
-
-    return null;
-  end $$;
-
-  create trigger check_tickets_agent after insert or update of status, agent_id on ticket
-    for each row when (new.status = 'open' and new.agent_id is not null)
-    execute function check_tickets_agent()
-  """
-
-const check_away_agent: sql.Sql = """
-  create function check_away_agent() returns trigger language plpgsql as $$
-  begin
-    if exists (select 1 from ticket where status = 'open' and agent_id = new.id) then
-      raise 'An open ticket''s agent is away.' using errcode = 'P0OFF';
-    end if;
-
-    return null;
-  end $$;
-
-  create constraint trigger check_away_agent after update of away on account
-    deferrable initially deferred for each row when (new.away) execute function check_away_agent()
-  """
-
-// `check_holiday_cutoff` replaces this.
-const check_added_holiday: sql.Sql = """
-  create function check_added_holiday() returns trigger language plpgsql as $$
-  declare
-    local_zone text := (select full_name from calendar join known_zone on known_zone.name = time_zone
-      where calendar.id = new.calendar_id for no key update of calendar);
-    present timestamptz := date_trunc('second', clock_timestamp());
-  begin
-    if new.day is distinct from (present at time zone local_zone)::date then
-      return null;
-    end if;
-
-    if exists (
-      with hours as (
-          select new.day + opens::time as opens, new.day + closes::time as closes
-          from business_hours
-          where calendar_id = new.calendar_id and day = to_char(new.day, 'FMday')),
-        recent as (
-          select ticket.id from ticket join contract on contract.id = contract_id
-          where calendar_id = new.calendar_id and (status = 'open'
-            or ticket.id in (select ticket_id from clock_event where at >= new.day - 1))),
-        run as (
-          select status, at, lead(at, 1, present) over (partition by ticket_id order by id) as until
-          from clock_event where ticket_id in (select id from recent))
-      select 1 from hours, run, greatest(run.at, opens at time zone local_zone) as earliest
-      where status = 'open' and earliest < until
-        and earliest at time zone local_zone <@ tsrange(opens, closes))
-    then
-      raise 'A ticket has already used some of that day''s hours.' using errcode = 'P0USE';
-    end if;
-
-    return null;
-  end $$;
-
-  create constraint trigger check_added_holiday after insert on holiday
-    deferrable initially deferred for each row execute function check_added_holiday()
-  """
-
-// A holiday change is refused if it's too late at its commit. Postgres's zone rules may not be the
-// service's, so `cutoffs.give_to_database` says when that is. A change that doesn't say, as from an
-// older build, can only be for a later day. A new calendar may list any.
-//
-// Tickets go on using time from this check until the commit ends, so it mustn't read them. An
-// honest request can be refused, so the `errcode` is one that the library answers with 409.
-const check_holiday_cutoff: sql.Sql = """
-  drop trigger check_added_holiday on holiday;
-  drop function check_added_holiday;
-
-  create function check_holiday_cutoff() returns trigger language plpgsql as $$
-  declare
-    cutoff bigint := nullif(current_setting('holidays.cutoff', true), '');
-    changed holiday := case tg_op when 'INSERT' then new else old end;
-    is_late boolean := false;
-  begin
-    if cutoff is not null then
-      is_late := extract(epoch from clock_timestamp()) >= cutoff;
-    elsif tg_op = 'DELETE' or exists (select 1 from contract where calendar_id = changed.calendar_id) then
-      is_late := changed.day <= (clock_timestamp() at time zone coalesce(
-        (select full_name from calendar join known_zone on known_zone.name = time_zone
-          where calendar.id = changed.calendar_id),
-        'Etc/GMT+12'))::date;
-    end if;
-
-    if is_late then
-      raise 'It''s too late to change that day.'
-        using errcode = 'exclusion_violation', constraint = 'holiday_cutoff';
-    end if;
-
-    return null;
-  end $$;
-
-  create constraint trigger check_holiday_cutoff after insert or delete on holiday
-    deferrable initially deferred for each row execute function check_holiday_cutoff()
-  """

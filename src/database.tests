@@ -14,6 +14,7 @@ import ./scenes {
   ann_gus_and_hal, assign, customer_with_contract, gus_id, listed, manager, mark_away, open_ticket,
   reply, report_for, run_sql, set_time,
 }
+import ./database_rules
 
 with scenarios
 with keys.Keys, keys.KeyChecks = scenes.fake_keys()
@@ -22,6 +23,36 @@ with keys.Keys, keys.KeyChecks = scenes.fake_keys()
 fn is_refused(reason: Str, statement: sql.Statement) -> Bool {
   run_sql(statement) catch e { return "{e}".contains(reason) or "{e.code}" == reason }
   false
+}
+
+// If a new step changes this list, bring database_rules.stet and README.md up to date too.
+test "the migrations leave these rules and triggers in force, and no others" {
+  with_server(() => {
+    in_force = test_db.rows("""
+      select distinct regexp_replace(tgname, '^st_rule_|_[0-9]+$', '', 'g') from pg_trigger
+      where not tgisinternal
+      """)
+    expect in_force.filter_map(row => row[0]).sorted() == [
+      "calendar_keeps_its_zone",
+      "check_away_agent",
+      "check_clock_event",
+      "check_holiday_cutoff",
+      "check_reply",
+      "check_tickets_agent",
+      "clock_event_is_final",
+      "clock_event_is_kept",
+      "contract_is_final",
+      "fill_deadline_agent",
+      "holiday_is_final",
+      "hours_are_final",
+      "hours_are_kept",
+      "hours_come_before_contracts",
+      "reply_is_final",
+      "reply_is_kept",
+      "ticket_is_as_its_last_event",
+      "ticket_keeps_its_contract",
+    ]
+  })
 }
 
 // ## Calendars
@@ -286,8 +317,11 @@ test "the database refuses another customer's event or reply, and an event that'
 
 // ## Older builds
 
-// The migrations before add_deadline_agent.
-const older_steps = 35
+fn steps_before(step: db.Step) -> List<db.Step> {
+  at = Migrations.steps.find_where(listed => listed.statement() == step.statement())
+    else panic("not a migration")
+  copy Migrations.steps[..at]
+}
 
 // Gus is account 3, and Hal is 4. Only the first and the last of these 2,500 tickets are missed, so
 // one of the migration's batches has nothing to fill. Hal took the first late, and the last in
@@ -319,7 +353,7 @@ const saved_by_an_older_build: sql.Sql = """
 test "tickets that were already saved get the agent who had them at their deadline" {
   test_db.run(
     main.main,
-    Migrations.steps[..older_steps],
+    steps_before(database_rules.add_deadline_agent),
     inserts: [saved_by_an_older_build],
     () => {
       expect test_db.rows(
