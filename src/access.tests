@@ -3,7 +3,7 @@ import server/scenarios { Reply, TestClient, set_peer, wait }
 import server/test_db
 import ./main { with_server }
 import ./scenes {
-  add_account, contract_body, customer_with_contract, id_of, manager, open_ticket, reply,
+  add_account, call_time, contract_body, customer_with_contract, id_of, manager, open_ticket, reply,
   set_priority, try_to_open, with_token,
 }
 
@@ -42,8 +42,6 @@ fn saved_rows() -> List<List<Text?>> {
     union all select reply::text from reply order by 1
     """)
 }
-
-const call_time = 20ms
 
 // The revocation begins a few database calls before the write, and then at each of its calls.
 test "nothing is saved with a token once it has been revoked or replaced" {

@@ -1,18 +1,16 @@
 // Requests that arrive together, about one agent's tickets.
 import keys
 import tasks
-import server/scenarios { Reply, TestClient, set_peer, wait }
-import server/test_db
+import server/scenarios { TestClient, set_peer, wait }
 import ./main { with_server }
+import ./overlaps { Ending }
 import ./scenes {
-  ann_gus_and_hal, ask_for_next, assign, at, gus_id, hal_id, is_conflict, manager, mark_away,
-  open_ticket, queued, reply, set_priority, with_token,
+  ann_gus_and_hal, ask_for_next, assign, at, call_time, gus_id, hal_id, is_conflict, manager,
+  mark_away, open_ticket, queued, reply, set_priority, with_token,
 }
 
 with scenarios
 with keys.Keys, keys.KeyChecks = scenes.fake_keys()
-
-const call_time = 20ms
 
 // Going away begins ahead of the other three, and then later and later.
 test "an agent who's made away as three requests give them tickets ends up with none" {
@@ -88,34 +86,19 @@ fn send(request: Request, people: People, desk: Desk) -> Int {
   response.status()
 }
 
-data Ending { statuses: (Int, Int), rows: List<List<Text?>> }
-
 // It's evening, so no deadline depends on the exact time.
-fn play(ann: TestClient, hal: TestClient, requests: fn(People, Desk) -> (Int, Int)) -> Ending {
+fn at_a_new_desk(
+  ann: TestClient,
+  hal: TestClient,
+  requests: fn(People, Desk) -> (Int, Int),
+) -> Ending {
   gus = with_token("Gus", manager().post("/accounts/{gus_id}/token", "").text_at("token"))
   _ = [mark_away(gus, gus_id, false), manager().put(limit, `{"max_open":2}`)]
   tickets = List.filled_by(4, _ => open_ticket(ann))
   desk = Desk { open: tickets[0], waiting: tickets[1], free: tickets[2] }
   _ = [assign(gus, desk.open, gus_id), assign(gus, desk.waiting, gus_id)]
   _ = reply(gus, desk.waiting, "question")
-
-  set_peer("sql", :slow(call_time))
-  statuses = requests(People { ann, gus, hal }, desk)
-  set_peer("sql", :ok)
-  rows = test_db.rows("""
-    select deadline::text,
-      (select array_agg((kind, actor_id, status, priority, agent_id) order by id)
-        from clock_event where ticket_id = ticket.id)::text
-    from ticket where status <> 'closed' order by id
-    """)
-
-  scenes.run_sql("""
-    with done as (update ticket set status = 'closed' where status <> 'closed' returning *),
-      cleared as (delete from holiday)
-    insert into clock_event (ticket_id, at, kind, actor_id, status, priority, agent_id)
-    select id, now(), 'closed', 2, status, priority, agent_id from done
-    """)
-  Ending { statuses, rows }
+  overlaps.play(() => requests(People { ann, gus, hal }, desk))
 }
 
 // The second request begins well before the first, and then later and later.
@@ -139,16 +122,19 @@ test "going away or taking the next, and a request that overlaps it, end as if t
   with_server(() => {
     (ann, _, hal) = ann_gus_and_hal()
     at("20:00")
-    in_order =
-      play(ann, hal, (people, desk) => (send(first, people, desk), send(second, people, desk)))
-    reversed = play(ann, hal, (people, desk) => {
+    in_order = at_a_new_desk(
+      ann,
+      hal,
+      (people, desk) => (send(first, people, desk), send(second, people, desk)),
+    )
+    reversed = at_a_new_desk(ann, hal, (people, desk) => {
       status = send(second, people, desk)
       (send(first, people, desk), status)
     })
 
     expect in_order.statuses.0 < 300 and reversed.statuses.1 < 300
     for calls in 0..48 by 3 {
-      ending = play(
+      ending = at_a_new_desk(
         ann,
         hal,
         (people, desk) => tasks.all(

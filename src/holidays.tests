@@ -533,7 +533,8 @@ test "a reply that races today's holiday gets its deadline, or else its time is 
 
 // ## The last moment
 
-const call_time = 100ms
+// A change takes about two seconds with calls this slow.
+const slow_call = 100ms
 
 // Each of these shows ticket 1's miss, if it has one.
 const views: List<(Text, Text)> = [
@@ -549,7 +550,7 @@ const views: List<(Text, Text)> = [
 fn misses_shown_until(end: Moment) -> List<Text> {
   shown = tasks.map_index(2 * views.size, i => {
     (path, miss) = views[i / 2]
-    wait(call_time * (i % 2) / 2)
+    wait(slow_call * (i % 2) / 2)
     var has_shown = false, is_last = false
     while not is_last {
       is_last = Clock.now() >= end
@@ -571,7 +572,7 @@ test "a change at the last moment is saved in time or refused, and takes back no
     ("PUT", "2027-03-03 00:00", false),
     ("DELETE", "2027-03-02 00:00", true),
   )
-  late_by = call_time * each(-12..=4) / 2
+  late_by = slow_call * each(-12..=4) / 2
   test_db.run(main.main, database.Migrations.steps, settings: ["STET_CORES=1"], () => {
     for i, name in ["ann", "bo", "cy", "di", "ed"] {
       person = customer_with_contract(name)
@@ -589,7 +590,7 @@ test "a change at the last moment is saved in time or refused, and takes back no
     cutoff = Clock.now()
 
     move_clock(-1m)
-    set_peer("sql", :slow(call_time))
+    set_peer("sql", :slow(slow_call))
     for id in 3..=5 {
       expect manager().call(method, "/calendars/{id}/holidays/2027-03-02", "").status() == 204
     }
@@ -623,7 +624,7 @@ test "a change at the last moment is saved in time or refused, and takes back no
         }
 
     // Both ends are tried.
-    expect if is_saved { late_by < call_time * 2 } else { late_by > call_time * -6 }
+    expect if is_saved { late_by < slow_call * 2 } else { late_by > slow_call * -6 }
     is_holiday = (method == "PUT") == is_saved
     expect listed_at_cutoff == if is_holiday { `["2027-03-02"]` } else { "[]" }
     expect listed_holidays() == listed_at_cutoff

@@ -2,11 +2,11 @@
 // times are on that day.
 import keys
 import tasks
-import server/scenarios { Reply, TestClient, move_clock, set_peer, wait }
+import server/scenarios { Reply, move_clock, set_peer, wait }
 import ./main { with_server }
 import ./scenes {
-  add_account, ann_gus_and_hal, assign, at, customer_with_contract, event_kinds, gus_id, hal_id,
-  listed, manager, open_ticket, reply, report_for, set_priority, set_time,
+  add_account, ann_gus_and_hal, assign, at, call_time, customer_with_contract, event_kinds, gus_id,
+  hal_id, listed, manager, open_ticket, reply, report_for, set_priority,
 }
 
 with scenarios
@@ -214,8 +214,6 @@ test "a server whose clock is behind the ticket's last event doesn't let an agen
 }
 
 // ## Requests that race
-
-const call_time = 20ms
 
 test "of two agents who change a priority at once, the second is judged by what the first did" {
   with_server(() => {

@@ -6,9 +6,9 @@ import tasks
 import server/scenarios { move_clock, set_peer, wait }
 import ./main { with_server }
 import ./scenes {
-  add_account, add_customer, ann_gus_and_hal, assign, at, customer_with_contract, gus_id, hal_id,
-  event_kinds, id_of, is_conflict, manager, open_ticket, queue_field, queued, reply, set_contract,
-  set_priority, ask_for_next,
+  add_account, add_customer, ann_gus_and_hal, ask_for_next, assign, at, call_time,
+  customer_with_contract, event_kinds, gus_id, hal_id, id_of, is_conflict, manager, open_ticket,
+  queue_field, queued, reply, set_contract, set_priority,
 }
 import ./samples
 import ./week { Weekday }
@@ -188,8 +188,6 @@ test "a retry doesn't take a second ticket, even if a response is lost" {
     expect ask_for_next(keyed).int_at("id") == 1 and queued("unassigned=true") == [2]
   })
 }
-
-const call_time = 20ms
 
 // The take begins at each of the other request's database calls in turn, and then ahead of it.
 test "taking the next waits for a change to the first ticket, and goes by what that did" {

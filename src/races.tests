@@ -3,10 +3,10 @@
 import keys
 import tasks
 import server/scenarios { TestClient, set_peer, wait }
-import server/test_db
 import ./main { with_server }
+import ./overlaps { Ending }
 import ./scenes {
-  customer_with_contract, event_kinds, manager, open_ticket, reply, run_sql, set_priority, set_time,
+  call_time, customer_with_contract, manager, open_ticket, reply, set_priority, set_time,
   try_to_open,
 }
 
@@ -30,33 +30,11 @@ fn send(request: Request, ann: TestClient, ticket: Str) -> Int {
   response.status()
 }
 
-const call_time = 20ms
-
-data Ending { statuses: (Int, Int), events: List<Text>, rows: List<List<Text?>> }
-
-// Plays two requests on a new ticket. It's evening, so no deadline depends on the exact time.
-fn play(ann: TestClient, is_waiting: Bool, requests: fn(Str) -> (Int, Int)) -> Ending {
+// It's evening, so no deadline depends on the exact time.
+fn on_a_new_ticket(ann: TestClient, is_waiting: Bool, requests: fn(Str) -> (Int, Int)) -> Ending {
   ticket = open_ticket(ann, "urgent")
   if is_waiting { expect reply(manager(), ticket, "question").status() == 201 }
-  set_peer("sql", :slow(call_time))
-  statuses = requests(ticket)
-  set_peer("sql", :ok)
-  rows = test_db.rows("""
-    select status, priority, deadline::text, deadline_day::text,
-      (select count(*) from reply where ticket_id = ticket.id)::text
-    from ticket where subject <> 'Done' order by id
-    """)
-  ending = Ending { statuses, events: event_kinds(ticket), rows }
-
-  // The next round begins with no holiday, and no running clock.
-  run_sql("""
-    with done as (
-        update ticket set subject = 'Done', status = 'closed' where subject <> 'Done' returning *),
-      cleared as (delete from holiday)
-    insert into clock_event (ticket_id, at, kind, actor_id, status, priority, agent_id)
-    select id, now(), 'closed', 2, status, priority, agent_id from done
-    """)
-  ending
+  overlaps.play(() => requests(ticket))
 }
 
 // With the database this slow, the second request begins at each of the first one's calls in turn.
@@ -68,14 +46,14 @@ test "two requests that overlap end as if they had taken turns" {
     set_time("2027-03-01 20:00")
     for is_waiting in [false, true] {
       var first_takes = 0s
-      in_order = play(ann, is_waiting, ticket => {
+      in_order = on_a_new_ticket(ann, is_waiting, ticket => {
         began = Clock.monotonic()
         status = send(first, ann, ticket)
         first_takes = Clock.monotonic() - began
         (status, send(second, ann, ticket))
       })
 
-      reversed = play(ann, is_waiting, ticket => {
+      reversed = on_a_new_ticket(ann, is_waiting, ticket => {
         status = send(second, ann, ticket)
         (send(first, ann, ticket), status)
       })
@@ -83,7 +61,7 @@ test "two requests that overlap end as if they had taken turns" {
       expect in_order.statuses.0 < 300 and first_takes > call_time * 5
 
       for calls in 0..first_takes.ms() / call_time.ms() {
-        ending = play(
+        ending = on_a_new_ticket(
           ann,
           is_waiting,
           ticket => tasks.all(

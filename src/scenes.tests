@@ -129,6 +129,10 @@ pub fn is_conflict(response: Reply, code: Str) -> Bool {
   response.status() == 409 and response.contains(`"` + code + `"`)
 }
 
+// How long a call to the database takes in a race. A request that waits a multiple of this begins
+// at one of another's calls.
+pub const call_time = 20ms
+
 pub fn run_sql(statement: sql.Statement) {
   with db.Pool = db.new_pool(), Db = test_db.of_scene() {
     db.transaction(tx => tx.execute(statement))
