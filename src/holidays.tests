@@ -1,4 +1,3 @@
-import json
 import keys
 import tasks
 import time { Date }
@@ -7,24 +6,15 @@ import server/test_db
 import ./database
 import ./main { with_server }
 import ./scenes {
-  add_account, add_customer, add_office_calendar, ann_gus_and_hal, assign, at,
-  customer_with_contract, gus_id, is_conflict, manager, minutes_used, open_ticket, queue_field,
-  queued, reply, report_for, run_sql, set_contract, set_time, try_to_open,
+  add_account, add_always_open_calendar, add_calendar, add_customer, add_office_calendar,
+  ann_gus_and_hal, assign, at, customer_with_contract, gus_id, is_conflict, manager, minutes_used,
+  open_ticket, queue_field, queued, reply, report_for, run_sql, set_contract, set_time, try_to_open,
 }
 import ./samples
-import ./week { Period, WallTime, Weekday }
+import ./week { Period, WallTime }
 
 with scenarios
 with keys.Keys, keys.KeyChecks = scenes.fake_keys()
-
-fn add_calendar(time_zone: Str, hours: [Period], holidays: [Date] = []) -> Int {
-  body = json.object().put("name", "Hours").put("time_zone", time_zone).put("hours", hours)
-  manager().post("/calendars", body.put("holidays", holidays).finish()).int_at("id")
-}
-
-fn add_always_open_calendar() -> Int {
-  add_calendar("UTC", Weekday.all.map(day => samples.hours(day, 0, 24)))
-}
 
 test "a holiday moves the running deadlines on its calendar, and no others" {
   with_server(() => {
@@ -327,7 +317,7 @@ test "in hours that pass midnight, tomorrow can become a holiday when today no l
     ann = customer_with_contract("ann")
     night = [samples.hours(:monday, 22, 24), samples.hours(:tuesday, 0, 6)]
     holidays = "/calendars/2/holidays"
-    _ = set_contract(1, add_calendar("UTC", night))
+    _ = set_contract(1, add_calendar("Hours", "UTC", night))
     at("23:30")
     ticket = open_ticket(ann, "urgent")
     expect deadline_of(ticket) == "2027-03-02T00:30:00Z"
@@ -463,7 +453,7 @@ test "only hours that the wall clock really showed keep today from becoming a ho
       Period { day: :sunday, from: WallTime(from), to: WallTime(to) },
       samples.hours(:monday, 9, 17),
     ]
-    _ = set_contract(1, add_calendar("America/New_York", hours))
+    _ = set_contract(1, add_calendar("Hours", "America/New_York", hours))
     set_time("{day} {opened}")
     ticket = open_ticket(ann)
 
@@ -480,7 +470,7 @@ test "today counts toward the limit on holidays, and the first and last dates ar
     last = Date.of(9999, 12, 31) else panic("not a date")
     holidays = List.filled_by(max_holidays, i => Date.from_day_number(last.day_number() - i))
     ann = customer_with_contract("ann")
-    _ = set_contract(1, add_calendar("UTC", [samples.hours(:tuesday, 9, 17)], holidays))
+    _ = set_contract(1, add_calendar("Hours", "UTC", [samples.hours(:tuesday, 9, 17)], holidays))
     ticket = open_ticket(ann, "urgent")
 
     on_tuesday("08:00")

@@ -1,17 +1,14 @@
 // Tickets open at 09:00:00 on Monday, March 1, unless a test says otherwise, and times are on that
 // day.
-import json
 import keys
 import tasks
 import server/scenarios { move_clock, set_peer, wait }
 import ./main { with_server }
 import ./scenes {
-  add_account, add_customer, ann_gus_and_hal, ask_for_next, assign, at, call_time,
-  customer_with_contract, event_kinds, gus_id, hal_id, id_of, is_conflict, manager, open_ticket,
-  queue_field, queued, reply, set_contract, set_priority,
+  add_account, add_always_open_calendar, add_customer, ann_gus_and_hal, ask_for_next, assign, at,
+  call_time, customer_with_contract, event_kinds, gus_id, hal_id, id_of, is_conflict, manager,
+  open_ticket, queue_field, queued, reply, set_contract, set_priority,
 }
-import ./samples
-import ./week { Weekday }
 
 with scenarios
 with keys.Keys, keys.KeyChecks = scenes.fake_keys()
@@ -45,10 +42,8 @@ test "the queue has the open tickets by deadline, then priority, then id" {
 
 test "the queue goes by deadlines and not by time left, so a holiday can reorder it" {
   with_server(() => {
-    hours = Weekday.all.map(day => samples.hours(day, 0, 24))
-    always = json.object().put("name", "Always").put("time_zone", "UTC").put("hours", hours)
     (ann, bo) = (customer_with_contract("ann"), add_account("bo", "customer", add_customer("bo")))
-    _ = set_contract(2, manager().post("/calendars", always.finish()).int_at("id"))
+    _ = set_contract(2, add_always_open_calendar())
     at("16:30")
     _ = open_ticket(ann, "urgent")
     at("18:00")

@@ -27,15 +27,26 @@ test "a customer opens at most 1000 tickets in 24 hours" {
   })
 }
 
+// Adds them to ticket 1, by SQL for speed. The manager is account 1, and Ann is 2.
+fn add_comments(author_id: Int, count: Int) {
+  run_sql("""
+    insert into reply (ticket_id, author_id, kind, body, created_at)
+    select 1, {author_id}, 'comment', 'Hello?', now() from generate_series(1, {count})
+    """)
+}
+
+// Ann comments until her ticket is full.
+fn open_full_ticket(ann: TestClient) -> Text {
+  ticket = open_ticket(ann, "urgent")
+  add_comments(author_id: 2, count: 997)
+  expect reply(ann, ticket).status() == 201 and is_conflict(reply(ann, ticket), "quota")
+  ticket
+}
+
 test "a customer can close a full, open ticket, but not comment on it or undo their own closing" {
   with_server(() => {
     ann = customer_with_contract("ann")
-    ticket = open_ticket(ann)
-    run_sql("""
-      insert into reply (ticket_id, author_id, kind, body, created_at)
-      select 1, 2, 'comment', 'Hello?', now() from generate_series(1, 997)
-      """)
-    expect reply(ann, ticket).status() == 201 and reply(ann, ticket).status() == 409
+    ticket = open_full_ticket(ann)
     expect ann.post("{ticket}/close", "").status() == 200
     expect ann.post("{ticket}/reopen", "").status() == 409
     expect manager().post("{ticket}/reopen", "").status() == 200
@@ -47,25 +58,11 @@ test "a customer can reply to a question even on a full ticket, so staff can't p
   with_server(() => {
     ann = customer_with_contract("ann")
     ticket = open_ticket(ann)
-    run_sql("""
-      insert into reply (ticket_id, author_id, kind, body, created_at)
-      select 1, 1, 'comment', 'Padding', now() from generate_series(1, 1000)
-      """)
+    add_comments(author_id: 1, count: 1000)  // Staff's comments fill it too.
     expect reply(manager(), ticket, "question").status() == 201
     expect reply(ann, ticket).status() == 201 and ann.get(ticket).text_at("status") == "open"
     expect reply(ann, ticket).status() == 409
   })
-}
-
-// Ann comments until her ticket is full. Most of those comments are added by SQL.
-fn open_full_ticket(ann: TestClient) -> Text {
-  ticket = open_ticket(ann, "urgent")
-  run_sql("""
-    insert into reply (ticket_id, author_id, kind, body, created_at)
-    select 1, 2, 'comment', 'Hello?', now() from generate_series(1, 997)
-    """)
-  expect reply(ann, ticket).status() == 201 and is_conflict(reply(ann, ticket), "quota")
-  ticket
 }
 
 test "a customer reopens a full ticket that staff closed last, and its time is kept" {

@@ -2,11 +2,12 @@
 import json
 import keys { FakeKeys }
 import sql
+import time { Date }
 import server/db { Db }
 import server/scenarios { Reply, TestClient, as_user, move_clock }
 import server/test_db
 import ./samples
-import ./week { Weekday }
+import ./week { Period, Weekday }
 
 const admin_token: Str = "the admin's token for tests"
 
@@ -33,11 +34,18 @@ pub fn add_account(name: Str, role: Str, customer_id: Int? = none) -> TestClient
 
 pub fn id_of(person: TestClient) -> Int { person.get("/me").int_at("id") }
 
+pub fn add_calendar(name: Str, time_zone: Str, hours: [Period], holidays: [Date] = []) -> Int {
+  body = json.object().put("name", name).put("time_zone", time_zone).put("hours", hours)
+  manager().post("/calendars", body.put("holidays", holidays).finish()).int_at("id")
+}
+
 // Monday to Friday, from 9 to 5.
 pub fn add_office_calendar(name: Str, time_zone: Str = "UTC") -> Int {
-  hours = Weekday.all[..5].map(day => samples.hours(day, 9, 17))
-  body = json.object().put("name", name).put("time_zone", time_zone).put("hours", hours).finish()
-  manager().post("/calendars", body).int_at("id")
+  add_calendar(name, time_zone, Weekday.all[..5].map(day => samples.hours(day, 9, 17)))
+}
+
+pub fn add_always_open_calendar() -> Int {
+  add_calendar("Always", "UTC", Weekday.all.map(day => samples.hours(day, 0, 24)))
 }
 
 // It promises 16, 8, 4 and 1 business hours, unless you pass another time for `normal`.

@@ -1,6 +1,4 @@
-fn period(day: Weekday, from: Int, to: Int) -> Period {
-  Period { day, from: WallTime(from * 60), to: WallTime(to * 60) }
-}
+import ./samples { hours }
 
 test "a wall time reads back as it's written" (time: WallTime) {
   expect WallTime.read("{time}") == time
@@ -13,13 +11,13 @@ test "a wall time is two digits of hours and two of minutes, up to 24:00" {
 }
 
 test "periods may touch, and come in any order" {
-  week = Week.of([period(:friday, 9, 17), period(:monday, 12, 24), period(:monday, 9, 12)])
-  expect week?.periods == [period(:monday, 9, 12), period(:monday, 12, 24), period(:friday, 9, 17)]
+  week = Week.of([hours(:friday, 9, 17), hours(:monday, 12, 24), hours(:monday, 9, 12)])
+  expect week?.periods == [hours(:monday, 9, 12), hours(:monday, 12, 24), hours(:friday, 9, 17)]
   expect week?.minutes() == 23 * 60
 }
 
 test "a week with no hours, or with periods that are empty, backward or overlap, is refused" {
   expect Week.of([]) is none
-  expect Week.of([period(:monday, 9, each(9, 8))]) is none
-  expect Week.of([period(:monday, 11, 17), period(:friday, 9, 10), period(:monday, 9, 12)]) is none
+  expect Week.of([hours(:monday, 9, each(9, 8))]) is none
+  expect Week.of([hours(:monday, 11, 17), hours(:friday, 9, 10), hours(:monday, 9, 12)]) is none
 }

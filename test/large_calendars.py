@@ -2,11 +2,13 @@
 import datetime
 import time
 
-from servers import DAYS, MANAGER, add_customer, call, check_saved_deadline, open_ticket, psql
+from servers import (
+    DAYS, MANAGER, add_customer, call, check_saved_deadline, open_ticket, psql, where_it_is_noon,
+)
 
 # It's about noon in this zone, so the evening's hours are still ahead.
 NOW = datetime.datetime.now(datetime.timezone.utc)
-TODAY, ZONE = NOW.date(), f"Etc/GMT{NOW.hour - 12:+}"
+TODAY, ZONE = where_it_is_noon(NOW)
 TOMORROW = TODAY + datetime.timedelta(days=1)
 
 FIVE_EVENTS = ["open", "waiting", "open", "waiting", "closed"]

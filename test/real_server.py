@@ -6,7 +6,7 @@ from concurrent.futures import ThreadPoolExecutor
 
 from servers import (
     DAYS, MANAGER, PRIORITIES, add_customer, call, check_saved_deadline, open_ticket, play, psql,
-    serving,
+    serving, where_it_is_noon,
 )
 
 TODAY = datetime.datetime.now(datetime.timezone.utc).date()
@@ -99,8 +99,7 @@ def holidays_race_with_tickets():
 
 def holiday_for_today():
     """The largest calendar, in a zone where it's about noon. Half of today's hours are still ahead."""
-    now = datetime.datetime.now(datetime.timezone.utc)
-    today, zone = now.date(), f"Etc/GMT{now.hour - 12:+}"
+    today, zone = where_it_is_noon(datetime.datetime.now(datetime.timezone.utc))
     day = DAYS[today.weekday()]
     hours = single_minutes(day, 6, 35) + single_minutes(day, 18, 35)
     holidays = [str(today + datetime.timedelta(weeks=i)) for i in range(1, 2000)]

@@ -35,6 +35,11 @@ def wait_until_ready(copy):
     raise AssertionError("the server didn't start")
 
 
+def where_it_is_noon(now):
+    """Takes a time in UTC. Returns the date and the name of a zone in which it's then about noon."""
+    return now.date(), f"Etc/GMT{now.hour - 12:+}"
+
+
 def add_customer(hours, holidays, minutes, zone="Europe/Berlin"):
     """Returns the token of a customer who has a contract, and their calendar's path."""
     new = {"name": "Hours", "time_zone": zone, "hours": hours, "holidays": holidays}
