@@ -6,7 +6,7 @@ import ./main { with_server }
 import ./overlaps { Ending }
 import ./scenes {
   ann_gus_and_hal, ask_for_next, assign, at, call_time, gus_id, hal_id, is_conflict, manager,
-  mark_away, open_ticket, queued, reply, set_priority, with_token,
+  mark_away, open_ticket, queued, reply, set_priority, shut_on_tuesday, with_token,
 }
 
 with scenarios
@@ -66,7 +66,6 @@ data People { ann: TestClient, gus: TestClient, hal: TestClient }
 // Gus may have two open tickets. He has `open` and `waiting`, and nobody has `free` or a later one.
 data Desk { open: Text, waiting: Text, free: Text }
 
-const holiday: Str = "/calendars/1/holidays/2027-03-02"
 const limit: Str = "/accounts/3/max-open"
 
 fn send(request: Request, people: People, desk: Desk) -> Int {
@@ -80,7 +79,7 @@ fn send(request: Request, people: People, desk: Desk) -> Int {
     :pass_on => assign(people.hal, desk.open, hal_id)
     :change_priority => set_priority(people.hal, desk.open, "high")
     :lower_limit => manager().put(limit, `{"max_open":1}`)
-    :add_holiday => manager().put(holiday, "")
+    :add_holiday => shut_on_tuesday()
   }
 
   response.status()

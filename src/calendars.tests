@@ -37,5 +37,6 @@ test "a calendar needs a real zone, real dates and some hours" {
     }
 
     expect add_office_calendar("Office") == 1
+    expect manager().post("/calendars", good).json_at("holidays") == "[]"
   })
 }

@@ -98,7 +98,7 @@ spec fn any_counts(histories: Map<Int, History>, calendar: Calendar, second: Sec
 }
 
 // So many events take a few milliseconds to read.
-pub const few_events = 10_000
+const few_events = 10_000
 
 // Returns tickets whose clocks, between them, have run whenever any on that calendar has since
 // `time`. Those that are open and have no event since have all run throughout, so one is enough.

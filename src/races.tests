@@ -7,7 +7,7 @@ import ./main { with_server }
 import ./overlaps { Ending }
 import ./scenes {
   call_time, customer_with_contract, manager, open_ticket, reply, set_priority, set_time,
-  try_to_open,
+  shut_on_tuesday, try_to_open,
 }
 
 with scenarios
@@ -15,15 +15,13 @@ with keys.Keys, keys.KeyChecks = scenes.fake_keys()
 
 type Request = comment | question | answer | change_priority | add_holiday | open_another
 
-const holiday: Str = "/calendars/1/holidays/2027-03-02"
-
 fn send(request: Request, ann: TestClient, ticket: Str) -> Int {
   response = match request {
     :comment => reply(ann, ticket)
     :question => reply(manager(), ticket, "question")
     :answer => reply(manager(), ticket, "answer")
     :change_priority => set_priority(manager(), ticket, "high")
-    :add_holiday => manager().put(holiday, "")
+    :add_holiday => shut_on_tuesday()
     :open_another => try_to_open(ann, "urgent")
   }
 

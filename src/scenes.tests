@@ -127,6 +127,22 @@ pub fn queue_field(field: Str, query: Str = "") -> List<Int> {
 
 pub fn queued(query: Str = "") -> List<Int> { queue_field("id", query) }
 
+// March 2, as a holiday on the first calendar.
+pub const tuesday: Str = "/calendars/1/holidays/2027-03-02"
+
+pub fn on_tuesday(time: Str) { set_time("2027-03-02 {time}") }
+
+pub fn shut_on_tuesday() -> Reply { manager().put(tuesday, "") }
+
+pub fn listed_holidays() -> Text { manager().get("/calendars/1").json_at("holidays") }
+
+// The ticket and its clock have to agree on it.
+pub fn deadline_of(ticket: Str) -> Text {
+  deadline = manager().get(ticket).text_at("deadline")
+  expect manager().get("{ticket}/clock").text_at("deadline") == deadline
+  deadline
+}
+
 pub fn ask_for_next(agent: TestClient) -> Reply { agent.post("/queue/next", "") }
 
 pub fn mark_away(person: TestClient, id: Int, away: Bool = true) -> Reply {
