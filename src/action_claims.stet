@@ -2,9 +2,10 @@
 // and is kept apart from the code that it checks.
 import ./access { User }
 import ./calendars
-import ./clock_events { State }
 import ./contracts
 import ./due { Due }
+import ./events { State }
+import ./server_time
 import ./spans { Second }
 import ./ticket_clock { Event }
 import ./tickets { Ticket }
@@ -59,9 +60,9 @@ pub spec fn spares_an_away_agent(state: State) -> Bool {
 // It's never dated before the present, so `ticket_clock.used_time_is_kept` covers all of the past.
 // It's only dated later if the last one was.
 pub spec fn is_dated_now(at: Second) -> Bool {
-  last clock_events.now returned now
-    and last clock_events.history returned history
-    and clock_events.is_now_after(at, history, now)
+  last server_time.now returned now
+    and last events.history returned history
+    and server_time.is_now_after(at, history, now)
 }
 
 // Only a manager gives a ticket a new priority once it's over its allowance at the event's time.
@@ -74,7 +75,7 @@ pub spec fn leaves_a_missed_priority_to_managers(
   last tickets.lock(id: id) returned ticket
     and last contracts.of_ticket(ticket_id: id) returned contract
     and last calendars.hold(id: contract.calendar_id) returned calendar
-    and last clock_events.history(ticket_id: id) returned history
+    and last events.history(ticket_id: id) returned history
     and if user.role != :manager and state.priority != ticket.state.priority {
       ticket_clock.used(history, calendar, at)
         <= contract.response_minutes.seconds_for(ticket.state.priority)
@@ -89,8 +90,8 @@ pub spec fn has_the_true_deadline(id: Int, ticket: Ticket, state: State, due: Du
     and locked == ticket
     and last contracts.of_ticket(ticket_id: id) returned contract
     and last calendars.hold(id: contract.calendar_id) returned calendar
-    and last clock_events.history(ticket_id: id) returned history
-    and last clock_events.add(_, _, _, at, _, recorded) returned _
+    and last events.history(ticket_id: id) returned history
+    and last events.add(_, _, _, at, _, recorded) returned _
     and recorded == state
     and due.is_true_of(
       history + [Event { at, status: state.status, agent_id: state.agent_id }],
@@ -103,8 +104,8 @@ pub spec fn has_the_true_deadline(id: Int, ticket: Ticket, state: State, due: Du
 pub spec fn keeps_the_clock(id: Int, ticket: Ticket, state: State, due: Due) -> Bool {
   last contracts.of_ticket(ticket_id: id) returned contract
     and last calendars.hold(id: contract.calendar_id) returned calendar
-    and last clock_events.history(ticket_id: id) returned history
-    and last clock_events.add(_, _, _, at, _, _) returned _
+    and last events.history(ticket_id: id) returned history
+    and last events.add(_, _, _, at, _, _) returned _
     and if history.last()?.status == ticket.state.status
         and ticket.due.is_true_of(
           history,
@@ -122,8 +123,8 @@ pub spec fn keeps_the_clock(id: Int, ticket: Ticket, state: State, due: Due) -> 
 pub spec fn keeps_a_miss(id: Int, ticket: Ticket, state: State, due: Due) -> Bool {
   last contracts.of_ticket(ticket_id: id) returned contract
     and last calendars.hold(id: contract.calendar_id) returned calendar
-    and last clock_events.history(ticket_id: id) returned history
-    and last clock_events.add(_, _, _, at, _, _) returned _
+    and last events.history(ticket_id: id) returned history
+    and last events.add(_, _, _, at, _, _) returned _
     and if ticket.due.has_passed(at)
         and ticket.due.is_true_of(
           history,

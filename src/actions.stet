@@ -11,10 +11,11 @@ import ./action_claims as claims
 import ./agents
 import ./calendar { Calendar }
 import ./calendars
-import ./clock_events { History, State }
 import ./contracts { Contract, Priority }
 import ./due { Due }
+import ./events { History, State }
 import ./quotas
+import ./server_time
 import ./spans { Second }
 import ./ticket_clock { Event }
 import ./tickets { Ticket, TicketView }
@@ -59,26 +60,26 @@ fn assign(staff: Staff, edit tx: Tx, id: Int, new: NewAgent) -> TicketView {
 pub fn perform(edit tx: Tx, user: User, id: Int, action: Action) -> (Ticket, Second) {
   // A calendar is always locked before its tickets, and a ticket before its events are read.
   claim before tickets.lock(_, _, _) { calendars.hold returned _ }
-  claim before clock_events.history(_, _, _) { tickets.lock(id: id) returned _ }
+  claim before events.history(_, _, _) { tickets.lock(id: id) returned _ }
 
   // An action that changes the ticket is recorded by an event.
-  claim if succeeds and clock_events.add never called { claims.needs_no_event(user, action) }
-  claim before clock_events.add(_, actor, ticket_id, _, _, state) {
+  claim if succeeds and events.add never called { claims.needs_no_event(user, action) }
+  claim before events.add(_, actor, ticket_id, _, _, state) {
     actor == user and ticket_id == id and claims.follows_the_workflow(user, action, state)
   }
 
-  claim before clock_events.add(_, _, _, _, _, state) {
+  claim before events.add(_, _, _, _, _, state) {
     claims.has_the_right_priority(action, state) and claims.has_the_right_agent(action, state)
   }
 
-  claim before clock_events.add(_, _, _, _, _, state) { claims.spares_an_away_agent(state) }
-  claim before clock_events.add(_, _, _, at, _, _) { claims.is_dated_now(at) }
-  claim before clock_events.add(_, _, _, at, _, state) {
+  claim before events.add(_, _, _, _, _, state) { claims.spares_an_away_agent(state) }
+  claim before events.add(_, _, _, at, _, _) { claims.is_dated_now(at) }
+  claim before events.add(_, _, _, at, _, state) {
     claims.leaves_a_missed_priority_to_managers(user, id, at, state)
   }
 
   // After an event, the row is saved.
-  claim after clock_events.add(_, _, _, _, _, _) returned _ { tickets.save called }
+  claim after events.add(_, _, _, _, _, _) returned _ { tickets.save called }
   claim before tickets.save(_, _, ticket, state, due) {
     claims.has_the_true_deadline(id, ticket, state, due)
   }
@@ -101,13 +102,13 @@ pub fn perform(edit tx: Tx, user: User, id: Int, action: Action) -> (Ticket, Sec
     agent_id: agents.assignee_unless_away(edit tx, ticket.state, action, status),
   }
 
-  history = clock_events.history(edit tx, user, id)
-  now = clock_events.now_after(history, clock_events.now())
+  history = events.history(edit tx, user, id)
+  now = server_time.now_after(history, server_time.now())
   if state == ticket.state { return (ticket, now) }
   if state.priority != ticket.state.priority { locked.check_manager_if_missed(user, history, now) }
 
   due = locked.due_after(history, now, state)
-  clock_events.add(edit tx, user, id, now, clock_events.kind_of(action), state)
+  events.add(edit tx, user, id, now, events.kind_of(action), state)
   (tickets.save(edit tx, user, ticket, state, due), now)
 }
 

@@ -8,7 +8,7 @@ import server/verbs { Verbs }
 import ./access { Credential, Manager, Staff, User }
 import ./accounts { Account }
 import ./actions
-import ./clock_events { State }
+import ./events { State }
 import ./tickets
 import ./turns
 import ./workflow { Action, Status }

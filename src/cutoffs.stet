@@ -7,9 +7,10 @@ import server/db { Tx }
 import server/row
 import ./access { Tickets, User }
 import ./calendar { Calendar }
-import ./clock_events { History, timestamp }
 import ./contracts
+import ./events { History }
 import ./holidays { batch_size }
+import ./server_time { timestamp }
 import ./spans { Second }
 import ./ticket_clock
 import ./workflow { Status }
@@ -44,14 +45,14 @@ pub fn to_add(edit tx: Tx, user: User, calendar_id: Int, calendar: Calendar, day
   // Before the cutoff, the day isn't over, and no ticket that was read has used any of it.
   claim if succeeds { calendar.has_not_passed(day, result.at) }
   claim if succeeds {
-    every clock_events.histories(_, _, _) returned histories {
+    every events.histories(_, _, _) returned histories {
       are_idle(histories, calendar, calendar.start_of(day), result.at - 1)
     }
   }
 
   // It's no sooner than it has to be.
   claim if succeeds and result.at != calendar.end_of(day) {
-    any clock_events.histories(_, _, _) returned histories {
+    any events.histories(_, _, _) returned histories {
       calendar.start_of(day) < result.at and any_counts(histories, calendar, result.at - 1)
     }
   }
@@ -63,7 +64,7 @@ pub fn to_add(edit tx: Tx, user: User, calendar_id: Int, calendar: Calendar, day
   // and a refusal needn't keep the calendar locked while the other batches are read.
   cutoff.check_clock()
   for batch in running_since(edit tx, user, calendar_id, start).chunks(batch_size) {
-    cutoff.at = first_use(clock_events.histories(edit tx, user, batch), calendar, start, cutoff.at)
+    cutoff.at = first_use(events.histories(edit tx, user, batch), calendar, start, cutoff.at)
     cutoff.check_clock()
   }
 
@@ -109,11 +110,12 @@ fn running_since(edit tx: Tx, user: User, calendar_id: Int, time: Second) -> Lis
   // Given the ids, Postgres can tell a calendar with few tickets, and doesn't scan the others'.
   contract_ids = contracts.ids_on(edit tx, user, calendar_id)
   on_calendar = access.tickets(user).read_only().where("contract_id = any({contract_ids})")
-  (events, since) = (access.clock_events(user), timestamp(time))
+  since = timestamp(time)
 
   // If the whole service has been quiet, the calendar's old tickets needn't be looked at.
-  recent =
-    tx.all<Int>("select ticket_id from {events} where at >= {since} order by at limit {few_events}")
+  recent = tx.all<Int>("""
+    select ticket_id from {access.clock_events(user)} where at >= {since} order by at limit {few_events}
+    """)
   var suspects = copy on_calendar
   if recent.size < few_events { suspects = suspects.where("id = any({recent})") }
 
@@ -139,7 +141,7 @@ fn with_last_event(user: User, tickets: sql.Rows<Tickets>) -> sql.Rows<WithLastE
 // ## Keeping to a cutoff
 
 pub fn Cutoff.check_clock(self) {
-  if clock_events.now() >= @at { fail @refusal }
+  if server_time.now() >= @at { fail @refusal }
 }
 
 // This comes before anything is saved. The events count too, since this server's clock may be

@@ -3,7 +3,7 @@
 import sql { Row }
 import time { Date, Timestamp }
 import ./calendar { Calendar }
-import ./clock_events { timestamp }
+import ./server_time { timestamp }
 import ./spans { Second }
 import ./ticket_clock { Event, used }
 

@@ -8,10 +8,11 @@ import server/row
 import server/verbs { Verbs }
 import ./access { Credential, Manager, User }
 import ./calendars { max_holidays }
-import ./clock_events
 import ./contracts
 import ./cutoffs { Cutoff }
 import ./due { Due }
+import ./events
+import ./server_time
 import ./spans { Second }
 import ./tickets { Ticket }
 import ./turns
@@ -63,7 +64,7 @@ fn add_holiday(manager: Manager, edit tx: Tx, id: Int, day: Date) {
     last calendars.load(id: id) returned calendar
       and calendar.is_holiday(day)
       and last cutoffs.has_event_since(_, _, _, cutoff) returned false
-      and last clock_events.now returned now
+      and last server_time.now returned now
       and now < cutoff
   }
 
@@ -163,9 +164,9 @@ fn lock(edit tx: Tx, manager: Manager, id: Int) {
 fn finish(edit tx: Tx, manager: Manager, id: Int, start: Second, cutoff: Cutoff) {
   claim move_deadlines(calendar_id: id) called
   claim before move_deadlines(_, _, _, from) { from == start }
-  claim after move_deadlines(_, _, _, _) returned _ { clock_events.now called }
+  claim after move_deadlines(_, _, _, _) returned _ { server_time.now called }
   claim if succeeds {
-    move_deadlines returned _ and last clock_events.now returned now and now < cutoff.at
+    move_deadlines returned _ and last server_time.now returned now and now < cutoff.at
   }
 
   move_deadlines(edit tx, manager, id, start)
@@ -181,7 +182,7 @@ fn move_deadlines(edit tx: Tx, manager: Manager, calendar_id: Int, start: Second
     state == ticket.state
       and last calendars.load(id: calendar_id) returned calendar
       and last contracts.promises_on(calendar_id: calendar_id) returned promises
-      and last clock_events.histories returned histories
+      and last events.histories returned histories
       and promises.get(ticket.contract_id) is some(promise)
       and histories.get(ticket.id.value) is some(history)
       and due.is_true_of(history, calendar, promise.seconds_for(state.priority))
@@ -195,7 +196,7 @@ fn move_deadlines(edit tx: Tx, manager: Manager, calendar_id: Int, start: Second
   // other deadline moves.
   moving = tx.all<Int>("""
     select id from {access.tickets(user)}
-    where status = 'open' and deadline >= {clock_events.timestamp(start)}
+    where status = 'open' and deadline >= {server_time.timestamp(start)}
       and contract_id = any({promises.keys()})
     order by id
     """)
@@ -203,7 +204,7 @@ fn move_deadlines(edit tx: Tx, manager: Manager, calendar_id: Int, start: Second
   // The calendar's lock keeps them as they are, so its many contracts needn't be sent again.
   for ids in moving.chunks(batch_size) {
     batch = tx.all<Ticket>("select * from {access.tickets(user)} where id = any({ids})")
-    histories = clock_events.histories(edit tx, user, ids)
+    histories = events.histories(edit tx, user, ids)
     for ticket in batch {
       promise = promises.get(ticket.contract_id) else panic("it was found by its contract")
       history = histories.get(ticket.id.value) else panic("a ticket is added with its first event")

@@ -13,13 +13,13 @@ import ./accounts
 import ./actions
 import ./agents
 import ./calendars
-import ./clock_events
-import ./clocks
 import ./contracts
 import ./customers
 import ./database
+import ./events
 import ./holidays
 import ./queue
+import ./readings
 import ./replies
 import ./report
 import ./tickets
@@ -33,9 +33,9 @@ claim never uses Db.write except [
   agents.save_away,
   agents.set_max_open,
   calendars.add_calendar,
-  clock_events.add,
   contracts.add_contract,
   customers.add_customer,
+  events.add,
   holidays.delete,
   holidays.insert,
   replies.add,
@@ -44,7 +44,7 @@ claim never uses Db.write except [
 ]
 
 // Whatever affects a clock is saved from a function whose claims say what it saves.
-claim never uses clock_events.add except [tickets.open_ticket, actions.perform]
+claim never uses events.add except [tickets.open_ticket, actions.perform]
 claim never uses tickets.insert except [tickets.open_ticket]
 claim never uses tickets.save except [actions.perform, holidays.move_deadlines]
 claim never uses agents.save_away except [agents.set_away]
@@ -70,7 +70,8 @@ fn add_routes(edit router: http.Router<Credential>) {
   contracts.add_routes(edit router)
   tickets.add_routes(edit router)
   replies.add_routes(edit router)
-  clocks.add_routes(edit router)
+  readings.add_routes(edit router)
+  events.add_routes(edit router)
   actions.add_routes(edit router)
   queue.add_routes(edit router)
   holidays.add_routes(edit router)

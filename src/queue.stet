@@ -12,9 +12,10 @@ import ./actions
 import ./agents
 import ./calendar { Calendar }
 import ./calendars
-import ./clock_events
 import ./contracts { Priority }
+import ./events
 import ./inputs { Paging }
+import ./server_time
 import ./spans { Second }
 import ./ticket_clock { Event }
 import ./tickets { Ticket, TicketView }
@@ -31,7 +32,7 @@ pub fn add_routes(edit router: http.Router<Credential>) {
 data Item is Json { ticket: Flat<TicketView>, seconds_left: Int }
 
 fn items_of(edit tx: Tx, user: User, listed: [Ticket], now: Second) -> List<Item> {
-  histories = clock_events.histories(edit tx, user, listed.map(ticket => ticket.id.value))
+  histories = events.histories(edit tx, user, listed.map(ticket => ticket.id.value))
   terms = contracts.by_id(edit tx, user, listed.map(ticket => ticket.contract_id))
   var hours = Map<Int, Calendar>()
   for id in Set.of(terms.map((_, contract) => contract.calendar_id)) {
@@ -96,7 +97,7 @@ data Filter is http.Query {
 }
 
 fn list_queue(staff: Staff, edit tx: Tx, filter: Filter, paging: Paging) -> Page<Item> {
-  now = clock_events.now()
+  now = server_time.now()
   var rows = access.tickets(staff.user).read_only()
   if filter.agent_id is some(id) { rows = rows.where("agent_id = {id}") }
   if filter.unassigned == "true" { rows = rows.where("agent_id is null") }
@@ -138,7 +139,7 @@ fn take_next(agent: Agent, edit tx: Tx) -> Item {
     first = page.items.first()
       else fail error.conflict("No open ticket is unassigned.", code: "queue_empty")
     taken = tx.savepoint(attempt => try_to_take(edit attempt, user, first)) else continue
-    return items_of(edit tx, user, [taken], clock_events.now())[0]
+    return items_of(edit tx, user, [taken], server_time.now())[0]
   }
 }
 

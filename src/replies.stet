@@ -9,8 +9,8 @@ import server/row_ids { Id }
 import server/verbs { Verbs }
 import ./access { Credential, Replies, User }
 import ./actions
-import ./clock_events
 import ./inputs { Message, Paging }
+import ./server_time
 import ./spans { Second }
 import ./tickets
 import ./workflow { Action }
@@ -40,7 +40,7 @@ pub data Reply is Json, Row {
 pub fn add(edit tx: Tx, user: User, ticket_id: Int, at: Second, kind: Kind, body: Str) -> Reply {
   row.required(tx.execute_one<Reply>("""
     insert into {access.replies(user).under_parent(ticket_id)} (author_id, kind, body, created_at)
-    values ({user.id}, {kind}, {body}, {clock_events.timestamp(at)}) returning *
+    values ({user.id}, {kind}, {body}, {server_time.timestamp(at)}) returning *
     """))
 }
 

@@ -6,8 +6,8 @@ import server/db { Tx }
 import server/http
 import server/verbs { Verbs }
 import ./access { Credential, Manager }
-import ./clock_events
 import ./contracts { Priority }
+import ./server_time
 import ./tickets { Month }
 
 pub fn add_routes(edit router: http.Router<Credential>) {
@@ -28,7 +28,7 @@ data Wanted is http.Query { month: Month }
 data Line is Row { customer_id: Int, customer_name: Text, group: Group }
 
 fn missed_deadlines(manager: Manager, edit tx: Tx, wanted: Wanted) -> Report {
-  (user, now) = (manager.user, clock_events.now())
+  (user, now) = (manager.user, server_time.now())
   lines = tx.all<Line>("""
     select ticket.customer_id, customer.name as customer_name, ticket.priority,
       ticket.deadline_agent_id as agent_id, account.name as agent_name, count(*) as missed

@@ -10,12 +10,13 @@ import server/row_ids { Id }
 import server/verbs { Verbs }
 import ./access { Credential, Tickets, User }
 import ./calendars
-import ./clock_events { State, timestamp }
 import ./contracts { Contract, Priority }
 import ./due { Due }
+import ./events { State }
 import ./inputs { Message, Name, Paging }
 import ./quotas
 import ./replies
+import ./server_time { timestamp }
 import ./spans { Second }
 import ./ticket_clock { Event }
 import ./workflow { Status }
@@ -54,9 +55,9 @@ pub TicketView is Json { writes_null = true }
 
 // For the reply to a change, which holds the calendar's lock.
 pub fn Ticket.view(self) -> TicketView {
-  claim last clock_events.now returned now and result == @view_at(now)
+  claim last server_time.now returned now and result == @view_at(now)
 
-  @view_at(clock_events.now())
+  @view_at(server_time.now())
 }
 
 pub fn Ticket.view_at(self, now: Second) -> TicketView {
@@ -84,7 +85,7 @@ data NewTicket is Json { subject: Name, body: Message, priority: Priority = :nor
 fn open_ticket(user: User, edit tx: Tx, new: NewTicket) -> Created<TicketView> {
   // A ticket starts at the present, under its customer's contract in force.
   claim before insert(_, _, contract, _, at, _) {
-    last clock_events.now returned now
+    last server_time.now returned now
       and at == now
       and last contracts.in_force returned some(newest)
       and contract == newest
@@ -102,7 +103,7 @@ fn open_ticket(user: User, edit tx: Tx, new: NewTicket) -> Created<TicketView> {
     }
   }
 
-  claim before clock_events.add(_, _, id, at, _, state) {
+  claim before events.add(_, _, id, at, _, state) {
     any insert(_, _, _, _, opened_at, _) returned ticket {
       id == ticket.id.value and at == opened_at and state == ticket.state
     }
@@ -114,11 +115,11 @@ fn open_ticket(user: User, edit tx: Tx, new: NewTicket) -> Created<TicketView> {
   quotas.check_new_ticket(edit tx, user)
   calendar = calendars.hold(edit tx, user, contract.calendar_id)
 
-  now = clock_events.now()
+  now = server_time.now()
   allowed = contract.response_minutes.seconds_for(new.priority)
   due = Due.of([Event { at: now, status: :open, agent_id: none }], calendar, allowed)
   ticket = insert(edit tx, user, contract, new, now, due)
-  clock_events.add(edit tx, user, ticket.id.value, now, :opened, ticket.state)
+  events.add(edit tx, user, ticket.id.value, now, :opened, ticket.state)
   _ = replies.add(edit tx, user, ticket.id.value, now, :comment, new.body)
   Created(ticket.view())
 }
@@ -173,10 +174,10 @@ data Filter is http.Query {
 }
 
 fn list_tickets(user: User, edit tx: Tx, filter: Filter, paging: Paging) -> Page<TicketView> {
-  // The clock is read before the rows are (see `clock_events.now`).
-  claim before clock_events.now() { Db.snapshot_query never called }
+  // The clock is read before the rows are (see `server_time.now`).
+  claim before server_time.now() { Db.snapshot_query never called }
 
-  now = clock_events.now()
+  now = server_time.now()
   var rows = match filter.missed_in {
     some(month) => missed_in(user, month, now)
     none if filter.missed_agent_id is not none => missed(user, now)
@@ -198,8 +199,8 @@ pub fn find(edit tx: Tx, user: User, id: Int) -> Ticket {
 }
 
 fn show_ticket(user: User, edit tx: Tx, id: Int) -> TicketView {
-  claim before clock_events.now() { Db.snapshot_query never called }
+  claim before server_time.now() { Db.snapshot_query never called }
 
-  now = clock_events.now()
+  now = server_time.now()
   find(edit tx, user, id).view_at(now)
 }

@@ -3,12 +3,21 @@
 import json { Json }
 import sql { Row }
 import time { Timestamp }
-import server/db { Tx }
-import ./access { User }
+import server/db { Page, Tx }
+import server/http
+import server/verbs { Verbs }
+import ./access { Credential, User }
 import ./contracts { Priority }
+import ./inputs { Paging }
+import ./server_time
 import ./spans { Second }
 import ./ticket_clock
+import ./tickets
 import ./workflow { Action, Status }
+
+pub fn add_routes(edit router: http.Router<Credential>) {
+  router.query("GET /tickets/:id/events", list_events)
+}
 
 pub type Kind =
   | opened
@@ -40,31 +49,9 @@ pub data State is Row { status: Status, priority: Priority, agent_id: Int? }
 // `state` is what the ticket had afterward.
 data ClockEvent is Row { at: Timestamp, kind: Kind, actor_id: Int, state: State }
 
-// The service keeps time in whole seconds. A route that only reads calls this before it reads any
-// rows. With a later time than theirs, it could show a miss that a holiday had just prevented.
-pub fn now() -> Second { Clock.now().seconds() }
-
-// A ticket's time never goes back, even if this machine's clock is behind the one that last wrote.
-pub fn now_after(events: [ticket_clock.Event], present: Second) -> Second {
-  claim is_now_after(result, events, present)
-
-  max(present, events[events.size - 1].at)
-}
-
-// `time` is the present, unless the last event is later, and then it's that event's.
-pub spec fn is_now_after(time: Int, events: [ticket_clock.Event], present: Second) -> Bool {
-  events.last() is some(last) and time == if last.at > present { last.at } else { present }
-}
-
-pub fn timestamp(second: Second) -> Timestamp {
-  claim result.to_parts() == (second, 0)
-
-  Timestamp.of(Moment.from_seconds(second))
-}
-
 pub fn add(edit tx: Tx, user: User, ticket_id: Int, at: Second, kind: Kind, state: State) {
   tx.insert(access.clock_events(user).under_parent(ticket_id), ClockEvent {
-    at: timestamp(at),
+    at: server_time.timestamp(at),
     kind,
     actor_id: user.id,
     state,
@@ -96,4 +83,21 @@ pub fn histories(edit tx: Tx, user: User, ticket_ids: [Int]) -> Map<Int, History
 pub fn history(edit tx: Tx, user: User, ticket_id: Int) -> History {
   var found = histories(edit tx, user, [ticket_id])
   found.swap_remove(ticket_id) else panic("a ticket is added with its first event")
+}
+
+data EventView is Row {
+  id: Int,
+  at: Timestamp,
+  kind: Kind,
+  actor_id: Int,
+  status: Status,
+  priority: Priority,
+  agent_id: Int?,
+}
+
+EventView is Json { writes_null = true }
+
+fn list_events(user: User, edit tx: Tx, id: Int, paging: Paging) -> Page<EventView> {
+  _ = tickets.find(edit tx, user, id)
+  tx.page<EventView>(access.clock_events(user).where("ticket_id = {id}"), "id", paging.page())
 }

@@ -1,0 +1,26 @@
+// The time by this server's clock. ticket_clock.stet has the time that a ticket has used.
+import time { Timestamp }
+import ./spans { Second }
+import ./ticket_clock { Event }
+
+// The service keeps time in whole seconds. A route that only reads calls this before it reads any
+// rows. With a later time than theirs, it could show a miss that a holiday had just prevented.
+pub fn now() -> Second { Clock.now().seconds() }
+
+// A ticket's time never goes back, even if this machine's clock is behind the one that last wrote.
+pub fn now_after(events: [Event], present: Second) -> Second {
+  claim is_now_after(result, events, present)
+
+  max(present, events[events.size - 1].at)
+}
+
+// `time` is the present, unless the last event is later, and then it's that event's.
+pub spec fn is_now_after(time: Int, events: [Event], present: Second) -> Bool {
+  events.last() is some(last) and time == if last.at > present { last.at } else { present }
+}
+
+pub fn timestamp(second: Second) -> Timestamp {
+  claim result.to_parts() == (second, 0)
+
+  Timestamp.of(Moment.from_seconds(second))
+}
