@@ -32,17 +32,17 @@ pub fn add_routes(edit router: http.Router<Credential>) {
 }
 
 fn close(user: User, edit tx: Tx, id: Int) -> TicketView {
-  perform(edit tx, user, id, :close).0.view()
+  perform(edit tx, user, id, :close).0.view_after_change()
 }
 
 fn reopen(user: User, edit tx: Tx, id: Int) -> TicketView {
-  perform(edit tx, user, id, :reopen).0.view()
+  perform(edit tx, user, id, :reopen).0.view_after_change()
 }
 
 data NewPriority is Json { priority: Priority }
 
 fn change_priority(staff: Staff, edit tx: Tx, id: Int, new: NewPriority) -> TicketView {
-  perform(edit tx, staff.user, id, :change_priority(new.priority)).0.view()
+  perform(edit tx, staff.user, id, :change_priority(new.priority)).0.view_after_change()
 }
 
 data NewAgent is Json { agent_id: Int?? }
@@ -53,7 +53,7 @@ fn assign(staff: Staff, edit tx: Tx, id: Int, new: NewAgent) -> TicketView {
     error.check(accounts.is_agent(edit tx, staff, account_id), "There's no such agent.")
   }
 
-  perform(edit tx, staff.user, id, :assign(agent_id)).0.view()
+  perform(edit tx, staff.user, id, :assign(agent_id)).0.view_after_change()
 }
 
 // Returns the ticket as it now is, and when the action was taken. The ticket stays locked.

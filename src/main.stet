@@ -22,6 +22,7 @@ import ./queue
 import ./readings
 import ./replies
 import ./report
+import ./server_time
 import ./tickets
 
 // ## Rules for every route, including any that's added later
@@ -58,6 +59,26 @@ claim never uses actions.perform except [
   agents.unassign_open_tickets,
   queue.try_to_take,
   replies.reply_to_ticket,
+]
+
+// A route that only reads has to take the time before any of its rows. Each of these claims that.
+claim never uses server_time.before_reading except [
+  queue.list_queue,
+  readings.show_clock,
+  report.missed_deadlines,
+  tickets.list_tickets,
+  tickets.show_ticket,
+]
+
+// Only a change may take it later.
+claim never uses server_time.now except [
+  actions.add_routes,
+  actions.perform,
+  holidays.add_holiday,
+  holidays.remove_holiday,
+  queue.take_next,
+  server_time.before_reading,
+  tickets.open_ticket,
 ]
 
 // ## The server

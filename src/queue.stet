@@ -97,7 +97,9 @@ data Filter is http.Query {
 }
 
 fn list_queue(staff: Staff, edit tx: Tx, filter: Filter, paging: Paging) -> Page<Item> {
-  now = server_time.now()
+  claim before server_time.before_reading() { server_time.no_rows_are_read_yet() }
+
+  now = server_time.before_reading()
   var rows = access.tickets(staff.user).read_only()
   if filter.agent_id is some(id) { rows = rows.where("agent_id = {id}") }
   if filter.unassigned == "true" { rows = rows.where("agent_id is null") }

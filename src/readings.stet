@@ -34,6 +34,7 @@ fn show_clock(user: User, edit tx: Tx, id: Int) -> Reading {
   }
 
   // The reading is for the present.
+  claim before server_time.before_reading() { server_time.no_rows_are_read_yet() }
   claim if succeeds {
     last server_time.now returned now
       and last events.history(ticket_id: id) returned history
@@ -59,7 +60,7 @@ fn show_clock(user: User, edit tx: Tx, id: Int) -> Reading {
       and result.allowed_seconds == contract.response_minutes.seconds_for(ticket.state.priority)
   }
 
-  present = server_time.now()
+  present = server_time.before_reading()
   contract = contracts.of_ticket(edit tx, user, id)
   calendar = calendars.load(edit tx, user, contract.calendar_id)
   history = events.history(edit tx, user, id)

@@ -28,7 +28,9 @@ data Wanted is http.Query { month: Month }
 data Line is Row { customer_id: Int, customer_name: Text, group: Group }
 
 fn missed_deadlines(manager: Manager, edit tx: Tx, wanted: Wanted) -> Report {
-  (user, now) = (manager.user, server_time.now())
+  claim before server_time.before_reading() { server_time.no_rows_are_read_yet() }
+
+  (user, now) = (manager.user, server_time.before_reading())
   lines = tx.all<Line>("""
     select ticket.customer_id, customer.name as customer_name, ticket.priority,
       ticket.deadline_agent_id as agent_id, account.name as agent_name, count(*) as missed

@@ -3,7 +3,7 @@ import error
 import json { Json }
 import sql { Row }
 import time { Timestamp, YearMonth }
-import server/db { Db, Page, Tx }
+import server/db { Page, Tx }
 import server/http { Created }
 import server/row
 import server/row_ids { Id }
@@ -53,8 +53,8 @@ pub data TicketView {
 
 pub TicketView is Json { writes_null = true }
 
-// For the reply to a change, which holds the calendar's lock.
-pub fn Ticket.view(self) -> TicketView {
+// This reads the time itself, so a route that only reads uses `view_at` instead.
+pub fn Ticket.view_after_change(self) -> TicketView {
   claim last server_time.now returned now and result == @view_at(now)
 
   @view_at(server_time.now())
@@ -121,7 +121,7 @@ fn open_ticket(user: User, edit tx: Tx, new: NewTicket) -> Created<TicketView> {
   ticket = insert(edit tx, user, contract, new, now, due)
   events.add(edit tx, user, ticket.id.value, now, :opened, ticket.state)
   _ = replies.add(edit tx, user, ticket.id.value, now, :comment, new.body)
-  Created(ticket.view())
+  Created(ticket.view_after_change())
 }
 
 fn insert(
@@ -174,10 +174,9 @@ data Filter is http.Query {
 }
 
 fn list_tickets(user: User, edit tx: Tx, filter: Filter, paging: Paging) -> Page<TicketView> {
-  // The clock is read before the rows are (see `server_time.now`).
-  claim before server_time.now() { Db.snapshot_query never called }
+  claim before server_time.before_reading() { server_time.no_rows_are_read_yet() }
 
-  now = server_time.now()
+  now = server_time.before_reading()
   var rows = match filter.missed_in {
     some(month) => missed_in(user, month, now)
     none if filter.missed_agent_id is not none => missed(user, now)
@@ -199,8 +198,8 @@ pub fn find(edit tx: Tx, user: User, id: Int) -> Ticket {
 }
 
 fn show_ticket(user: User, edit tx: Tx, id: Int) -> TicketView {
-  claim before server_time.now() { Db.snapshot_query never called }
+  claim before server_time.before_reading() { server_time.no_rows_are_read_yet() }
 
-  now = server_time.now()
+  now = server_time.before_reading()
   find(edit tx, user, id).view_at(now)
 }
