@@ -28,7 +28,7 @@ None.
     other calendars are.
 
 Rule 4 has one stated limit, the instant in which a holiday is saved. README.md gives it under
-"Holidays".
+"Limits".
 
 Rules 9 and 12 have one stated limit. If a build has newer zone rules for a ticket's hours, the
 ticket's next change saves its deadline by those, whoever makes it. That keeps rule 5, and can move a
@@ -46,8 +46,7 @@ miss that has happened.
 - A request that leaves a ticket's status, priority and agent as they were adds no event.
 - A closed ticket's `is_closed` comes before `manager_only` and `agent_away`.
 - A customer's newest contract applies to new tickets. A ticket keeps the one that it was opened
-  under, even when it's reopened, so a holiday on a newer contract's calendar doesn't reach it. A
-  customer with no contract can't open a ticket.
+  under, even when it's reopened, so a holiday on a newer contract's calendar doesn't reach it.
 
 ### Misses
 - A miss belongs to the month of its deadline, in the time zone of the customer's calendar, whatever
@@ -86,12 +85,3 @@ miss that has happened.
 - Revoking an agent's token makes them away even if they had none. Replacing it doesn't change whether
   they are.
 - `ADMIN_TOKEN` can't be revoked by a request. Change the setting.
-
-### Limits
-- `/healthz` says that the server is up, and doesn't ask the database.
-- A name or a subject has up to 200 characters, and a message up to 20,000. Neither may be blank.
-- A calendar has up to 70 periods and 2,000 holidays. A response time is from one minute to 52 weeks
-  of its calendar's hours.
-- A customer can open 1,000 tickets in 24 hours, or a few more if they arrive together. Once a ticket
-  has 1,000 replies and events, its customer can only close it, reply to a question, or reopen it if
-  staff closed it last, by closing or by answering. Staff have no such limits.
