@@ -73,6 +73,7 @@ pub fn Due.after(
       and last.at <= event.at {
     every time: Second { result.has_passed(time) == @has_passed(time) }
   } by {
+    // The prover doesn't need this, but it's the reason.
     ticket_clock.an_assignment_uses_no_time(history, event, calendar)
   }
 
