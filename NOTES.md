@@ -78,7 +78,8 @@ miss that has happened.
 - Lowering `max_open` takes no ticket away, and coming back from being away returns none.
 - Taking a ticket and going away are recorded as `assigned` events of the caller's. If a ticket opens
   while its agent is away, the event that opens it unassigns it.
-- An away agent can do all but be given a ticket, even a waiting one that's already theirs.
+- An away agent can still work on tickets. They can't be assigned one, even a waiting one that's
+  already theirs.
 
 ### Tokens
 - Revoking or replacing a token waits for the requests that it has already let in.
