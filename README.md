@@ -116,7 +116,8 @@ does adding an earlier day, or removing today or an earlier day. All of those go
 time as the deadlines, whichever zone rules Postgres has.
 
 The second from which a change is too late is its *cutoff*. The database checks that as the last step
-of the commit, so a change that's still under way then gets 409 too.
+of the commit, so a change that's still under way then gets 409 too. "Limits" below has the one
+instant that this leaves.
 
 ## The queue
 
@@ -314,28 +315,27 @@ there. A "true" total or deadline is the one that the rules above give.
 
 ### The instant in which a holiday is saved
 
-After the database has checked a holiday's cutoff, one instant can't be ruled out. It's the time that
-Postgres then takes to write the commit, and send it to any synchronous standby.
-That took 2 to 6 ms, with from 1 to 100,000 tickets changed. A reading can add the two short statements
-that check its token, and however far its server's clock is ahead of the database's. If the cutoff
-falls within that instant, a reading may show a second, or a miss, that the holiday then takes back.
-The instant doesn't grow with the number of tickets or events.
+After the database has checked a holiday's cutoff, one instant can't be ruled out. It's the time
+that Postgres then takes to write the commit, and send it to any synchronous standby. That took 2 to
+6 ms, with from 1 to 100,000 tickets changed. A reading can add the two short statements that check
+its token, and however far its server's clock is ahead of the database's. If the cutoff falls within
+that instant, a reading may show a second, or a miss, that the holiday then takes back. The instant
+doesn't grow with the number of tickets or events.
 
 ### What a customer can still learn
 
-Tickets, replies, events, contracts, calendars and accounts are
-each numbered from one counter for all customers. So the gaps in a customer's own numbers show how
-many the others have added, and roughly when, though not whose they are or what they say. The tests
-above leave that out, and don't compare how long a reply takes.
+Tickets, replies, events, contracts, calendars and accounts are each numbered from one counter for
+all customers. So the gaps in a customer's own numbers show how many the others have added, and
+roughly when, though not whose they are or what they say. The tests above leave that out, and don't
+compare how long a reply takes.
 
 ### At large sizes
 
-With 300,000 tickets, a report of 100,000 misses took 0.3 s. A holiday change
-that moved 20,000 running deadlines took 5 to 6 s, whether they were one customer's or 10,000
-customers'. Far-off deadlines take longer, and a change that takes over 30 s fails and is rolled
-back. Changes to that calendar's tickets wait for it, and each holds a database connection. Once
-about a dozen are waiting on a server, its other requests wait too, for every customer. So make such
-a change at a quiet time.
+With 300,000 tickets, a report of 100,000 misses took 0.3 s. A holiday change that moved 20,000
+running deadlines took 5 to 6 s, whether they were one customer's or 10,000 customers'. Far-off
+deadlines take longer, and a change that takes over 30 s fails and is rolled back. Changes to that
+calendar's tickets wait for it, and each holds a database connection. Once about a dozen are waiting
+on a server, its other requests wait too, for every customer. So make such a change at a quiet time.
 
 A holiday for today also reads the events of its calendar's tickets that have changed that day. With
 20,000 of those it took 5 s in all. On a calendar with one ticket it took under 0.1 s, even beside
